@@ -1,0 +1,18 @@
+# Notes
+
+## Open questions
+SPEC.md is a short brief. Each of these was decided without the owner.
+- **Should missing periods be estimated?** They aren't. A missing half hour costs nothing under any plan, and a day with no reading has no standing charge, so that a gap doesn't favor plans with a low one. The annual cost of a year with gaps is therefore only the cost of what was read.
+- **May a year begin in the middle of a month?** No. It's twelve calendar months on the household's clock, since tiers and peak charges go by the month.
+- **Should a year outlive its connection?** It doesn't. Nothing is saved or shared, so there's no sign-in, and an app that reconnects uploads again.
+- **How do tiers combine with time bands?** A tier adds to the band's rate, or takes from it, for the part of the month's imports that falls in that tier.
+- **Must an appliance move if its usual time is outside the allowed hours?** No. The allowed hours say where it may be moved to, and it stays unless a move saves money.
+
+## Rules that must always hold
+1. Every plan is priced on the same readings, and a month that I've been shown never changes.
+2. I'm told of every half hour that has no reading, and of no other.
+3. Each bill's parts add up to its total to the cent, and my bills add up to the annual cost.
+4. Every plan that I ask about is ranked once, and never below a dearer one.
+5. Moving an appliance neither makes nor loses a watt-hour.
+6. An appliance that's moved runs wholly within the hours that I allow.
+7. I'm never advised to move appliances for a year that costs me more.
