@@ -1,0 +1,63 @@
+// Lays out twelve months of a household's clock as half hours, which are called periods. The rest
+// of the program knows a period by its index, so only this module deals with clock changes.
+import time
+import tzdata
+import zone
+import ./refusal { Refusal }
+
+pub const months_per_year = 12
+pub const periods_per_hour = 2
+const period_length = 30m
+
+pub type Weekday = mon | tue | wed | thu | fri | sat | sun
+
+// What the household's clock shows as a period starts. `half_hour` is 0 at 00:00 and 47 at 23:30.
+pub data Period { date: time.Date, weekday: Weekday, half_hour: Int } where 0 <= half_hour < 48
+
+// The periods from `start` up to, but not including, `end`.
+pub data Span { start: Size, end: Size } where start <= end
+
+pub data Month { name: time.YearMonth, span: Span }
+
+pub type Calendar {
+  time_zone: zone.Zone,
+  start: Moment,
+  pub readonly periods: List<Period>,
+  pub readonly months: List<Month>,
+}
+
+pub fn Calendar.new(first_month: time.YearMonth, zone_name: Str) -> Calendar {
+  time_zone = tzdata.load(zone_name) else fail Refusal(:invalid, "there's no such time zone")
+  if first_month.year is not 1..=9998 { fail Refusal(:invalid, "the year must be 1 to 9998") }
+
+  start = time_zone.start_of_day(first_month.first_day())
+  var periods = List<Period>(), months = List<Month>()
+  for index in 0..months_per_year {
+    name = first_month.plus_months(index) else panic("the year is before 9999")
+    next = name.plus_months(1) else panic("the year is before 9999")
+    end = time_zone.start_of_day(next.first_day())
+    first_period = periods.size
+    while start + period_length * periods.size < end {
+      periods.push(period_at(time_zone.to_local(start + period_length * periods.size)))
+    }
+
+    months.push(Month { name, span: Span { start: first_period, end: periods.size } })
+  }
+
+  Calendar { time_zone, start, periods, months }
+}
+
+fn period_at(local: zone.LocalTime) -> Period {
+  ms = local.time.ms_since_midnight()
+  if ms % period_length.ms() != 0 {
+    fail Refusal(:invalid, "that year has a clock change that isn't in whole half hours")
+  }
+
+  weekday = Weekday.all[local.date.weekday() - 1]
+  Period { date: local.date, weekday, half_hour: ms / period_length.ms() }
+}
+
+// When a period starts, in RFC 3339 with the household's offset.
+pub fn Calendar.timestamp(self, period: Size) -> Text {
+  @time_zone.format("%Y-%m-%dT%H:%M:%S%:z", @start + period_length * period)
+}

@@ -1,0 +1,39 @@
+fn calendar_from(month: Str, zone_name: Str) -> Calendar {
+  Calendar(time.YearMonth.parse(month) else panic("that's a month"), zone_name)
+}
+
+fn Calendar.half_hours_on(self, date: Str) -> List<Int> {
+  @periods.filter(period => "{period.date}" == date).map(period => period.half_hour)
+}
+
+test "a year is twelve months, end to end, and may have a leap day" {
+  year = calendar_from("2023-07", "Australia/Adelaide")
+  expect year.periods.size == 366 * 48
+  expect year.periods[0].weekday == :sat
+  expect year.timestamp(0) == "2023-07-01T00:00:00+09:30"
+  expect year.timestamp(year.months[6].span.start) == "2024-01-01T00:00:00+10:30"
+  expect "{year.months[11].name}" == "2024-06"
+  expect year.months[11].span.end == year.periods.size
+  for index in 1..12 {
+    expect year.months[index].span.start == year.months[index - 1].span.end
+  }
+}
+
+test "a clock change skips or repeats half hours" {
+  london = calendar_from("2026-01", "Europe/London")
+  expect london.half_hours_on("2026-03-29")[..4] == [0, 1, 4, 5]
+  expect london.half_hours_on("2026-10-25")[..7] == [0, 1, 2, 3, 2, 3, 4]
+  expect calendar_from("2026-01", "Australia/Lord_Howe").half_hours_on("2026-10-04").size == 47
+  expect calendar_from("2011-01", "Pacific/Apia").half_hours_on("2011-12-30").is_empty()
+}
+
+test "periods follow the household's clock, and not UTC" {
+  expect calendar_from("2026-01", "Asia/Kathmandu").timestamp(1) == "2026-01-01T00:30:00+05:45"
+}
+
+expect calendar_from("2026-01", "Europe/Atlantis") fails Refusal { code: :invalid, .. }
+expect calendar_from("9999-01", "UTC") fails Refusal { code: :invalid, .. }
+expect calendar_from("9998-12", "Pacific/Honolulu").periods.size == 365 * 48
+
+// Nepal moved its clocks by a quarter of an hour as 1986 began.
+expect calendar_from("1985-06", "Asia/Kathmandu") fails Refusal { code: :invalid, .. }

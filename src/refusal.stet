@@ -1,0 +1,9 @@
+// The reasons for which the server turns down a request, or ends a connection.
+import json { Json }
+
+pub type Code = malformed | too_long | invalid | already_begun | full | idle | shutting_down
+
+pub data Refusal { code: Code, message: Text }
+pub Refusal is Json
+
+pub fn Refusal.new(code: Code, message: Str) -> Refusal { Refusal { code, message } }
