@@ -61,3 +61,11 @@ fn period_at(local: zone.LocalTime) -> Period {
 pub fn Calendar.timestamp(self, period: Size) -> Text {
   @time_zone.format("%Y-%m-%dT%H:%M:%S%:z", @start + period_length * period)
 }
+
+// Returns none unless one of the year's periods starts at exactly this moment.
+pub fn Calendar.period_starting(self, moment: Moment) -> Size? {
+  period = try Size.of((moment - @start).ms() / period_length.ms())
+  if period < @periods.size and @start + period_length * period == moment { period } else { none }
+}
+
+pub fn Calendar.span(self) -> Span { Span { start: 0, end: @periods.size } }

@@ -1,7 +1,9 @@
 // These tests run the real main on a simulated network and clock.
+import json
 import server/scenarios { checkpoint, send_sigterm, wait, write_bytes }
 
 const begin = `{"id":1,"call":"begin","first_month":"2026-01","time_zone":"Europe/London"}`
+const finish = `{"id":3,"call":"finish"}`
 
 fn with_server(scenario: fn()) {
   scenarios.run(main, settings: ["--listen", "127.0.0.1:8090"], scenario)
@@ -14,6 +16,21 @@ fn send(connection: Str, lines: [Str]) -> List<Text> {
 }
 
 fn receive(connection: Str) -> List<Text> { send(connection, []) }
+
+fn readings_call(from: Str, imports: Str, exports: Str = "null") -> Text {
+  `{"id":2,"call":"readings","from":"`
+    + from
+    + `","import_wh":`
+    + imports
+    + `,"export_wh":`
+    + exports
+    + `}`
+}
+
+// A text field of each reply, or "-" if the reply has no such field.
+fn field(replies: [Text], name: Str) -> List<Text> {
+  replies.map(reply => json.parse(reply).at(name).opt_text() else "-")
+}
 
 test "a connection begins one year" with scenarios {
   with_server(() => {
@@ -61,5 +78,50 @@ test "a shutdown tells an idle client, and doesn't wait for it" with scenarios {
     expect since.exit_codes() == [0]
     expect checkpoint().at - since.at < 1000
     expect receive("a")[0].contains(`"code":"shutting_down"`)
+  })
+}
+
+// ## Uploading
+
+test "nulls, skipped periods and the rest of the year are stated as missing" with scenarios {
+  with_server(() => {
+    first = readings_call("2026-01-01T00:00:00Z", "[100,null,7,200]", "[0,9,null,50]")
+    summer = readings_call("2026-06-30T22:30:00Z", "[400]")
+    expect send("a", [begin, first, summer, finish])[1..] == [
+      `{"reply":"accepted","id":2,"next":"2026-01-01T02:00:00+00:00","finished_months":0}`,
+      `{"reply":"accepted","id":2,"next":"2026-07-01T00:00:00+01:00","finished_months":6}`,
+      `{"reply":"finished","id":3,"import_wh":700,"export_wh":50,"missing_half_hours":17517,"missing":[`
+        + `{"from":"2026-01-01T00:30:00+00:00","to":"2026-01-01T01:30:00+00:00","half_hours":2},`
+        + `{"from":"2026-01-01T02:00:00+00:00","to":"2026-06-30T23:30:00+01:00","half_hours":8681},`
+        + `{"from":"2026-07-01T00:00:00+01:00","to":"2027-01-01T00:00:00+00:00","half_hours":8834}]}`,
+    ]
+  })
+}
+
+test "a batch that's refused adds nothing" with scenarios {
+  with_server(() => {
+    good = readings_call("2026-02-01T00:00:00Z", "[5]")
+    expect field(send("a", [good, finish, begin, good, good]), "code")
+      == ["not_begun", "not_begun", "-", "-", "out_of_order"]
+
+    for bad in [
+      readings_call("2025-12-31T23:30:00Z", "[1]"),
+      readings_call("2027-01-01T00:00:00Z", "[1]"),
+      readings_call("2026-12-31T23:30:00Z", "[1,1]"),
+      readings_call("2026-03-01T00:15:00Z", "[1]"),
+      readings_call("2026-03-01T00:00:00.0001Z", "[1]"),
+      readings_call("2026-03-01T00:00:00Z", "[]"),
+      readings_call("2026-03-01T00:00:00Z", "[1,-1]"),
+      readings_call("2026-03-01T00:00:00Z", "[0.5]"),
+      readings_call("2026-03-01T00:00:00Z", "[1000001]"),
+      readings_call("2026-03-01T00:00:00Z", "[1,1]", "[1]"),
+    ] {
+      expect field(send("a", [bad]), "code") == ["invalid"]
+    }
+
+    next = readings_call("2026-02-01T00:30:00Z", "[1000000]")
+    expect send("a", [next, finish])[1].contains(`"import_wh":1000005,`)
+    late = readings_call("2026-12-01T00:00:00Z", "[1]")
+    expect field(send("a", [late]), "code") == ["out_of_order"]
   })
 }

@@ -2,16 +2,39 @@
 import format { Flat }
 import json { Json }
 import time
+import ./calendar { Calendar, Span }
+import ./readings { Reading }
 import ./refusal { Refusal }
+import ./upload { Year }
 
 pub type CallId = Int
 
 // ## Requests
 
-pub type Request = begin(Begin)
+pub type Request = begin(Begin) | readings(Batch) | finish
 pub Request is Json { tag = :member("call") }
 
 pub data Begin { first_month: time.YearMonth, time_zone: Text }
+
+type MeterWh = Int where 0 <= it <= 1_000_000
+
+// A null in either list makes that half hour missing. With no `export_wh`, nothing was exported.
+pub data Batch { from: Moment, import_wh: List<MeterWh?>, export_wh: List<MeterWh?>? }
+
+pub fn Batch.readings(self) -> List<Reading?> {
+  if @import_wh.is_empty() { fail Refusal(:invalid, "import_wh can't be empty") }
+  if @export_wh is some(exports) and exports.size != @import_wh.size {
+    fail Refusal(:invalid, "export_wh must be as long as import_wh")
+  }
+
+  List.filled_by(@import_wh.size, at => @reading(at))
+}
+
+fn Batch.reading(self, at: Size) -> Reading? {
+  import_wh = try @import_wh[at]
+  export_wh = if @export_wh is some(exports) { try exports[at] } else { 0 }
+  Reading { import_wh, export_wh }
+}
 
 data Header is Json { id: CallId }
 data RequestLine is Json { id: CallId, request: Flat<Request> }
@@ -30,10 +53,45 @@ pub fn parse_request(line: [u8]) -> Request {
 
 // ## Replies
 
-pub type Reply = begun(Stretch) | error(Refusal)
+pub type Reply = begun(Stretch) | accepted(Progress) | finished(Coverage) | error(Refusal)
 pub Reply is Json { tag = :member("reply") }
 
 pub data Stretch { from: Text, to: Text, half_hours: Int }
+
+pub fn Stretch.new(dates: Calendar, span: Span) -> Stretch {
+  Stretch {
+    from: dates.timestamp(span.start),
+    to: dates.timestamp(span.end),
+    half_hours: span.end - span.start,
+  }
+}
+
+pub data Progress { next: Text, finished_months: Int }
+
+pub fn Progress.new(year: Year) -> Progress {
+  Progress {
+    next: year.calendar.timestamp(year.readings.size),
+    finished_months: year.calendar.months.count(month => year.has_finished(month)),
+  }
+}
+
+// What the readings of a month or of the year hold, and what they lack.
+pub data Coverage {
+  import_wh: Int,
+  export_wh: Int,
+  missing_half_hours: Int,
+  missing: List<Stretch>,
+}
+
+pub fn Coverage.new(year: Year, span: Span) -> Coverage {
+  covered = year.readings[span.start..span.end]
+  Coverage {
+    import_wh: readings.total_import_wh(covered),
+    export_wh: readings.total_export_wh(covered),
+    missing_half_hours: covered.count(reading => reading is none),
+    missing: readings.gaps(year.readings, span).map(gap => Stretch(year.calendar, gap)),
+  }
+}
 
 data ReplyLine is Json { id: CallId?, reply: Flat<Reply> }
 

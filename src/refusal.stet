@@ -1,7 +1,16 @@
 // The reasons for which the server turns down a request, or ends a connection.
 import json { Json }
 
-pub type Code = malformed | too_long | invalid | already_begun | full | idle | shutting_down
+pub type Code =
+  | malformed
+  | too_long
+  | invalid
+  | not_begun
+  | already_begun
+  | out_of_order
+  | full
+  | idle
+  | shutting_down
 
 pub data Refusal { code: Code, message: Text }
 pub Refusal is Json

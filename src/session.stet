@@ -1,9 +1,10 @@
 // All that one connection knows. Connections share nothing, so none can see another's readings.
 import ./calendar { Calendar }
-import ./protocol { CallId, Reply, Request, Stretch }
+import ./protocol { CallId, Coverage, Progress, Reply, Request, Stretch }
 import ./refusal { Refusal }
+import ./upload { Year }
 
-pub type Session { calendar: Calendar? = none }
+pub type Session { year: Year? = none }
 
 pub fn Session.new() -> Session { Session {} }
 
@@ -16,11 +17,25 @@ pub fn Session.receive(edit self, id: CallId, line: [u8]) -> Text {
 fn Session.run(edit self, request: Request) -> Reply {
   match request {
     :begin(begin) => {
-      if @calendar is not none { fail Refusal(:already_begun, "this connection has its year") }
+      if @year is not none { fail Refusal(:already_begun, "this connection has its year") }
       dates = Calendar(begin.first_month, begin.time_zone)
-      @calendar = dates
-      half_hours = dates.periods.size
-      :begun(Stretch { from: dates.timestamp(0), to: dates.timestamp(half_hours), half_hours })
+      stretch = Stretch(dates, dates.span())
+      @year = Year(dates)
+      :begun(stretch)
+    }
+    :readings(batch) => {
+      edit year = @year else fail not_begun()
+      first_period = year.calendar.period_starting(batch.from)
+        else fail Refusal(:invalid, "from must be the start of one of the year's half hours")
+      year.add(first_period, batch.readings())
+      :accepted(Progress(year))
+    }
+    :finish => {
+      edit year = @year else fail not_begun()
+      year.finish()
+      :finished(Coverage(year, year.calendar.span()))
     }
   }
 }
+
+fn not_begun() -> Refusal { Refusal(:not_begun, "begin a year first") }

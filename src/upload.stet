@@ -1,0 +1,52 @@
+// A household's year, as far as it has been uploaded. Readings arrive in order of time, so a month
+// is finished as soon as the upload reaches its end.
+import ./calendar { Calendar, Month }
+import ./readings { Reading }
+import ./refusal { Refusal }
+
+pub type Year {
+  pub readonly calendar: Calendar,
+  pub readonly readings: List<Reading?> = [],  // one for each period so far
+}
+  claim @readings.size <= @calendar.periods.size
+
+  // **Same readings.** Nothing changes a period that the upload has passed, even a missing one.
+  claim every method {
+    old @readings.size <= @readings.size and @readings[..old @readings.size] == old @readings
+  }
+
+pub fn Year.new(take calendar: Calendar) -> Year { Year { calendar } }
+
+// Adds the readings of consecutive periods. Any periods that were skipped to get there are missing.
+pub fn Year.add(edit self, first_period: Size, batch: [Reading?]) {
+  claim succeeds
+    == (old @readings.size <= first_period and first_period + batch.size <= @calendar.periods.size)
+  claim if fails { @readings == old @readings }
+  claim if succeeds {
+    @readings[first_period..] == batch
+      and every at in (old @readings.size)..first_period { @readings[at] is none }
+  }
+
+  if first_period < @readings.size {
+    fail Refusal(:out_of_order, "the upload has reached {@calendar.timestamp(@readings.size)}")
+  }
+
+  if batch.size > @calendar.periods.size - first_period {
+    fail Refusal(:invalid, "the readings run past the end of the year")
+  }
+
+  @readings.grow_to(first_period, none)
+  @readings.extend(batch)
+}
+
+// Ends the upload, which leaves the rest of the year missing.
+pub fn Year.finish(edit self) {
+  claim @is_finished()
+  claim every at in (old @readings.size)..@readings.size { @readings[at] is none }
+
+  @readings.grow_to(@calendar.periods.size, none)
+}
+
+pub fn Year.is_finished(self) -> Bool { @readings.size == @calendar.periods.size }
+
+pub fn Year.has_finished(self, month: Month) -> Bool { month.span.end <= @readings.size }
