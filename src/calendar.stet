@@ -48,13 +48,15 @@ pub fn Calendar.new(first_month: time.YearMonth, zone_name: Str) -> Calendar {
 }
 
 fn period_at(local: zone.LocalTime) -> Period {
-  ms = local.time.ms_since_midnight()
-  if ms % period_length.ms() != 0 {
-    fail Refusal(:invalid, "that year has a clock change that isn't in whole half hours")
-  }
+  half_hour = half_hour_starting(local.time)
+    else fail Refusal(:invalid, "that year has a clock change that isn't in whole half hours")
+  Period { date: local.date, weekday: Weekday.all[local.date.weekday() - 1], half_hour }
+}
 
-  weekday = Weekday.all[local.date.weekday() - 1]
-  Period { date: local.date, weekday, half_hour: ms / period_length.ms() }
+// Returns none unless the time is on the hour or the half hour.
+pub fn half_hour_starting(clock: time.TimeOfDay) -> Int? {
+  ms = clock.ms_since_midnight()
+  if ms % period_length.ms() == 0 { ms / period_length.ms() } else { none }
 }
 
 // When a period starts, in RFC 3339 with the household's offset.

@@ -1,0 +1,58 @@
+// Recurring hours on the household's clock, such as "weekdays in winter, from 16:00 to 19:00".
+import json { Json }
+import time
+import ./calendar { Period, Weekday, periods_per_hour }
+
+const end_of_day = 24 * periods_per_hour
+
+// A time from 00:00 to 24:00. It's on the hour or the half hour, since a reading can't be split.
+pub data ClockTime { half_hour: Int } where 0 <= half_hour <= end_of_day
+
+pub ClockTime is Shown, FromText {
+  misfit = "must be a time on the hour or the half hour, such as 07:30"
+
+  fn text(self) -> Text {
+    "{(@half_hour / periods_per_hour).zero_pad(2)}:{(@half_hour % periods_per_hour * 30).zero_pad(2)}"
+  }
+
+  fn read(text: Str) -> ClockTime? {
+    if text == "24:00" { return ClockTime { half_hour: end_of_day } }
+    ClockTime { half_hour: try calendar.half_hour_starting(try time.TimeOfDay.parse(text)) }
+  }
+}
+
+pub type StartTime = ClockTime where it.half_hour < end_of_day, "must be before 24:00"
+pub type Weekdays = List<Weekday> where 1 <= it.size <= 7
+pub type Months = List<time.Month> where 1 <= it.size <= 12
+
+// If `to` is before `from`, the hours run through midnight. Equal times could mean all day or
+// never, so they're refused.
+pub data Hours {
+  from: StartTime = ClockTime { half_hour: 0 },
+  to: ClockTime = ClockTime { half_hour: end_of_day },
+  days: Weekdays? = none,  // none means every day
+  months: Months? = none,  // none means every month
+} where from != to, "from and to must differ"
+
+pub Hours is Json
+
+// A period goes by its own date, so Friday's hours don't reach into Saturday morning.
+pub fn Hours.covers(self, period: Period) -> Bool {
+  // Going round the clock from `from`, the period comes before `to` does.
+  spec elapsed = (period.half_hour - @from.half_hour).floor_mod(48)
+  spec length = (@to.half_hour - @from.half_hour - 1).floor_mod(48) + 1
+  spec is_on_day = if @days is some(days) { days.has(period.weekday) } else { true }
+  spec is_in_month = if @months is some(months) { months.has(period.date.month) } else { true }
+  claim result == (elapsed < length and is_on_day and is_in_month)
+
+  has_begun = period.half_hour >= @from.half_hour
+  has_ended = period.half_hour >= @to.half_hour
+  is_overnight = @to.half_hour < @from.half_hour
+  is_in_time = if is_overnight { has_begun or not has_ended } else { has_begun and not has_ended }
+  is_in_time and falls_on(period, @days, @months)
+}
+
+pub fn falls_on(period: Period, days: Weekdays?, months: Months?) -> Bool {
+  if days is some(listed) and not listed.has(period.weekday) { return false }
+  if months is some(listed) { listed.has(period.date.month) } else { true }
+}
