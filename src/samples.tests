@@ -1,0 +1,34 @@
+// Years and plans for the other tests.
+import json
+import time
+import ./calendar { Calendar }
+import ./plan { Plan }
+import ./readings { Reading }
+import ./upload { Year }
+
+// 2026 begins on a Thursday. London's clocks change on March 29 and October 25.
+pub fn london() -> Calendar {
+  Calendar(time.YearMonth { year: 2026, month: 1 }, "Europe/London")
+}
+
+pub fn period_at(dates: Calendar, timestamp: Str) -> Size {
+  dates.period_starting(time.parse(timestamp) else panic("that's a time"))
+    else panic("it's in the year")
+}
+
+pub fn reading(import_wh: Size, export_wh: Size = 0) -> Reading? {
+  Reading { import_wh, export_wh }
+}
+
+// A year that has only these imports and exports.
+pub fn sparse_year(rows: [(Str, Size, Size)]) -> Year {
+  var year = Year(london())
+  for (timestamp, import_wh, export_wh) in rows {
+    year.add(period_at(year.calendar, timestamp), [reading(import_wh, export_wh)])
+  }
+
+  year.finish()
+  year
+}
+
+pub fn plan_with(fields: Str) -> Plan { json.decode_strict<Plan>(`{"name":"plan",` + fields + `}`) }
