@@ -7,6 +7,8 @@ import ./plan { Rate }
 pub table Kind | per: Int | sign: Int {
   standing     | 1        | 1
   energy       | 1000     | 1
+  tier         | 1000     | 1
+  peak         | 1000     | 1
   export       | 1000     | -1
 }
 

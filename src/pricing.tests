@@ -1,3 +1,4 @@
+import json
 import ./samples { plan_with, sparse_year }
 import ./upload { Year }
 
@@ -60,4 +61,39 @@ test "a part is rounded once for the month, and half a cent goes away from zero"
   plan = plan_with(`"cents_per_kwh":10,"cents_per_day":0.4999,"export_cents_per_kwh":10`)
   year = sparse_year([("2026-01-02T11:30:00Z", 25, 125), ("2026-01-02T12:00:00Z", 25, 125)])
   expect bill_for(plan, year) == ["standing - 1 0", "energy - 50 1", "export - 250 -3", "total -2"]
+}
+
+const tiered = `"cents_per_kwh":20,"tiers":[{"name":"low","above_kwh":0,"extra_cents_per_kwh":-2},`
+  + `{"name":"middle","above_kwh":100,"extra_cents_per_kwh":5},`
+  + `{"name":"high","above_kwh":300,"extra_cents_per_kwh":10}]`
+
+test "each tier prices only its own block, and each month starts again" {
+  year =
+    sparse_year([("2026-01-31T23:30:00Z", 350_000, 0), ("2026-02-01T00:00:00Z", 100_000, 7000)])
+  expect bill_for(plan_with(tiered), year)[1..] == [
+    "energy - 350000 7000",
+    "tier low 100000 -200",
+    "tier middle 200000 1000",
+    "tier high 50000 500",
+    "total 8300",
+  ]
+  expect bill_for(plan_with(tiered), year, month: 2)[1..]
+    == ["energy - 100000 2000", "tier low 100000 -200", "export - 7000 0", "total 1800"]
+}
+
+expect plan_with(tiered.replace("300", "100")) fails json.Error { path: "tiers", .. }
+
+test "a peak charge is for the month's highest power within its hours" {
+  plan = plan_with(
+    `"cents_per_kwh":0,"peak_charges":[{"name":"any","cents_per_kw":100},`
+      + `{"name":"evening","hours":{"from":"16:00","to":"19:00"},"cents_per_kw":1000}]`
+  )
+  year = sparse_year([
+    ("2026-01-02T16:00:00Z", 1500, 0),
+    ("2026-01-02T18:30:00Z", 1000, 0),
+    ("2026-01-02T19:00:00Z", 4000, 0),
+    ("2026-02-02T12:00:00Z", 250, 0),
+  ])
+  expect bill_for(plan, year)[2..] == ["peak any 8000 800", "peak evening 3000 3000", "total 3800"]
+  expect bill_for(plan, year, month: 2)[2..] == ["peak any 500 50", "total 50"]
 }
