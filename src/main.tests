@@ -1,5 +1,6 @@
 // These tests run the real main on a simulated network and clock.
 import json
+import tasks
 import server/scenarios { checkpoint, send_sigterm, wait, write_bytes }
 
 const begin = `{"id":1,"call":"begin","first_month":"2026-01","time_zone":"Europe/London"}`
@@ -123,5 +124,123 @@ test "a batch that's refused adds nothing" with scenarios {
     expect send("a", [next, finish])[1].contains(`"import_wh":1000005,`)
     late = readings_call("2026-12-01T00:00:00Z", "[1]")
     expect field(send("a", [late]), "code") == ["out_of_order"]
+  })
+}
+
+// ## Comparing
+
+const flat = `{"name":"flat","cents_per_kwh":25}`
+
+const night = `{"name":"night","cents_per_kwh":30,"bands":[`
+  + `{"name":"cheap","hours":{"from":"00:00","to":"05:00"},"cents_per_kwh":10}]}`
+
+fn compare_call(id: Int, plans: [Text]) -> Text {
+  "\{\"id\":{id}," + `"call":"compare","plans":[` + plans.join(",") + "]}"
+}
+
+// Each reply as its id and then its kind, or its code if it's an error.
+fn outline(replies: [Text]) -> List<Text> {
+  replies.map(line => {
+    reply = json.parse(line)
+    "{reply.at("id").int()} {reply.at("code").opt_text() else reply.at("reply").text()}"
+  })
+}
+
+test "a month is streamed as soon as its last reading arrives" with scenarios {
+  with_server(() => {
+    evening = readings_call("2026-01-31T23:00:00Z", "[1000]")
+    expect outline(send("a", [begin, compare_call(4, [night, flat]), evening]))
+      == ["1 begun", "4 opened", "2 accepted"]
+
+    expect send("a", [readings_call("2026-01-31T23:30:00Z", "[1000]")])[1..] == [
+      `{"reply":"month","id":4,"month":"2026-01","readings":{"import_wh":2000,"export_wh":0,`
+        + `"missing_half_hours":1486,"missing":[{"from":"2026-01-01T00:00:00+00:00",`
+        + `"to":"2026-01-31T23:00:00+00:00","half_hours":1486}]},"bills":[`
+        + `{"plan":"night","month":"2026-01","parts":[`
+        + `{"kind":"standing","quantity":1,"rate":0.0000,"cents":0},`
+        + `{"kind":"energy","quantity":2000,"rate":30.0000,"cents":60}],"total_cents":60},`
+        + `{"plan":"flat","month":"2026-01","parts":[`
+        + `{"kind":"standing","quantity":1,"rate":0.0000,"cents":0},`
+        + `{"kind":"energy","quantity":2000,"rate":25.0000,"cents":50}],"total_cents":50}]}`,
+    ]
+
+    rest = send("a", [readings_call("2026-12-31T23:30:00Z", "[400]")])
+    expect rest.size == 1 + 11 + 1
+    expect rest[12]
+      == `{"reply":"ranking","id":4,"readings":{"import_wh":2400,"export_wh":0,`
+        + `"missing_half_hours":17517,"missing":[`
+        + `{"from":"2026-01-01T00:00:00+00:00","to":"2026-01-31T23:00:00+00:00","half_hours":1486},`
+        + `{"from":"2026-02-01T00:00:00+00:00","to":"2026-12-31T23:30:00+00:00","half_hours":16031}]},`
+        + `"plans":[`
+        + `{"rank":1,"plan":"flat","annual_cents":60,"monthly_cents":[50,0,0,0,0,0,0,0,0,0,0,10]},`
+        + `{"rank":2,"plan":"night","annual_cents":72,"monthly_cents":[60,0,0,0,0,0,0,0,0,0,0,12]}]}`
+  })
+}
+
+test "a call gets the same replies whenever it's opened" with scenarios {
+  with_server(() => {
+    replies = send("a", [
+      begin,
+      compare_call(4, [night, flat]),
+      readings_call("2026-03-31T22:00:00Z", "[1000,2000,null,4000]"),
+      compare_call(5, [night, flat]),
+      finish,
+      compare_call(6, [night, flat]),
+    ])
+    by_call = [4, 5, 6].map(id => {
+      label = "\"id\":{id}"
+      replies.filter(reply => reply.contains(label)).map(reply => reply.replace(label, ""))
+    })
+
+    expect by_call[0].size == 1 + 12 + 1
+    expect by_call[1] == by_call[0] and by_call[2] == by_call[0]
+  })
+}
+
+test "open calls take turns" with scenarios {
+  with_server(() => {
+    replies = outline(send("a", [begin, compare_call(4, [flat]), compare_call(5, [night]), finish]))
+    expect replies[4..8] == ["4 month", "5 month", "4 month", "5 month"]
+    expect replies[28..] == ["4 ranking", "5 ranking"]
+  })
+}
+
+test "a call keeps its id until it's canceled" with scenarios {
+  with_server(() => {
+    open = compare_call(4, [flat])
+    cancel = `{"id":9,"call":"cancel","target":4}`
+    expect outline(send("a", [open, begin, open, open, cancel, cancel, finish])) == [
+      "4 not_begun", "1 begun", "4 opened", "4 id_in_use", "4 canceled", "9 ok", "9 no_such_call",
+      "3 finished",
+    ]
+    expect outline(send("a", [open])).last() == "4 ranking"
+  })
+}
+
+test "plans need their own names, and share one quota while their calls are open" with scenarios {
+  with_server(() => {
+    many = List.filled_by(999, n => flat.replace("flat", "{n}"))
+    replies = send("a", [
+      begin,
+      compare_call(4, []),
+      compare_call(4, [flat, flat]),
+      compare_call(4, many),
+      compare_call(5, [flat, night]),
+      compare_call(5, [flat]),
+    ])
+    expect outline(replies)[1..]
+      == ["4 invalid", "4 invalid", "4 opened", "5 too_many_plans", "5 opened"]
+  })
+}
+
+test "households that upload at once each get their own bill" with scenarios {
+  with_server(() => {
+    annual = simulate(only: [], () => tasks.map_index(3, n => {
+      upload = readings_call("2026-05-01T00:00:00Z", "[{1000 * n}]")
+      replies = send("client-{n}", [begin, compare_call(4, [flat]), upload, finish])
+      json.parse(replies[16]).at("plans").item(0).at("annual_cents").int()
+    }))
+
+    expect annual == [0, 25, 50]
   })
 }

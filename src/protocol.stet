@@ -2,7 +2,10 @@
 import format { Flat }
 import json { Json }
 import time
+import ./bill { Bill }
 import ./calendar { Calendar, Span }
+import ./plan { Plan }
+import ./ranking { Cost, Placing }
 import ./readings { Reading }
 import ./refusal { Refusal }
 import ./upload { Year }
@@ -11,7 +14,7 @@ pub type CallId = Int
 
 // ## Requests
 
-pub type Request = begin(Begin) | readings(Batch) | finish
+pub type Request = begin(Begin) | readings(Batch) | finish | compare(Compare) | cancel(Cancel)
 pub Request is Json { tag = :member("call") }
 
 pub data Begin { first_month: time.YearMonth, time_zone: Text }
@@ -36,6 +39,14 @@ fn Batch.reading(self, at: Size) -> Reading? {
   Reading { import_wh, export_wh }
 }
 
+// Replies tell plans apart by name.
+pub type Plans = List<Plan>
+  where it.size >= 1 and Set.of(it.map(plan => plan.name)).size == it.size,
+    "must have at least one plan, each with its own name"
+
+pub data Compare { plans: Plans }
+pub data Cancel { target: CallId }
+
 data Header is Json { id: CallId }
 data RequestLine is Json { id: CallId, request: Flat<Request> }
 
@@ -53,7 +64,16 @@ pub fn parse_request(line: [u8]) -> Request {
 
 // ## Replies
 
-pub type Reply = begun(Stretch) | accepted(Progress) | finished(Coverage) | error(Refusal)
+pub type Reply =
+  | begun(Stretch)
+  | accepted(Progress)
+  | finished(Coverage)
+  | opened
+  | month(MonthReport)
+  | ranking(Ranking)
+  | ok
+  | error(Refusal)
+
 pub Reply is Json { tag = :member("reply") }
 
 pub data Stretch { from: Text, to: Text, half_hours: Int }
@@ -91,6 +111,14 @@ pub fn Coverage.new(year: Year, span: Span) -> Coverage {
     missing_half_hours: covered.count(reading => reading is none),
     missing: readings.gaps(year.readings, span).map(gap => Stretch(year.calendar, gap)),
   }
+}
+
+pub data MonthReport { month: time.YearMonth, readings: Coverage, bills: List<Bill> }
+
+pub data Ranking { readings: Coverage, plans: List<Placing> }
+
+pub fn Ranking.new(year: Year, costs: [Cost]) -> Ranking {
+  Ranking { readings: Coverage(year, year.calendar.span()), plans: ranking.rank(costs) }
 }
 
 data ReplyLine is Json { id: CallId?, reply: Flat<Reply> }

@@ -8,6 +8,11 @@ pub type Code =
   | not_begun
   | already_begun
   | out_of_order
+  | id_in_use
+  | too_many_plans
+  | no_such_call
+  | canceled
+  | unfinished_upload
   | full
   | idle
   | shutting_down

@@ -1,11 +1,18 @@
-// Handles one connection: it passes each line to the session, and sends the replies.
+// Handles one connection, by turns reading a request and letting an open call take a step.
 import net
+import tasks
 import server/listener
 import ./protocol
 import ./refusal { Refusal }
 import ./session { Session }
 
 const max_line_size = 1 << 20
+
+// An app may write its whole upload before it reads a reply, so the server reads on as it sends.
+const max_read_ahead = 8 << 20
+
+// Only a connection's own requests make its calls ready, so nothing has to wake it.
+const never_woken = tasks.Notify.new()
 
 pub const options: listener.Options = listener.Options {
   idle_timeout: 1h,  // The adviser may talk with the household between calls.
@@ -18,17 +25,34 @@ pub const options: listener.Options = listener.Options {
 pub fn handle_connection(edit connection: listener.Connection) {
   var session = Session()
   loop {
-    connection.mark_idle()  // A shutdown doesn't wait for a connection that is between requests.
-    line = connection.read_line(max_line_size)
+    if session.take_turn() is some(replies) { send(edit connection, replies) }
+
+    // A shutdown waits for the calls that can go on, but not for more readings.
+    if not session.has_ready_call() { connection.mark_idle() }
+    arrived = connection.read_line_or(
+      max_line_size,
+      never_woken,
+      () => session.has_ready_call(),
+    ) catch :closed {
+      // The app may have closed only its sending side, and still be reading.
+      while session.take_turn() is some(replies) { send(edit connection, replies) }
+      return send(edit connection, session.abandon_calls())
+    }
+
+    line = arrived else continue
 
     // Such a line closes the connection, since the client may be speaking some other protocol.
     id = protocol.parse_id(line) else {
       refusal = Refusal(:malformed, "each line must be a JSON object with an integer id")
-      return connection.send(protocol.encode(none, :error(refusal)))
+      return send(edit connection, protocol.encode(none, :error(refusal)))
     }
 
-    connection.send(session.receive(id, line))
+    send(edit connection, session.receive(id, line))
   }
+}
+
+fn send(edit connection: listener.Connection, replies: Str) {
+  connection.send_while_reading(replies, max_read_ahead)
 }
 
 // The listener calls this whenever a connection ends, unless handle_connection returned normally.
