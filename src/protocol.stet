@@ -6,7 +6,7 @@ import ./bill { Bill }
 import ./calendar { Calendar, Span }
 import ./plan { Plan }
 import ./ranking { Cost, Placing }
-import ./readings { Reading }
+import ./readings { MeterWh, Reading }
 import ./refusal { Refusal }
 import ./upload { Year }
 
@@ -18,8 +18,6 @@ pub type Request = begin(Begin) | readings(Batch) | finish | compare(Compare) | 
 pub Request is Json { tag = :member("call") }
 
 pub data Begin { first_month: time.YearMonth, time_zone: Text }
-
-type MeterWh = Int where 0 <= it <= 1_000_000
 
 // A null in either list makes that half hour missing. With no `export_wh`, nothing was exported.
 pub data Batch { from: Moment, import_wh: List<MeterWh?>, export_wh: List<MeterWh?>? }

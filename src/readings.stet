@@ -1,6 +1,9 @@
 // What a meter recorded, and which periods it has nothing for.
 import ./calendar { Span }
 
+// The energy that a request may give for one half hour. The limit is 2 MW of power.
+pub type MeterWh = Int where 0 <= it <= 1_000_000
+
 // A period's energy from and to the grid. A period with no reading is a none, and never a zero.
 pub data Reading { import_wh: Size, export_wh: Size }
 

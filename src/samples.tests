@@ -1,7 +1,8 @@
-// Years and plans for the other tests.
+// Years, plans and loads for the other tests.
 import json
 import time
 import ./calendar { Calendar }
+import ./loads { Load }
 import ./plan { Plan }
 import ./readings { Reading }
 import ./upload { Year }
@@ -32,3 +33,5 @@ pub fn sparse_year(rows: [(Str, Size, Size)]) -> Year {
 }
 
 pub fn plan_with(fields: Str) -> Plan { json.decode_strict<Plan>(`{"name":"plan",` + fields + `}`) }
+
+pub fn load_with(fields: Str) -> Load { json.decode_strict<Load>(`{"name":"load",` + fields + `}`) }

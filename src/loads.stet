@@ -1,0 +1,47 @@
+// A flexible appliance: what it draws, when it usually runs, and when it may run instead.
+import json { Json }
+import ./calendar { Period }
+import ./hours { Hours, Months, StartTime, Weekdays, falls_on }
+import ./plan { Name }
+import ./readings { MeterWh }
+
+// What one run draws in each of its half hours. A run lasts a day at most, and is never split.
+pub type Profile = List<MeterWh> where 1 <= it.size <= 48
+pub type AllowedHours = List<Hours> where 1 <= it.size <= 16
+
+pub data Load {
+  name: Name,
+  profile_wh: Profile,
+  usual_start: StartTime,
+  days: Weekdays? = none,  // none means every day
+  months: Months? = none,  // none means every month
+  allowed: AllowedHours,
+}
+
+pub Load is Json
+
+pub fn Load.is_allowed_in(self, period: Period) -> Bool {
+  @allowed.any(hours => hours.covers(period))
+}
+
+// Whether a run that starts here would be within the allowed hours, and the year, until it ends.
+pub fn Load.may_start(self, periods: [Period], start: Size) -> Bool {
+  end = start + @profile_wh.size
+  end <= periods.size and periods[start..end].all(period => @is_allowed_in(period))
+}
+
+// On each of its days, the appliance starts as the clock first reaches its usual time. So it runs
+// once even if a clock change repeats that time, or jumps over it.
+pub fn Load.usual_starts(self, periods: [Period]) -> List<Size> {
+  var starts = List<Size>()
+  for at, period in periods {
+    if period.half_hour < @usual_start.half_hour or not falls_on(period, @days, @months) {
+      continue
+    }
+
+    has_run_today = starts.last() is some(last) and periods[last].date == period.date
+    if not has_run_today { starts.push(at) }
+  }
+
+  starts
+}

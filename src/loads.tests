@@ -1,0 +1,31 @@
+import ./samples { load_with, london, period_at }
+
+test "an appliance runs once on each of its days, even as the clocks change" {
+  load = load_with(
+    `"profile_wh":[1],"usual_start":"01:30","days":["sun"],"months":[3,10],"allowed":[{}]`
+  )
+  dates = london()
+  starts = load.usual_starts(dates.periods).map(start => dates.timestamp(start))
+  expect starts.size == 9
+  expect starts[0] == "2026-03-01T01:30:00+00:00"
+  expect starts[4] == "2026-03-29T02:00:00+01:00"
+  expect starts[8] == "2026-10-25T01:30:00+01:00"
+}
+
+test "all of a run has to be in the allowed hours, and in the year" {
+  load = load_with(
+    `"profile_wh":[9,0,9],"usual_start":"19:00",`
+      + `"allowed":[{"from":"22:00","to":"06:00"},{"from":"06:00","to":"07:00"}]`
+  )
+  dates = london()
+  for (timestamp, is_allowed) in [
+    ("2026-01-05T21:30:00Z", false),
+    ("2026-01-05T22:00:00Z", true),
+    ("2026-01-06T05:30:00Z", true),
+    ("2026-01-06T06:00:00Z", false),
+    ("2026-12-31T22:30:00Z", true),
+    ("2026-12-31T23:00:00Z", false),
+  ] {
+    expect load.may_start(dates.periods, period_at(dates, timestamp)) == is_allowed
+  }
+}
