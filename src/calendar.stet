@@ -17,6 +17,13 @@ pub data Period { date: time.Date, weekday: Weekday, half_hour: Int } where 0 <=
 // The periods from `start` up to, but not including, `end`.
 pub data Span { start: Size, end: Size } where start <= end
 
+// The part of this span that's among the `length` periods from `first`, if there is any.
+pub fn Span.overlap(self, first: Size, length: Size) -> Span? {
+  start = max(@start, first)
+  end = min(@end, first + length)
+  if start < end { Span { start, end } } else { none }
+}
+
 pub data Month { name: time.YearMonth, span: Span }
 
 pub type Calendar {

@@ -32,6 +32,13 @@ pub fn sparse_year(rows: [(Str, Size, Size)]) -> Year {
   year
 }
 
+// A year whose days are all alike. `reading_at` is given the half hour of the day.
+pub fn daily_year(reading_at: fn(Int) -> Reading?) -> Year {
+  var year = Year(london())
+  year.add(0, year.calendar.periods.map(period => reading_at(period.half_hour)))
+  year
+}
+
 pub fn plan_with(fields: Str) -> Plan { json.decode_strict<Plan>(`{"name":"plan",` + fields + `}`) }
 
 pub fn load_with(fields: Str) -> Load { json.decode_strict<Load>(`{"name":"load",` + fields + `}`) }

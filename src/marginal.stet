@@ -1,0 +1,108 @@
+// Tracks what it would cost to put a run at each time, while runs are placed one after another.
+// Costs here are exact and unrounded, in watt-hours times a Rate's units.
+import ./calendar { Calendar, Span, periods_per_hour }
+import ./loads { Profile }
+import ./plan { Band, Plan, Rate, Tiers, band_index, tier_wh }
+import ./pricing
+import ./readings { Reading }
+import ./shifting { Move, Supply }
+import ./upload { Year }
+
+// The month's imports count the runs that are still to be placed, since nearly all of those will
+// stay in it. Its peaks don't, or no single run would gain by leaving a peak that recurs every day.
+type MonthSoFar { span: Span, import_wh: Int, peak_wh: List<Int> }
+
+pub type Draft {
+  plan: read Plan,
+  dates: read Calendar,
+  import_rates: List<Int>,
+  export_rates: List<Int>,
+  usage: List<Reading?>,
+  months: List<MonthSoFar>,
+}
+
+// `usage` is the year's readings with all of the runs taken out.
+pub fn Draft.new(plan: Plan, year: Year, take usage: List<Reading?>) -> Draft {
+  dates = year.calendar
+  months = dates.months.map(month => {
+    Span { start, end } = month.span
+    MonthSoFar {
+      span: month.span,
+      import_wh: readings.total_import_wh(year.readings[start..end]),
+      peak_wh: plan.peak_charges.map(
+        charge => pricing.peak_wh(charge.hours, dates.periods[start..end], usage[start..end])
+      ),
+    }
+  })
+
+  import_rates = rates(dates, plan.bands, plan.cents_per_kwh)
+  export_rates = rates(dates, plan.export_bands, plan.export_cents_per_kwh)
+  Draft { plan, dates, import_rates, export_rates, usage, months }
+}
+
+fn rates(dates: Calendar, bands: [Band], base_rate: Rate) -> List<Int> {
+  dates.periods.map(period => {
+    index = band_index(bands, period) else return base_rate.units
+    bands[index].cents_per_kwh.units
+  })
+}
+
+// What the run would add to the year's bills. It may cross from one month into the next.
+pub fn Draft.cost(self, profile: Profile, move: Move) -> Int {
+  var cost = 0
+  for month in @months {
+    span = month.span.overlap(move.to, profile.size) else continue
+    var added_wh = 0, peak_wh = copy month.peak_wh
+    for at in span.start..span.end {
+      reading = @usage[at] else panic("a run is only tried where there are readings")
+      Supply { solar_wh, grid_wh } = shifting.supply(reading, profile, move, at)
+      cost += grid_wh * @import_rates[at] + solar_wh * @export_rates[at]
+      added_wh += grid_wh
+      raise_peaks(edit peak_wh, @plan, @dates.periods[at], reading.import_wh + grid_wh)
+    }
+
+    other_wh = month.import_wh - month.usual_wh(profile, move)
+    cost += tier_cost(@plan.tiers, other_wh + added_wh) - tier_cost(@plan.tiers, other_wh)
+    for index, charge in @plan.peak_charges {
+      cost += (peak_wh[index] - month.peak_wh[index]) * periods_per_hour * charge.cents_per_kw.units
+    }
+  }
+
+  cost
+}
+
+pub fn Draft.place(edit self, profile: Profile, move: Move) {
+  for edit month in @months {
+    month.import_wh -= month.usual_wh(profile, move)
+    span = month.span.overlap(move.to, profile.size) else continue
+    for at in span.start..span.end {
+      reading = @usage[at] else panic("a run is only put where there are readings")
+      grid_wh = shifting.supply(reading, profile, move, at).grid_wh
+      month.import_wh += grid_wh
+      raise_peaks(edit month.peak_wh, @plan, @dates.periods[at], reading.import_wh + grid_wh)
+    }
+  }
+
+  shifting.put_in(edit @usage, profile, move)
+}
+
+// What the run draws in this month at its usual time.
+fn MonthSoFar.usual_wh(self, profile: Profile, move: Move) -> Int {
+  span = @span.overlap(move.from, profile.size) else return 0
+  profile[span.start - move.from..span.end - move.from].sum()
+}
+
+fn raise_peaks(edit peak_wh: [Int], plan: Plan, period: calendar.Period, import_wh: Int) {
+  for index, charge in plan.peak_charges {
+    if import_wh > peak_wh[index] and charge.hours.covers(period) { peak_wh[index] = import_wh }
+  }
+}
+
+fn tier_cost(tiers: Tiers, month_wh: Int) -> Int {
+  var cost = 0
+  for index, tier in tiers {
+    cost += tier_wh(tiers, index, month_wh) * tier.extra_cents_per_kwh.units
+  }
+
+  cost
+}

@@ -1,0 +1,79 @@
+import ./samples { daily_year, load_with, plan_with, reading, sparse_year }
+
+const cheap_nights = `"cents_per_kwh":30,"export_cents_per_kwh":5,`
+  + `"bands":[{"name":"night","hours":{"from":"01:00","to":"05:00"},"cents_per_kwh":10}]`
+
+fn dishwasher(allowed: Str = `{}`) -> Load {
+  load_with(`"profile_wh":[600,400],"usual_start":"19:00","allowed":[` + allowed + `]`)
+}
+
+// Every day has 200 Wh in each period, and room for two dishwashers at 19:00.
+fn evenings(noon_export_wh: Size = 0) -> Year {
+  daily_year(half_hour => match half_hour {
+    24 | 25 => reading(0, noon_export_wh)
+    38 | 39 => reading(1400)
+    else => reading(200)
+  })
+}
+
+fn starts(plan: Str, year: Year, loads: [Load]) -> List<Text> {
+  schedule(plan_with(plan), year, loads)
+    .map(move => year.calendar.timestamp(move.to).first_bytes(16))
+}
+
+test "a run goes to the nearest of the cheapest allowed times, even in the next month" {
+  times = starts(cheap_nights, evenings(), [dishwasher()])
+  expect times.size == 365
+  expect times[30] == "2026-02-01T01:00"
+  expect times[364] == "2026-12-31T19:00"  // The year ends before the cheap hours begin.
+  expect starts(cheap_nights, evenings(), [dishwasher(`{"from":"22:00","to":"01:30"}`)])[0]
+    == "2026-01-02T00:30"
+}
+
+test "a run stays unless an allowed time is cheaper" {
+  times = starts(cheap_nights, evenings(), [dishwasher(`{"from":"08:00","to":"16:00"}`)])
+  expect times.all(start => start.ends_with("T19:00"))
+}
+
+test "solar power costs the export credit that's given up" {
+  year = evenings(noon_export_wh: 600)
+  times = starts(cheap_nights, year, [dishwasher(), dishwasher()])
+  expect (times[0], times[365]) == ("2026-01-01T12:00", "2026-01-02T01:00")
+  expect starts(cheap_nights.replace(":5,", ":15,"), year, [dishwasher()])[0] == "2026-01-02T01:00"
+}
+
+test "runs leave a peak that recurs every day, and don't pile up into a new one" {
+  plan = `"cents_per_kwh":30,"peak_charges":[{"name":"peak","cents_per_kw":1000}]`
+  year = daily_year(
+    half_hour => reading(if half_hour == 38 { 1200 } else if half_hour == 39 { 800 } else { 0 })
+  )
+  late = dishwasher(`{"from":"22:00"}`)
+  times = starts(plan, year, [late, late])
+  expect times[..365].all(start => start.ends_with("T19:00"))
+  expect times[365..].all(start => start.ends_with("T22:00"))
+}
+
+test "a run doesn't cross into a month whose tier costs more than the night saves" {
+  year = sparse_year([
+    ("2026-01-31T19:00:00Z", 600, 0),
+    ("2026-01-31T19:30:00Z", 400, 0),
+    ("2026-02-01T01:00:00Z", 0, 0),
+    ("2026-02-01T01:30:00Z", 0, 0),
+    ("2026-02-20T12:00:00Z", 100_000, 0),
+  ])
+  tiers = `,"tiers":[{"name":"high","above_kwh":100,"extra_cents_per_kwh":21}]`
+  expect starts(cheap_nights + tiers, year, [dishwasher()]) == ["2026-01-31T19:00"]
+  expect starts(cheap_nights + tiers.replace("21", "19"), year, [dishwasher()])
+    == ["2026-02-01T01:00"]
+}
+
+test "energy that the readings don't show isn't moved" {
+  moves = schedule(plan_with(cheap_nights), evenings(), [dishwasher(), dishwasher(), dishwasher()])
+  expect moves.size == 2 * 365 and moves.all(move => move.load < 2)
+}
+
+test "an appliance doesn't start until its last run has ended" {
+  plan = `"cents_per_kwh":30,"bands":[{"name":"free","cents_per_kwh":0,`
+    + `"hours":{"from":"07:00","to":"08:30","days":["fri"]}}]`
+  expect starts(plan, evenings(), [dishwasher()])[..2] == ["2026-01-02T07:00", "2026-01-02T08:00"]
+}
