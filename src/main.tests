@@ -244,3 +244,46 @@ test "households that upload at once each get their own bill" with scenarios {
     expect annual == [0, 25, 50]
   })
 }
+
+// ## Shifting
+
+fn shift_call(id: Int, plans: [Text]) -> Text {
+  loads = `"loads":[{"name":"dishwasher","profile_wh":[1500,500],"usual_start":"23:00",`
+    + `"allowed":[{"from":"22:00","to":"07:00"}]}]`
+  compare_call(id, plans).replace(`"compare"`, `"shift",` + loads)
+}
+
+test "a trial waits for the year, and can change which plan is best" with scenarios {
+  with_server(() => {
+    upload = readings_call("2026-01-31T23:00:00Z", "[1500,500,0,0]")
+    expect outline(send("a", [begin, shift_call(5, [flat, night]), upload]))
+      == ["1 begun", "5 opened", "2 accepted"]
+
+    replies = send("a", [finish])
+    expect outline(replies) == ["3 finished", "5 outcome", "5 outcome", "5 ranking"]
+    expect replies[1].contains(`"saving_cents":0,"loads":[{"name":"dishwasher","moved":0,"kept":1,`)
+    expect replies[2].starts_with(
+      `{"reply":"outcome","id":5,"plan":"night","unshifted_cents":60,"annual_cents":20,`
+        + `"saving_cents":40,"loads":[{"name":"dishwasher","moved":1,"kept":0,"not_found":364,`
+        + `"moved_wh":2000,"moved_to":[{"start":"00:00","runs":1}]}],"bills":[`
+    )
+    expect replies[3].contains(`"import_wh":2000,"export_wh":0,"missing_half_hours":17516,`)
+    expect replies[3].ends_with(
+      `[{"rank":1,"plan":"night","annual_cents":20,"monthly_cents":[0,20,0,0,0,0,0,0,0,0,0,0]},`
+        + `{"rank":2,"plan":"flat","annual_cents":50,"monthly_cents":[50,0,0,0,0,0,0,0,0,0,0,0]}]}`
+    )
+
+    // The trial has left the readings as they were.
+    expect send("a", [compare_call(4, [night])])[13].contains(`"annual_cents":60,`)
+  })
+}
+
+test "a trial of many plans reports each once, in order" with scenarios {
+  with_server(() => {
+    names = List.filled_by(17, n => "plan {n}")
+    replies =
+      send("a", [begin, finish, shift_call(5, names.map(name => flat.replace("flat", name)))])
+    expect field(replies[3..], "plan") == names + ["-"]
+    expect json.parse(replies[20]).at("plans").items().map(plan => plan.at("plan").text()) == names
+  })
+}

@@ -5,6 +5,10 @@ import ./hours { Hours }
 import ./plan { Band, Plan, Rate, band_index, tier_wh }
 import ./readings { Reading }
 
+pub fn price_year(plan: Plan, dates: Calendar, usage: [Reading?]) -> List<Bill> {
+  dates.months.map(month => price_month(plan, dates, usage, month))
+}
+
 // `so_far` begins with the year's first period, and has to reach the month's end.
 pub fn price_month(plan: Plan, dates: Calendar, so_far: [Reading?], month: Month) -> Bill {
   periods = dates.periods[month.span.start..month.span.end]

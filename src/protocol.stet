@@ -4,6 +4,8 @@ import json { Json }
 import time
 import ./bill { Bill }
 import ./calendar { Calendar, Span }
+import ./loads { Load }
+import ./outcome { Outcome }
 import ./plan { Plan }
 import ./ranking { Cost, Placing }
 import ./readings { MeterWh, Reading }
@@ -14,7 +16,14 @@ pub type CallId = Int
 
 // ## Requests
 
-pub type Request = begin(Begin) | readings(Batch) | finish | compare(Compare) | cancel(Cancel)
+pub type Request =
+  | begin(Begin)
+  | readings(Batch)
+  | finish
+  | compare(Compare)
+  | shift(Shift)
+  | cancel(Cancel)
+
 pub Request is Json { tag = :member("call") }
 
 pub data Begin { first_month: time.YearMonth, time_zone: Text }
@@ -42,7 +51,10 @@ pub type Plans = List<Plan>
   where it.size >= 1 and Set.of(it.map(plan => plan.name)).size == it.size,
     "must have at least one plan, each with its own name"
 
+pub type Loads = List<Load> where 1 <= it.size <= 16
+
 pub data Compare { plans: Plans }
+pub data Shift { plans: Plans, loads: Loads }
 pub data Cancel { target: CallId }
 
 data Header is Json { id: CallId }
@@ -68,6 +80,7 @@ pub type Reply =
   | finished(Coverage)
   | opened
   | month(MonthReport)
+  | outcome(Outcome)
   | ranking(Ranking)
   | ok
   | error(Refusal)

@@ -3,12 +3,14 @@ import ./calendar { Calendar }
 import ./comparison { Comparison }
 import ./protocol { CallId, Coverage, Progress, Reply, Request, Stretch }
 import ./refusal { Refusal }
+import ./trial { Trial }
 import ./upload { Year }
 
 // Every call has a plan, so this limits the number of open calls too.
 const max_open_plans = 1000
 
-type OpenCall { id: CallId, work: Comparison }
+type Work = comparison(Comparison) | trial(Trial)
+type OpenCall { id: CallId, work: Work }
 
 pub type Session {
   year: Year? = none,
@@ -33,7 +35,8 @@ fn Session.run(edit self, id: CallId, request: Request) -> Text {
     :begin(begin) => protocol.encode(id, :begun(@begin(begin)))
     :readings(batch) => protocol.encode(id, :accepted(@add_readings(batch)))
     :finish => protocol.encode(id, :finished(@finish()))
-    :compare(compare) => @open(OpenCall { id, work: Comparison(compare.plans) })
+    :compare(compare) => @open(id, :comparison(Comparison(compare.plans)))
+    :shift(shift) => @open(id, :trial(Trial(shift.plans, shift.loads)))
     :cancel(cancel) => @cancel(cancel.target) + protocol.encode(id, :ok)
   }
 }
@@ -60,14 +63,13 @@ fn Session.finish(edit self) -> Coverage {
   Coverage(year, year.calendar.span())
 }
 
-fn Session.open(edit self, take call: OpenCall) -> Text {
+fn Session.open(edit self, id: CallId, take work: Work) -> Text {
   if @year is none { fail not_begun() }
-  if @calls.sum(open => open.work.plans.size) + call.work.plans.size > max_open_plans {
+  if @calls.sum(call => call.work.plan_count()) + work.plan_count() > max_open_plans {
     fail Refusal(:too_many_plans, "open calls may have at most {max_open_plans} plans in all")
   }
 
-  id = call.id
-  @calls.push(call)
+  @calls.push(OpenCall { id, work })
   protocol.encode(id, :opened)
 }
 
@@ -82,6 +84,27 @@ fn not_begun() -> Refusal { Refusal(:not_begun, "begin a year first") }
 
 // ## Open calls
 
+fn Work.plan_count(self) -> Size {
+  match self {
+    :comparison(comparison) => comparison.plans.size
+    :trial(trial) => trial.plans.size
+  }
+}
+
+fn Work.is_ready(self, year: Year) -> Bool {
+  match self {
+    :comparison(comparison) => comparison.is_ready(year)
+    :trial(_) => year.is_finished()
+  }
+}
+
+fn Work.step(edit self, year: Year) -> List<Reply> {
+  match edit self {
+    :comparison(comparison) => [comparison.step(year)]
+    :trial(trial) => trial.step(year)
+  }
+}
+
 pub fn Session.has_ready_call(self) -> Bool {
   @year is some(year) and @calls.any(call => call.work.is_ready(year))
 }
@@ -91,10 +114,10 @@ pub fn Session.has_ready_call(self) -> Bool {
 pub fn Session.take_turn(edit self) -> Text? {
   year = try @year
   var call = @calls.remove(try @calls.find_where(open => open.work.is_ready(year)))
-  reply = call.work.step(year)
-  id = call.id
-  if reply is not :ranking(_) { @calls.push(call) }
-  protocol.encode(id, reply)
+  replies = call.work.step(year)
+  output = replies.map(reply => protocol.encode(call.id, reply)).join("")
+  if not replies.any(reply => reply is :ranking(_)) { @calls.push(call) }
+  output
 }
 
 // Ends the calls that are waiting for readings, once no more can arrive.
