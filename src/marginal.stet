@@ -47,8 +47,11 @@ fn rates(dates: Calendar, bands: [Band], base_rate: Rate) -> List<Int> {
   })
 }
 
-// What the run would add to the year's bills. It may cross from one month into the next.
-pub fn Draft.cost(self, profile: Profile, move: Move) -> Int {
+// What the run would add to the year's bills. It may cross from one month into the next. A rise
+// in a peak charge is divided among `peak_sharers` runs.
+pub fn Draft.cost(self, profile: Profile, move: Move, peak_sharers: Int = 1) -> Int {
+  require peak_sharers >= 1
+
   var cost = 0
   for month in @months {
     span = month.span.overlap(move.to, profile.size) else continue
@@ -64,7 +67,8 @@ pub fn Draft.cost(self, profile: Profile, move: Move) -> Int {
     other_wh = month.import_wh - month.usual_wh(profile, move)
     cost += tier_cost(@plan.tiers, other_wh + added_wh) - tier_cost(@plan.tiers, other_wh)
     for index, charge in @plan.peak_charges {
-      cost += (peak_wh[index] - month.peak_wh[index]) * periods_per_hour * charge.cents_per_kw.units
+      added_watts = (peak_wh[index] - month.peak_wh[index]) * periods_per_hour
+      cost += added_watts * charge.cents_per_kw.units / peak_sharers
     }
   }
 

@@ -42,17 +42,19 @@ pub fn Outcome.new(plan: Plan, year: Year, loads: [Load]) -> Outcome {
   claim result.annual_cents == result.bills.sum(bill => bill.total_cents)
   claim 0 <= result.saving_cents == result.unshifted_cents - result.annual_cents
 
-  usual_bills = pricing.price_year(plan, year.calendar, year.readings)
-  unshifted_cents = usual_bills.sum(bill => bill.total_cents)
+  var bills = pricing.price_year(plan, year.calendar, year.readings)
+  unshifted_cents = bills.sum(bill => bill.total_cents)
 
-  var moves = scheduling.schedule(plan, year, loads)
-  shifted = shifting.apply(year.readings, year.calendar.periods, loads, moves)
-  var bills = pricing.price_year(plan, year.calendar, shifted)
-
-  // Runs are placed one at a time and before any rounding, so together they may save nothing.
-  if bills.sum(bill => bill.total_cents) >= unshifted_cents {
-    bills = usual_bills
-    for edit move in moves { move.to = move.from }
+  // A schedule is made one run at a time and before any rounding, so it may save nothing.
+  proposals = scheduling.proposals(plan, year, loads)
+  var moves = proposals[0].map(move => Move { ..move, to: move.from })
+  for proposal in proposals {
+    shifted = shifting.apply(year.readings, year.calendar.periods, loads, proposal)
+    new_bills = pricing.price_year(plan, year.calendar, shifted)
+    if new_bills.sum(bill => bill.total_cents) < bills.sum(bill => bill.total_cents) {
+      bills = new_bills
+      moves = proposal
+    }
   }
 
   annual_cents = bills.sum(bill => bill.total_cents)

@@ -1,4 +1,4 @@
-import ./samples { load_with, plan_with, sparse_year }
+import ./samples { daily_year, load_with, plan_with, reading, sparse_year }
 
 test "nothing is moved if the moves together would cost more" {
   // The first load saves a cent by moving to 19:00, where the second is stuck, and doubles the
@@ -13,11 +13,22 @@ test "nothing is moved if the moves together would cost more" {
       `"profile_wh":[1000],"allowed":[{"from":"19:00"}],"usual_start":"` + start + `"`
     )
   )
-  expect scheduling.schedule(plan, year, loads).any(move => move.to != move.from)
+  expect scheduling.proposals(plan, year, loads)[0].any(move => move.to != move.from)
 
   outcome = Outcome(plan, year, loads)
   expect (outcome.annual_cents, outcome.saving_cents) == (2059, 0)
   for load in outcome.loads {
     expect (load.moved, load.kept, load.not_found) == (0, 1, 364)
   }
+}
+
+test "a higher peak is accepted if a month of cheap nights pays for it" {
+  year = daily_year(_ => reading(1000))
+  load = load_with(`"profile_wh":[500],"usual_start":"08:00","allowed":[{}]`)
+  plan = `"cents_per_kwh":30,"peak_charges":[{"name":"peak","cents_per_kw":100}],`
+    + `"bands":[{"name":"night","hours":{"to":"05:00"},"cents_per_kwh":10}]`
+
+  // Each run saves 10 cents, and each month's peak goes up by 1 kW.
+  expect Outcome(plan_with(plan), year, [load]).saving_cents == 365 * 10 - 12 * 100
+  expect Outcome(plan_with(plan.replace("100", "400")), year, [load]).loads[0].moved == 0
 }
