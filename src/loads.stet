@@ -26,6 +26,10 @@ pub fn Load.is_allowed_in(self, period: Period) -> Bool {
 
 // Whether a run that starts here would be within the allowed hours, and the year, until it ends.
 pub fn Load.may_start(self, periods: [Period], start: Size) -> Bool {
+  claim result == every at in start..start + @profile_wh.size {
+    at < periods.size and any hours in @allowed { hours.covers(periods[at]) }
+  }
+
   end = start + @profile_wh.size
   end <= periods.size and periods[start..end].all(period => @is_allowed_in(period))
 }

@@ -2,15 +2,24 @@
 import ./bill { Bill, Kind, Part }
 import ./calendar { Calendar, Month, Period, periods_per_hour }
 import ./hours { Hours }
-import ./plan { Band, Plan, Rate, band_index, tier_wh }
+import ./plan { Band, PeakCharge, Plan, Rate, Tiers, band_index, tier_wh }
 import ./readings { Reading }
 
 pub fn price_year(plan: Plan, dates: Calendar, usage: [Reading?]) -> List<Bill> {
   dates.months.map(month => price_month(plan, dates, usage, month))
 }
 
+spec fn billed_wh(parts: [Part], kind: Kind) -> Int {
+  parts.sum(part => if part.kind == kind { part.quantity } else { 0 })
+}
+
 // `so_far` begins with the year's first period, and has to reach the month's end.
 pub fn price_month(plan: Plan, dates: Calendar, so_far: [Reading?], month: Month) -> Bill {
+  // **Same readings.** Whatever the plan, its bill is for just the energy that the meter read.
+  spec metered = so_far[month.span.start..month.span.end]
+  claim billed_wh(result.parts, :energy) == metered.sum(reading => reading?.import_wh else 0)
+  claim billed_wh(result.parts, :export) == metered.sum(reading => reading?.export_wh else 0)
+
   periods = dates.periods[month.span.start..month.span.end]
   usage = so_far[month.span.start..month.span.end]
   imports = usage.map(reading => reading?.import_wh else 0)
@@ -19,19 +28,35 @@ pub fn price_month(plan: Plan, dates: Calendar, so_far: [Reading?], month: Month
   days = days_with_readings(periods, usage)
   var parts: List<Part> = [Part(:standing, none, days, plan.cents_per_day)]
   parts += band_parts(:energy, plan.bands, plan.cents_per_kwh, periods, imports)
-  month_wh = imports.sum()
-  for index, tier in plan.tiers {
-    wh = tier_wh(plan.tiers, index, month_wh)
-    parts.push(Part(:tier, tier.name, wh, tier.extra_cents_per_kwh))
-  }
-
-  for charge in plan.peak_charges {
-    watts = peak_wh(charge.hours, periods, usage) * periods_per_hour
-    parts.push(Part(:peak, charge.name, watts, charge.cents_per_kw))
-  }
-
+  parts += tier_parts(plan.tiers, imports.sum())
+  parts += peak_parts(plan.peak_charges, periods, usage)
   parts += band_parts(:export, plan.export_bands, plan.export_cents_per_kwh, periods, exports)
-  Bill(plan.name, month.name, parts.filter(part => part.quantity != 0))
+  prove billed_wh(parts, :energy) == imports.sum() and billed_wh(parts, :export) == exports.sum()
+  Bill(plan.name, month.name, without_empty_parts(parts))
+}
+
+fn without_empty_parts(parts: [Part]) -> List<Part> {
+  claim every kind: Kind { billed_wh(result, kind) == billed_wh(parts, kind) }
+
+  parts.filter(part => part.quantity != 0)
+}
+
+fn tier_parts(tiers: Tiers, month_wh: Int) -> List<Part> {
+  claim billed_wh(result, :energy) == 0 and billed_wh(result, :export) == 0
+
+  List.filled_by(tiers.size, index => {
+    tier = tiers[index]
+    Part(:tier, tier.name, tier_wh(tiers, index, month_wh), tier.extra_cents_per_kwh)
+  })
+}
+
+fn peak_parts(charges: [PeakCharge], periods: [Period], usage: [Reading?]) -> List<Part> {
+  claim billed_wh(result, :energy) == 0 and billed_wh(result, :export) == 0
+
+  charges.map(charge => {
+    watts = peak_wh(charge.hours, periods, usage) * periods_per_hour
+    Part(:peak, charge.name, watts, charge.cents_per_kw)
+  })
 }
 
 fn days_with_readings(periods: [Period], usage: [Reading?]) -> Int {
@@ -64,7 +89,9 @@ fn band_parts(
   energy_wh: [Int],
 ) -> List<Part> {
   // Every watt-hour is priced once, however the bands overlap.
-  claim result.sum(part => part.quantity) == energy_wh.sum()
+  claim every other: Kind {
+    billed_wh(result, other) == if other == kind { energy_wh.sum() } else { 0 }
+  }
 
   var band_wh = List.filled(bands.size, 0), base_wh = 0
   for at, wh in energy_wh {
@@ -75,7 +102,9 @@ fn band_parts(
 
   var parts = List<Part>()
   for index, wh in band_wh {
-    invariant parts.sum(part => part.quantity) == band_wh[..index].sum()
+    invariant every other: Kind {
+      billed_wh(parts, other) == if other == kind { band_wh[..index].sum() } else { 0 }
+    }
 
     parts.push(Part(kind, bands[index].name, wh, bands[index].cents_per_kwh))
   }
