@@ -16,3 +16,17 @@ SPEC.md is a short brief. Each of these was decided without the owner.
 5. Moving an appliance neither makes nor loses a watt-hour.
 6. An appliance that's moved runs wholly within the hours that I allow.
 7. I'm never advised to move appliances for a year that costs me more.
+
+## Other rules that a user would notice
+- Each part of a bill is rounded once a month to the nearest cent, with halves going away from zero. A part whose quantity is zero is left out.
+- A bill may be negative. Credit isn't capped or carried over, and imports and exports aren't netted. Rates are taken to include any tax.
+- A half hour goes by its own date, so Friday from 22:00 to 07:00 is Friday's early morning and late evening, and none of Saturday.
+- Plans that cost the same share a rank, and stay in the order given. Plans in one call need different names.
+- A run is found only if every half hour of it has a reading whose imports cover its draw, after earlier loads have taken theirs. So a run that's already on solar power isn't moved.
+- A run is never moved into a missing period, out of the year, or on top of another run of the same appliance. Different appliances may run together, and a run may move into another month.
+- Of equally cheap times, a run takes the nearest to its usual one, and then the earlier.
+- If a clock change skips an appliance's usual start, it starts at that day's next half hour. If one repeats it, it starts the first time.
+- A year whose clocks change by something other than whole half hours is refused.
+- `id_in_use` refuses only the new request. The open call with that id goes on.
+- An app that closes its sending side still gets every reply that its readings allow.
+- A connection may be silent for an hour, and a line has two minutes to arrive. At a shutdown, calls that have their readings get up to ten seconds to finish.

@@ -1,3 +1,84 @@
 # One Year Many Tariffs
 
-A TCP server that prices a year of a household's half-hourly electricity readings under many plans.
+A TCP server that prices a year of a household's half-hourly electricity readings under many plans at once. It streams each month's bills while the upload is still arriving, ranks the plans by annual cost, and tries moving appliances to cheaper hours.
+
+    stet build
+    tmp/main --listen 127.0.0.1:9000
+
+It saves nothing, and has no sign-in or TLS, so run it on a network that you trust.
+
+## Try it
+In bash, with the server running:
+
+```bash
+plans='[{"name":"flat","cents_per_kwh":25},{"name":"night","cents_per_kwh":30,"bands":[{"name":"cheap","hours":{"from":"00:00","to":"05:00"},"cents_per_kwh":10}]}]'
+exec 3<>/dev/tcp/127.0.0.1/9000
+cat >&3 <<END
+{"id":1,"call":"begin","first_month":"2026-01","time_zone":"Europe/London"}
+{"id":2,"call":"compare","plans":$plans}
+{"id":3,"call":"readings","from":"2026-01-31T23:00:00Z","import_wh":[1500,500,0,0]}
+{"id":4,"call":"finish"}
+{"id":5,"call":"shift","plans":$plans,"loads":[{"name":"dishwasher","profile_wh":[1500,500],"usual_start":"23:00","allowed":[{"from":"22:00","to":"07:00"}]}]}
+END
+grep -m2 ranking <&3
+```
+
+The first ranking has `flat` at 50 cents and `night` at 60. In the second, the dishwasher has moved to midnight, and `night` wins at 20.
+
+## The protocol
+Each request and reply is one line of JSON. A connection has one year, which no other can see. A request has an integer `id` and a `call`, and each of its replies has that `id` and a `reply`. Many calls can be open at once, and their replies are interleaved.
+
+| Call | Fields | Replies |
+|-|-|-|
+| `begin` | `first_month`, and an IANA `time_zone` | `begun`, with the year's `from`, `to` and `half_hours` |
+| `readings` | `from` (RFC 3339), `import_wh`, and optionally `export_wh` | `accepted`, with the `next` half hour and the number of `finished_months` |
+| `finish` | | `finished`, with the year's coverage |
+| `compare` | `plans` | `opened`, a `month` as each is finished, and a `ranking` |
+| `shift` | `plans`, `loads` | `opened`, and once the year is finished, an `outcome` for each plan and a `ranking` |
+| `cancel` | `target`, an open call's id | `ok`, after that call's error `canceled` |
+
+**Readings** are whole watt-hours for consecutive half hours, and batches come in order of time. A half hour is missing if it's skipped, or is `null` in either list. A month is finished when the upload reaches its end. `finish` leaves the rest of the year missing, and isn't needed after the last half hour.
+
+**A plan** needs only `name` and `cents_per_kwh`. Rates may have four decimal places, and all but a peak charge's may be negative. This one has every field (send it on one line):
+
+```json
+{"name": "everything", "cents_per_day": 45.5, "cents_per_kwh": 30,
+ "bands": [{"name": "night", "hours": {"from": "23:00", "to": "07:00"}, "cents_per_kwh": 12.25}],
+ "tiers": [{"name": "heavy use", "above_kwh": 300, "extra_cents_per_kwh": 5}],
+ "peak_charges": [{"name": "winter", "hours": {"months": [12, 1, 2]}, "cents_per_kw": 400}],
+ "export_cents_per_kwh": 8,
+ "export_bands": [{"name": "weekend", "hours": {"days": ["sat", "sun"]}, "cents_per_kwh": 3}]}
+```
+
+- A half hour is priced by the first band that covers it, or else at the plan's own rate. Exports are credited in the same way.
+- A tier covers the month's imports from its threshold up to the next tier's, and its rate is on top of the band's.
+- A peak charge is on the month's highest half hour of imports within its hours, where 1 kWh counts as 2 kW.
+- Hours are on the household's clock, in whole half hours, from `from` up to `to`, and may run through midnight. A field that's left out doesn't narrow them, so `{}` is always.
+
+**A load** has a `name`, a `profile_wh` with what it draws in each half hour of a run, a `usual_start`, and a list of `allowed` hours. It runs daily, unless it has `days` or `months`. Under each plan, each run is moved whole to the cheapest allowed time within 12 hours of its usual one, or else stays. There it uses solar power that would have been exported before it imports any. Runs are placed one at a time, so where they affect each other, as through a peak charge, a cheaper schedule may exist.
+
+| Reply | Holds |
+|-|-|
+| `month` | `month`, the coverage of its `readings`, and `bills`, with one for each plan |
+| `outcome` | `plan`, `unshifted_cents`, `annual_cents`, `saving_cents`, twelve `bills`, and `loads`. Each load counts its runs as `moved`, `kept` or `not_found` in the readings, and gives `moved_wh` and the new start times in `moved_to` |
+| `ranking` | The coverage of the uploaded `readings`, and `plans`, each with `rank`, `plan`, `annual_cents` and `monthly_cents` |
+| `error` | A `code` and a `message`. With no `id`, it ends the connection |
+
+Coverage is `import_wh`, `export_wh`, `missing_half_hours` and a list of the `missing` stretches. A bill has a `plan`, a `month`, `parts` and `total_cents`. A part has a `kind`, a `quantity`, a `rate`, whole `cents`, and the `name` of its band, tier or charge. The quantity is in days for `standing`, watts for `peak`, and watt-hours for `energy`, `tier` and `export`.
+
+A request is refused, and changes nothing, with `invalid` (which covers unknown fields), `not_begun`, `already_begun`, `out_of_order`, `id_in_use`, `too_many_plans` or `no_such_call`. An open call ends early with `canceled` or `unfinished_upload`. A connection ends with `malformed`, `too_long`, `idle`, `full` or `shutting_down`.
+
+**Limits.** A line has up to 1 MiB, and a connection's open calls up to 1,000 plans in all. A plan has up to 100 bands of each kind, 20 tiers and 12 peak charges. A trial has up to 16 loads, each up to a day long and with up to 16 sets of allowed hours. A half hour has up to 1,000,000 Wh, and a rate is within 100,000 cents of zero.
+
+## What's proved
+- Once the upload has passed a half hour, its reading never changes. Under any plan, a bill's energy and export parts are for exactly the watt-hours in the readings that it's given.
+- The list of gaps covers every half hour that has no reading, and no other.
+- A bill's total is the sum of its parts, and an annual cost is the sum of its monthly totals.
+- A ranking lists each cost that it's given once, cheapest first, and rank 1 goes to just the cheapest.
+- Moving appliances leaves the year's imports less its exports the same to the watt-hour, and the same half hours missing.
+- Every half hour of a moved run is within that appliance's allowed hours, and use never rises at a time when no appliance is allowed.
+- An outcome's annual cost is never above that of the same plan with nothing moved. That holds because each schedule is priced, and dropped unless it's cheaper.
+
+The proofs are about calls that return, and don't rule out a panic, which would end that one connection. That no reading goes below zero is checked at run time.
+
+The rest is only tested. That includes the calendar and clock changes, the amount of each charge (against an independent model in test/reference.py), the choice of times, the counts of moved runs, that each call passes the right readings and bills to the proved code, and reading and writing the protocol.
