@@ -140,11 +140,11 @@ def check_year():
     annual = check_ranking(replies[-1], [bill for month in months for bill in month["bills"]], rows)
 
     loads = [
-        {"name": start, "profile_wh": [700, 0, 333], "usual_start": start, "allowed": [random_hours()]}
-        for start in ["02:00", "12:00", "23:30"]
+        {"name": at, "profile_wh": [700, 0, 333], "usual_start": at, "allowed": [random_hours()]}
+        for at in ["02:00", "12:00", "23:30"]
     ]
     client.send(2, "shift", plans=plans, loads=loads)
-    _, *outcomes, ranking = client.until("ranking")
+    _, *outcomes, ranking = [reply for reply in client.until("ranking") if reply["id"] == 2]
     assert len(outcomes) == len(plans) and any(outcome["saving_cents"] for outcome in outcomes)
     for outcome in outcomes:
         parts = [part for bill in outcome["bills"] for part in bill["parts"]]
