@@ -25,6 +25,7 @@ SPEC.md is a short brief. Each of these was decided without the owner.
 - A run is found only if every half hour of it has a reading whose imports cover its draw, after earlier loads have taken theirs. So a run that's already on solar power isn't moved.
 - A run is never moved into a missing period, out of the year, or on top of another run of the same appliance. Different appliances may run together, and a run may move into another month.
 - Of equally cheap times, a run takes the nearest to its usual one, and then the earlier.
+- `moved_to` lists the commonest start first, and then the earlier on the clock.
 - If a clock change skips an appliance's usual start, it starts at that day's next half hour. If one repeats it, it starts the first time.
 - A year whose clocks change by something other than whole half hours is refused.
 - `id_in_use` refuses only the new request. The open call with that id goes on.

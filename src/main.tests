@@ -287,3 +287,27 @@ test "a trial of many plans reports each once, in order" with scenarios {
     expect json.parse(replies[20]).at("plans").items().map(plan => plan.at("plan").text()) == names
   })
 }
+
+test "advice counts each load's own runs, and gives their new times, commonest first"
+    with scenarios {
+  with_server(() => {
+    plan = `{"name":"odd","cents_per_kwh":30,"bands":[`
+      + `{"name":"a","hours":{"from":"23:30","days":["thu","fri"]},"cents_per_kwh":10},`
+      + `{"name":"b","hours":{"from":"21:00","to":"21:30","days":["sat"]},"cents_per_kwh":10},`
+      + `{"name":"c","hours":{"from":"09:30","to":"10:00","days":["sun"]},"cents_per_kwh":10}]}`
+    loads = `{"name":"dishes","profile_wh":[700],"usual_start":"19:00","allowed":[{}]},`
+      + `{"name":"dryer","profile_wh":[300],"usual_start":"19:00","days":["fri","sat"],`
+      + `"allowed":[{"to":"22:00"}]}`
+    shift = `{"id":5,"call":"shift","plans":[` + plan + `],"loads":[` + loads + `]}`
+
+    // The readings go from Thursday to Tuesday.
+    upload = readings_call("2026-01-01T00:00:00Z", "{List.filled(6 * 48, 1000)}")
+    expect send("a", [begin, upload, finish, shift])[4].contains(
+      `"saving_cents":62,"loads":[`
+        + `{"name":"dishes","moved":4,"kept":2,"not_found":359,"moved_wh":2800,"moved_to":[`
+        + `{"start":"23:30","runs":2},{"start":"09:30","runs":1},{"start":"21:00","runs":1}]},`
+        + `{"name":"dryer","moved":1,"kept":1,"not_found":102,"moved_wh":300,"moved_to":[`
+        + `{"start":"21:00","runs":1}]}],`
+    )
+  })
+}

@@ -77,3 +77,28 @@ test "an appliance doesn't start until its last run has ended" {
     + `"hours":{"from":"07:00","to":"08:30","days":["fri"]}}]`
   expect starts(plan, evenings(), [dishwasher()])[..2] == ["2026-01-02T07:00", "2026-01-02T08:00"]
 }
+
+test "of equally cheap times a run takes the nearest, and then the earlier" {
+  (allowed, expected) = each(
+    (`{"from":"17:00","to":"18:00"},{"from":"21:00","to":"22:00"}`, "17:00"),
+    (`{"from":"21:00","to":"22:00"},{"from":"17:00","to":"18:00"}`, "17:00"),
+    (`{"from":"16:30","to":"17:30"},{"from":"21:00","to":"22:00"}`, "21:00"),
+  )
+  plan = `"cents_per_kwh":10,`
+    + `"bands":[{"name":"dear","hours":{"from":"19:00","to":"20:00"},"cents_per_kwh":30}]`
+  times = starts(plan, evenings(), [dishwasher(allowed)])
+  expect times.size == 365 and times.all(start => start.ends_with(expected))
+}
+
+test "a run moves by 12 hours at most, either way" {
+  plan = `"cents_per_kwh":30,`
+    + `"bands":[{"name":"free","hours":{"from":"06:00","to":"09:00"},"cents_per_kwh":0}]`
+  for (allowed, expected) in [
+    (`{"from":"07:00","to":"08:00","days":["thu"]}`, "2026-01-01T07:00"),
+    (`{"from":"06:30","to":"07:30","days":["thu"]}`, "2026-01-01T19:00"),
+    (`{"from":"07:00","to":"08:00","days":["fri"]}`, "2026-01-02T07:00"),
+    (`{"from":"07:30","to":"08:30","days":["fri"]}`, "2026-01-01T19:00"),
+  ] {
+    expect starts(plan, evenings(), [dishwasher(allowed)])[0] == expected
+  }
+}
