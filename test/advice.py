@@ -1,0 +1,92 @@
+#!/usr/bin/env python3
+"""Checks the times, counts and bills of random trials against a plain model of the scheduling."""
+import random
+
+from client import Client, server
+from model import DAYS, MONTHS, TIMES, check_bill, rows_in
+from samples import random_hours, random_plan, upload_random_year
+from schedule_model import advise, annual_cents, as_rows, expected_report
+
+ALWAYS = {"from": "00:00", "to": "24:00", "days": DAYS, "months": list(range(1, 13))}
+
+
+def dear_at_noon(name, noon_rate, rate, peak_charges=()):
+    noon = {"name": "noon", "hours": {**ALWAYS, "from": "11:00", "to": "14:00"}}
+    return {
+        "name": name,
+        "cents_per_day": 0,
+        "cents_per_kwh": rate,
+        "bands": [{**noon, "cents_per_kwh": noon_rate}],
+        "tiers": [],
+        "peak_charges": peak_charges,
+        "export_cents_per_kwh": rate,
+        "export_bands": [],
+    }
+
+
+# Random plans seldom reach these cases.
+CHOSEN_PLANS = [
+    dear_at_noon("equally cheap on either side", 40, 10),
+    dear_at_noon("too little gain to change a bill", 0.0001, 0),
+    dear_at_noon(
+        "a peak that only a month of runs pays for",
+        40,
+        10,
+        [{"name": "peak", "hours": {**ALWAYS, "from": "14:00", "to": "11:00"}, "cents_per_kw": 100}],
+    ),
+]
+
+
+def load(usual_start, profile_wh, allowed, days=DAYS, months=ALWAYS["months"]):
+    return {
+        "name": usual_start,
+        "usual_start": usual_start,
+        "profile_wh": profile_wh,
+        "allowed": allowed,
+        "days": days,
+        "months": months,
+    }
+
+
+def random_loads():
+    return [
+        load("12:00", [400, 300], [ALWAYS]),
+        load("02:30", [700, 0, 333], [random_hours(), random_hours()]),  # The clocks change here.
+        load("23:30", [random.randint(1, 900), 200], [random_hours()], days=random.sample(DAYS, 4)),
+        load("11:30", [900, 900], [random_hours()]),  # It competes with the first for energy.
+        load("16:00", [20] * 30, [ALWAYS], months=[random.randint(1, 12)]),  # Its runs can collide.
+    ]
+
+
+def check_trial():
+    """Returns the names of the schedules that won."""
+    client = Client("2023-07", "Australia/Adelaide")
+    uploaded = {row[0]: row[1:] for row in upload_random_year(client)}
+    readings = [uploaded.get(time) for time in TIMES]
+    plans, loads = CHOSEN_PLANS + [random_plan(f"plan {n}") for n in range(4)], random_loads()
+    client.send(0, "finish")
+    client.send(1, "shift", plans=plans, loads=loads)
+    outcomes = [reply for reply in client.until("ranking") if reply["reply"] == "outcome"]
+
+    winners = set()
+    for plan, outcome in zip(plans, outcomes, strict=True):
+        winner, placed, shifted = advise(plan, readings, loads)
+        winners.add(winner)
+        reports = [expected_report(index, load, placed) for index, load in enumerate(loads)]
+        assert (outcome["plan"], outcome["loads"]) == (plan["name"], reports), (outcome, reports)
+
+        rows = as_rows(shifted)
+        for month, bill in zip(MONTHS, outcome["bills"], strict=True):
+            check_bill(bill, plan, month, rows_in(month, rows))
+        before, after = annual_cents(plan, readings), annual_cents(plan, shifted)
+        totals = [outcome[name] for name in ["unshifted_cents", "annual_cents", "saving_cents"]]
+        assert totals == [before, after, before - after], (plan, totals)
+    return winners
+
+
+with server():
+    winners = set()
+    for seed in range(2):
+        random.seed(seed)
+        winners |= check_trial()
+    assert winners == {"unmoved", "own peaks", "shared peaks"}, winners

@@ -1,0 +1,171 @@
+"""A plain model of where a trial puts each run, from README.md and NOTES.md.
+
+Readings are a list with an (import, export) pair for each half hour of the model's year, or None.
+"""
+from collections import Counter, namedtuple
+from decimal import Decimal
+
+from model import DAYS, MONTHS, TIMES, covers, expected_parts, rows_in
+
+REACH = 24  # half hours
+
+# `before` and `after` are where the appliance's neighboring usual runs end and start.
+Run = namedtuple("Run", "load profile start before after left_in_month")
+
+
+def clock(at):
+    return f"{TIMES[at]:%H:%M}"
+
+
+def usual_starts(load):
+    by_date = {}
+    for at, time in enumerate(TIMES):
+        is_its_day = DAYS[time.weekday()] in load["days"] and time.month in load["months"]
+        if is_its_day and clock(at) >= load["usual_start"]:
+            by_date.setdefault(time.date(), at)
+    return list(by_date.values())
+
+
+def find_runs(readings, loads):
+    """Returns the runs that the readings show, and the readings without them."""
+    rest, runs = list(readings), []
+    for index, load in enumerate(loads):
+        profile, starts = load["profile_wh"], usual_starts(load)
+        for n, start in enumerate(starts):
+            draws = list(enumerate(profile, start))
+            if all(at < len(rest) and rest[at] and rest[at][0] >= wh for at, wh in draws):
+                for at, wh in draws:
+                    rest[at] = (rest[at][0] - wh, rest[at][1])
+                before = starts[n - 1] + len(profile) if n else 0
+                after = (starts + [len(TIMES)])[n + 1]
+                left = sum(TIMES[later].month == TIMES[start].month for later in starts[n:])
+                runs.append(Run(index, profile, start, before, after, left))
+    return runs, rest
+
+
+def with_run(readings, run, to):
+    """Returns the half hours that a run changes. What it imported there before, it still does."""
+    usual, changed = dict(enumerate(run.profile, run.start)), {}
+    for at, wh in enumerate(run.profile, to):
+        imported, exported = readings[at]
+        solar = min(max(wh - usual.get(at, 0), 0), exported)
+        changed[at] = (imported + wh - solar, exported - solar)
+    return changed
+
+
+def exact(rate):
+    return int(Decimal(str(rate)) * 10_000)
+
+
+def rate_at_each_time(bands, base):
+    return [
+        exact(next((band["cents_per_kwh"] for band in bands if covers(band["hours"], time)), base))
+        for time in TIMES
+    ]
+
+
+def tier_cost(tiers, wh):
+    cost = 0
+    for tier in reversed(tiers):
+        in_tier = max(wh - tier["above_kwh"] * 1000, 0)
+        cost, wh = cost + in_tier * exact(tier["extra_cents_per_kwh"]), wh - in_tier
+    return cost
+
+
+def schedule(plan, readings, loads, shares_peaks):
+    """Returns each run with its new start, and the readings that result."""
+    runs, usage = find_runs(readings, loads)
+    buy = rate_at_each_time(plan["bands"], plan["cents_per_kwh"])
+    sell = rate_at_each_time(plan["export_bands"], plan["export_cents_per_kwh"])
+    allowed = [
+        [
+            reading is not None and any(covers(hours, time) for hours in load["allowed"])
+            for time, reading in zip(TIMES, readings)
+        ]
+        for load in loads
+    ]
+    charges = plan["peak_charges"]
+    charges_at = [[n for n, c in enumerate(charges) if covers(c["hours"], time)] for time in TIMES]
+
+    def peaks_of(changed):
+        found = Counter()
+        for at, (imported, _) in changed.items():
+            for n in charges_at[at]:
+                found[TIMES[at].month, n] = max(found[TIMES[at].month, n], imported)
+        return found
+
+    # Tiers count the runs that are still to be placed, where they usually are. Peaks don't.
+    peaks = peaks_of({at: reading for at, reading in enumerate(usage) if reading})
+    month_wh = Counter()
+    for time, reading in zip(TIMES, readings):
+        month_wh[time.month] += reading[0] if reading else 0
+
+    def cost(run, to):
+        """What the run adds to the bills before rounding, times the runs that share a peak."""
+        changed, added_wh, total = with_run(usage, run, to), Counter(), 0
+        for at, (imported, exported) in changed.items():
+            total += (imported - usage[at][0]) * buy[at] - (exported - usage[at][1]) * sell[at]
+            added_wh[TIMES[at].month] += imported - usage[at][0]
+        for month, wh in added_wh.items():
+            total += tier_cost(plan["tiers"], month_wh[month] + wh)
+            total -= tier_cost(plan["tiers"], month_wh[month])
+        total *= run.left_in_month if shares_peaks else 1
+        for (month, n), wh in peaks_of(changed).items():
+            total += max(wh - peaks[month, n], 0) * 2 * exact(charges[n]["cents_per_kw"])
+        return total
+
+    placed, free_from = [], Counter()
+    for run in runs:
+        for at, wh in enumerate(run.profile, run.start):
+            month_wh[TIMES[at].month] -= wh
+        length = len(run.profile)
+        choices = [run.start] + [
+            to
+            for to in range(run.start - REACH, run.start + REACH + 1)
+            if max(run.before, free_from[run.load]) <= to <= run.after - length
+            and all(allowed[run.load][to : to + length])
+        ]
+        best = min(choices, key=lambda to: (cost(run, to), abs(to - run.start), to))
+        changed = with_run(usage, run, best)
+        for key, wh in peaks_of(changed).items():
+            peaks[key] = max(peaks[key], wh)
+        for at, reading in changed.items():
+            month_wh[TIMES[at].month] += reading[0] - usage[at][0]
+            usage[at] = reading
+        free_from[run.load] = best + length
+        placed.append((run, best))
+    return placed, usage
+
+
+def as_rows(readings):
+    return [(time, *reading) for time, reading in zip(TIMES, readings) if reading]
+
+
+def annual_cents(plan, readings):
+    rows = as_rows(readings)
+    months = [expected_parts(plan, rows_in(month, rows)) for month in MONTHS]
+    return sum(cents for parts in months for _, _, cents in parts.values())
+
+
+def advise(plan, readings, loads):
+    """Returns the name, runs and readings of the first of the cheapest schedules."""
+    runs, _ = find_runs(readings, loads)
+    options = [("unmoved", [(run, run.start) for run in runs], readings)]
+    options.append(("own peaks", *schedule(plan, readings, loads, shares_peaks=False)))
+    if plan["peak_charges"]:
+        options.append(("shared peaks", *schedule(plan, readings, loads, shares_peaks=True)))
+    return min(options, key=lambda option: annual_cents(plan, option[2]))
+
+
+def expected_report(index, load, placed):
+    own = [(run, to) for run, to in placed if run.load == index]
+    moved = [(run, to) for run, to in own if to != run.start]
+    starts = sorted(Counter(clock(to) for _, to in moved).items(), key=lambda s: (-s[1], s[0]))
+    return {
+        "name": load["name"],
+        "moved": len(moved),
+        "kept": sum(to == run.start for run, to in own),
+        "not_found": len(usual_starts(load)) - len(own),
+        "moved_wh": sum(sum(run.profile) for run, _ in moved),
+        "moved_to": [{"start": start, "runs": runs} for start, runs in starts],
+    }
