@@ -26,7 +26,8 @@ SPEC.md is a short brief. Each of these was decided without the owner.
 - A run is never moved into a missing period, out of the year, or on top of another run of the same appliance, whether at that run's usual time or its new one. Different appliances may run together, and a run may move into another month.
 - Of equally cheap times, a run takes the nearest to its usual one, and then the earlier.
 - `moved_to` lists the commonest start first, and then the earlier on the clock.
-- If a clock change skips an appliance's usual start, it starts at that day's next half hour. If one repeats it, it starts the first time.
+- If a clock change skips an appliance's usual start, it starts at that day's next half hour, and has no run if the day has none left. If one repeats it, it starts the first time.
+- If the clocks go back over a month's first midnight, the repeated half hours are billed in the new month, but add no standing charge to it.
 - A year whose clocks change by something other than whole half hours is refused.
 - `id_in_use` refuses only the new request. The open call with that id goes on.
 - An app that closes its sending side still gets every reply that its readings allow.

@@ -1,6 +1,4 @@
-fn calendar_from(month: Str, zone_name: Str) -> Calendar {
-  Calendar(time.YearMonth.parse(month) else panic("that's a month"), zone_name)
-}
+import ./samples { calendar_from }
 
 fn Calendar.half_hours_on(self, date: Str) -> List<Int> {
   @periods.filter(period => "{period.date}" == date).map(period => period.half_hour)

@@ -37,13 +37,20 @@ pub fn Load.may_start(self, periods: [Period], start: Size) -> Bool {
 // On each of its days, the appliance starts as the clock first reaches its usual time. So it runs
 // once even if a clock change repeats that time, or jumps over it.
 pub fn Load.usual_starts(self, periods: [Period]) -> List<Size> {
+  // No day has two runs.
+  claim every start in result { start < periods.size }
+  claim every at in 1..result.size {
+    result[at - 1] < result[at] and periods[result[at - 1]].date < periods[result[at]].date
+  }
+
   var starts = List<Size>()
   for at, period in periods {
     if period.half_hour < @usual_start.half_hour or not falls_on(period, @days, @months) {
       continue
     }
 
-    has_run_today = starts.last() is some(last) and periods[last].date == period.date
+    // Clocks that go back over midnight return to a date that's earlier than the last run's.
+    has_run_today = starts.last() is some(last) and periods[last].date >= period.date
     if not has_run_today { starts.push(at) }
   }
 

@@ -1,4 +1,4 @@
-import ./samples { load_with, london, period_at }
+import ./samples { calendar_from, load_with, london, period_at }
 
 test "an appliance runs once on each of its days, even as the clocks change" {
   load = load_with(
@@ -28,4 +28,11 @@ test "all of a run has to be in the allowed hours, and in the year" {
   ] {
     expect load.may_start(dates.periods, period_at(dates, timestamp)) == is_allowed
   }
+}
+
+// At 00:01 on November 1, 2009, Newfoundland's clocks went back to 23:01 on October 31.
+test "an appliance runs once a day, even if the clocks go back over midnight" {
+  dates = calendar_from("2009-01", "America/St_Johns")
+  load = load_with(`"profile_wh":[1],"allowed":[{}],"usual_start":"` + each("00:00", "23:30") + `"`)
+  expect load.usual_starts(dates.periods).size == 365
 }

@@ -32,3 +32,13 @@ test "a higher peak is accepted if a month of cheap nights pays for it" {
   expect Outcome(plan_with(plan), year, [load]).saving_cents == 365 * 10 - 12 * 100
   expect Outcome(plan_with(plan.replace("100", "400")), year, [load]).loads[0].moved == 0
 }
+
+test "a year whose clocks go back over midnight has a run and a standing charge for each day" {
+  var year = Year(samples.calendar_from("2009-01", "America/St_Johns"))
+  year.add(0, year.calendar.periods.map(_ => reading(1000)))
+  load = load_with(`"profile_wh":[10,10,10,10],"usual_start":"00:00","allowed":[{}]`)
+  outcome = Outcome(plan_with(`"cents_per_kwh":0,"cents_per_day":1`), year, [load])
+  expect outcome.loads[0].kept == 365
+  expect outcome.bills.map(bill => bill.total_cents)
+    == [31, 28, 31, 30, 31, 30, 31, 31, 30, 31, 30, 31]
+}

@@ -25,7 +25,7 @@ pub fn price_month(plan: Plan, dates: Calendar, so_far: [Reading?], month: Month
   imports = usage.map(reading => reading?.import_wh else 0)
   exports = usage.map(reading => reading?.export_wh else 0)
 
-  days = days_with_readings(periods, usage)
+  days = days_with_readings(month, periods, usage)
   var parts: List<Part> = [Part(:standing, none, days, plan.cents_per_day)]
   parts += band_parts(:energy, plan.bands, plan.cents_per_kwh, periods, imports)
   parts += tier_parts(plan.tiers, imports.sum())
@@ -59,10 +59,13 @@ fn peak_parts(charges: [PeakCharge], periods: [Period], usage: [Reading?]) -> Li
   })
 }
 
-fn days_with_readings(periods: [Period], usage: [Reading?]) -> Int {
+// If the clocks go back over a month's first midnight, it has periods that are dated the day
+// before. That day belongs to the previous month's bill.
+fn days_with_readings(month: Month, periods: [Period], usage: [Reading?]) -> Int {
   var has_reading = [false; 31]
   for at, reading in usage {
-    if reading is not none { has_reading[periods[at].date.day - 1] = true }
+    date = periods[at].date
+    if reading is not none and date.month == month.name.month { has_reading[date.day - 1] = true }
   }
 
   has_reading.count(is_read => is_read)

@@ -7,10 +7,12 @@ import ./plan { Plan }
 import ./readings { Reading }
 import ./upload { Year }
 
-// 2026 begins on a Thursday. London's clocks change on March 29 and October 25.
-pub fn london() -> Calendar {
-  Calendar(time.YearMonth { year: 2026, month: 1 }, "Europe/London")
+pub fn calendar_from(month: Str, zone_name: Str) -> Calendar {
+  Calendar(time.YearMonth.parse(month) else panic("that's a month"), zone_name)
 }
+
+// 2026 begins on a Thursday. London's clocks change on March 29 and October 25.
+pub fn london() -> Calendar { calendar_from("2026-01", "Europe/London") }
 
 pub fn period_at(dates: Calendar, timestamp: Str) -> Size {
   dates.period_starting(time.parse(timestamp) else panic("that's a time"))
