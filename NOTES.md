@@ -29,6 +29,7 @@ SPEC.md is a short brief. Each of these was decided without the owner.
 - If a clock change skips an appliance's usual start, it starts at that day's next half hour, and has no run if the day has none left. If one repeats it, it starts the first time.
 - If the clocks go back over a month's first midnight, the repeated half hours are billed in the new month, but add no standing charge to it.
 - A year whose clocks change by something other than whole half hours is refused.
+- Times in replies have the household's offset, or are in UTC if that offset isn't in whole minutes.
 - `id_in_use` refuses only the new request. The open call with that id goes on.
 - An app that closes its sending side still gets every reply that its readings allow.
 - A connection may be silent for an hour, and a line has two minutes to arrive. At a shutdown, calls that have their readings get up to ten seconds to finish.

@@ -66,9 +66,12 @@ pub fn half_hour_starting(clock: time.TimeOfDay) -> Int? {
   if ms % period_length.ms() == 0 { ms / period_length.ms() } else { none }
 }
 
-// When a period starts, in RFC 3339 with the household's offset.
+// When a period starts, in RFC 3339 with the household's offset. That format has no way to write an
+// offset with seconds, which some old clocks had, so those times are in UTC.
 pub fn Calendar.timestamp(self, period: Size) -> Text {
-  @time_zone.format("%Y-%m-%dT%H:%M:%S%:z", @start + period_length * period)
+  moment = @start + period_length * period
+  if @time_zone.offset_at(moment).seconds % 60 != 0 { return time.format(moment) }
+  @time_zone.format("%Y-%m-%dT%H:%M:%S%:z", moment)
 }
 
 // Returns none unless one of the year's periods starts at exactly this moment.

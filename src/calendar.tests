@@ -35,3 +35,16 @@ expect calendar_from("9998-12", "Pacific/Honolulu").periods.size == 365 * 48
 
 // Nepal moved its clocks by a quarter of an hour as 1986 began.
 expect calendar_from("1985-06", "Asia/Kathmandu") fails Refusal { code: :invalid, .. }
+
+// Liberia's clocks were 44 minutes and 30 seconds behind UTC until 1972.
+test "a period's timestamp names that very period" {
+  (month, zone_name) = each(
+    ("2026-01", "Europe/London"),
+    ("2026-01", "Australia/Lord_Howe"),
+    ("1970-01", "Africa/Monrovia"),
+  )
+  dates = calendar_from(month, zone_name)
+  for period in 0..dates.periods.size {
+    expect samples.period_at(dates, dates.timestamp(period)) == period
+  }
+}
