@@ -32,6 +32,25 @@ pub data Begin { first_month: time.YearMonth, time_zone: Text }
 pub data Batch { from: Moment, import_wh: List<MeterWh?>, export_wh: List<MeterWh?>? }
 
 pub fn Batch.readings(self) -> List<Reading?> {
+  claim fails
+    == (@import_wh.is_empty() or (@export_wh is some(exports) and exports.size != @import_wh.size))
+
+  // Each half hour has the numbers that were sent for it, and is missing only if one was null.
+  claim if succeeds {
+    result.size == @import_wh.size and every at, reading in result {
+      if reading is some(known) {
+        @import_wh[at] == known.import_wh
+          and if @export_wh is some(exports) {
+            exports[at] == known.export_wh
+          } else {
+            known.export_wh == 0
+          }
+      } else {
+        @import_wh[at] is none or (@export_wh is some(exports) and exports[at] is none)
+      }
+    }
+  }
+
   if @import_wh.is_empty() { fail Refusal(:invalid, "import_wh can't be empty") }
   if @export_wh is some(exports) and exports.size != @import_wh.size {
     fail Refusal(:invalid, "export_wh must be as long as import_wh")
@@ -115,6 +134,20 @@ pub data Coverage {
 }
 
 pub fn Coverage.new(year: Year, span: Span) -> Coverage {
+  spec metered = year.readings[span.start..span.end]
+  claim result.import_wh == metered.sum(reading => reading?.import_wh else 0)
+  claim result.export_wh == metered.sum(reading => reading?.export_wh else 0)
+
+  // **Missing periods.** The stretches are the gaps, and the count is of the same periods.
+  claim result.missing_half_hours == metered.count(reading => reading is none)
+  claim result.missing_half_hours == result.missing.sum(stretch => stretch.half_hours)
+  spec gaps = readings.gaps(year.readings, span)
+  claim result.missing.size == gaps.size and every at, gap in gaps {
+    result.missing[at].from == year.calendar.timestamp(gap.start)
+      and result.missing[at].to == year.calendar.timestamp(gap.end)
+      and result.missing[at].half_hours == gap.end - gap.start
+  }
+
   covered = year.readings[span.start..span.end]
   Coverage {
     import_wh: readings.total_import_wh(covered),

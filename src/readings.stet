@@ -26,8 +26,16 @@ pub fn gaps(readings: [Reading?], span: Span) -> List<Span> {
 
   claim every gap in result { span.start <= gap.start < gap.end <= span.end }
 
+  // Gaps are in order, with a reading between each and the next, so no period is stated twice.
+  claim every at in 1..result.size { result[at - 1].end < result[at].start }
+  claim result.sum(gap => gap.end - gap.start)
+    == readings[span.start..span.end].count(reading => reading is none)
+
   var found = List<Span>()
   for at in span.start..span.end {
+    invariant found.sum(gap => gap.end - gap.start)
+      == readings[span.start..at].count(reading => reading is none)
+
     if readings[at] is not none { continue }
     if found.last() is some(last) and last.end == at {
       found[found.size - 1] = Span { start: last.start, end: at + 1 }
