@@ -17,6 +17,13 @@ pub data Part { kind: Kind, name: Text?, quantity: Int, rate: Rate, cents: Int }
 const rate_units_per_cent = 10_000
 
 pub fn Part.new(kind: Kind, name: Str?, quantity: Int, rate: Rate) -> Part {
+  claim result.kind == kind and result.quantity == quantity and result.rate == rate
+
+  // A part is its quantity at its rate, to the nearest cent. Only an export's is a credit.
+  spec units_per_cent = if kind is :standing { 10_000 } else { 10_000_000 }
+  spec exact = if kind is :export { -quantity * rate.units } else { quantity * rate.units }
+  claim -units_per_cent <= 2 * (result.cents * units_per_cent - exact) <= units_per_cent
+
   cents = quantity.mul_div(kind.sign * rate.units, kind.per * rate_units_per_cent, :half_up)
     else panic("readings and rates are limited, so a part's cents fit in an Int")
   Part { kind, name, quantity, rate, cents }

@@ -32,6 +32,12 @@ pub type Calendar {
   pub readonly periods: List<Period>,
   pub readonly months: List<Month>,
 }
+  // The months are in order and end to end, so each period is in just one of them.
+  claim @months.size == months_per_year
+  claim @months[0].span.start == 0 and @months[months_per_year - 1].span.end == @periods.size
+  claim every at in 1..@months.size {
+    @months[at - 1].span.end == @months[at].span.start and @months[at - 1].name < @months[at].name
+  }
 
 pub fn Calendar.new(first_month: time.YearMonth, zone_name: Str) -> Calendar {
   time_zone = tzdata.load(zone_name) else fail Refusal(:invalid, "there's no such time zone")

@@ -6,15 +6,48 @@ import ./plan { Band, PeakCharge, Plan, Rate, Tiers, band_index, tier_wh }
 import ./readings { Reading }
 
 pub fn price_year(plan: Plan, dates: Calendar, usage: [Reading?]) -> List<Bill> {
-  dates.months.map(month => price_month(plan, dates, usage, month))
+  require usage.size == dates.periods.size
+
+  // **Same readings.** There's a bill for each month, and together they cover the year's energy.
+  claim is_year_of_bills(result, plan.name, dates)
+  claim result.sum(bill => billed_wh(bill.parts, :energy))
+    == usage.sum(reading => reading?.import_wh else 0)
+  claim result.sum(bill => billed_wh(bill.parts, :export))
+    == usage.sum(reading => reading?.export_wh else 0)
+
+  var bills = List<Bill>()
+  for at, month in dates.months {
+    invariant bills.size == at
+    invariant bills.sum(bill => billed_wh(bill.parts, :energy))
+      == usage[..months_end(dates, at)].sum(reading => reading?.import_wh else 0)
+    invariant bills.sum(bill => billed_wh(bill.parts, :export))
+      == usage[..months_end(dates, at)].sum(reading => reading?.export_wh else 0)
+
+    bills.push(price_month(plan, dates, usage, month))
+  }
+
+  bills
 }
 
-spec fn billed_wh(parts: [Part], kind: Kind) -> Int {
+// Where the first `count` months end.
+spec fn months_end(dates: Calendar, count: Int) -> Int {
+  if dates.months.get(count - 1) is some(last) { last.span.end } else { 0 }
+}
+
+pub spec fn is_year_of_bills(bills: [Bill], plan_name: Str, dates: Calendar) -> Bool {
+  bills.size == dates.months.size and every at, bill in bills {
+    bill.plan == plan_name and bill.month == dates.months[at].name
+  }
+}
+
+pub spec fn billed_wh(parts: [Part], kind: Kind) -> Int {
   parts.sum(part => if part.kind == kind { part.quantity } else { 0 })
 }
 
 // `so_far` begins with the year's first period, and has to reach the month's end.
 pub fn price_month(plan: Plan, dates: Calendar, so_far: [Reading?], month: Month) -> Bill {
+  claim result.plan == plan.name and result.month == month.name
+
   // **Same readings.** Whatever the plan, its bill is for just the energy that the meter read.
   spec metered = so_far[month.span.start..month.span.end]
   claim billed_wh(result.parts, :energy) == metered.sum(reading => reading?.import_wh else 0)
