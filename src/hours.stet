@@ -3,7 +3,7 @@ import json { Json }
 import time
 import ./calendar { Period, Weekday, periods_per_hour }
 
-const end_of_day = 24 * periods_per_hour
+pub const end_of_day = 24 * periods_per_hour
 
 // A time from 00:00 to 24:00. It's on the hour or the half hour, since a reading can't be split.
 pub data ClockTime { half_hour: Int } where 0 <= half_hour <= end_of_day

@@ -2,12 +2,12 @@
 import json { Json }
 import ./bill { Bill }
 import ./calendar { Period }
-import ./hours { ClockTime }
+import ./hours { ClockTime, end_of_day }
 import ./loads { Load }
 import ./plan { Plan }
-import ./pricing
+import ./pricing { billed_wh, is_year_of_bills }
 import ./scheduling
-import ./shifting { Move }
+import ./shifting { Move, is_allowed, total_net_wh }
 import ./upload { Year }
 
 pub data NewStart { start: ClockTime, runs: Int }
@@ -35,6 +35,7 @@ pub Outcome is Json
 
 pub fn Outcome.new(plan: Plan, year: Year, loads: [Load]) -> Outcome {
   require year.is_finished()
+  claim result.plan == plan.name and is_year_of_bills(result.bills, plan.name, year.calendar)
 
   // **No bad advice.** The year never costs more than it does with nothing moved.
   spec unshifted = pricing.price_year(plan, year.calendar, year.readings)
@@ -42,52 +43,150 @@ pub fn Outcome.new(plan: Plan, year: Year, loads: [Load]) -> Outcome {
   claim result.annual_cents == result.bills.sum(bill => bill.total_cents)
   claim 0 <= result.saving_cents == result.unshifted_cents - result.annual_cents
 
-  var bills = pricing.price_year(plan, year.calendar, year.readings)
+  // **Energy.** The bills are for the year's own imports less its exports.
+  claim billed_net_wh(result.bills) == total_net_wh(year.readings)
+
+  // **The advice is what was priced.** One schedule is behind both the bills and the reports.
+  spec periods = year.calendar.periods
+  spec moves = advise(plan, year, loads).moves
+  claim every move in moves { is_allowed(move, loads, periods) }
+  claim result.bills
+    == pricing.price_year(plan, year.calendar, shifting.apply(year.readings, periods, loads, moves))
+  claim result.saving_cents > 0 or moves.all(move => move.to == move.from)
+  claim result.loads.size == loads.size and every index, load in loads {
+    result.loads[index] == report(load, moves.filter(move => move.load == index), periods)
+  }
+
+  advice = advise(plan, year, loads)
+  annual_cents = advice.bills.sum(bill => bill.total_cents)
+  Outcome {
+    plan: plan.name,
+    unshifted_cents: advice.unshifted_cents,
+    annual_cents,
+    saving_cents: advice.unshifted_cents - annual_cents,
+    loads: List.filled_by(
+      loads.size,
+      index => report(
+        loads[index],
+        advice.moves.filter(move => move.load == index),
+        year.calendar.periods,
+      ),
+    ),
+    bills: advice.bills,
+  }
+}
+
+spec fn billed_net_wh(bills: [Bill]) -> Int {
+  bills.sum(bill => billed_wh(bill.parts, :energy))
+    - bills.sum(bill => billed_wh(bill.parts, :export))
+}
+
+type Advice { moves: List<Move>, bills: List<Bill>, unshifted_cents: Int }
+
+// Returns the cheapest of the proposed schedules, or one that moves nothing.
+fn advise(plan: Plan, year: Year, loads: [Load]) -> Advice {
+  require year.is_finished()
+  claim every move in result.moves { is_allowed(move, loads, year.calendar.periods) }
+  claim result.bills == shifted_bills(plan, year, loads, result.moves)
+  claim result.unshifted_cents
+    == pricing.price_year(plan, year.calendar, year.readings).sum(bill => bill.total_cents)
+  claim result.bills.sum(bill => bill.total_cents) <= result.unshifted_cents
+
+  // Nobody is asked to move anything for no saving.
+  claim result.bills.sum(bill => bill.total_cents) < result.unshifted_cents
+    or result.moves.all(move => move.to == move.from)
+
+  proposals = scheduling.proposals(plan, year, loads)
+  var moves = proposals[0].map(move => Move { ..move, to: move.from })
+  var bills = shifted_bills(plan, year, loads, moves)
   unshifted_cents = bills.sum(bill => bill.total_cents)
 
   // A schedule is made one run at a time and before any rounding, so it may save nothing.
-  proposals = scheduling.proposals(plan, year, loads)
-  var moves = proposals[0].map(move => Move { ..move, to: move.from })
   for proposal in proposals {
-    shifted = shifting.apply(year.readings, year.calendar.periods, loads, proposal)
-    new_bills = pricing.price_year(plan, year.calendar, shifted)
+    new_bills = shifted_bills(plan, year, loads, proposal)
     if new_bills.sum(bill => bill.total_cents) < bills.sum(bill => bill.total_cents) {
       bills = new_bills
       moves = proposal
     }
   }
 
-  annual_cents = bills.sum(bill => bill.total_cents)
-  Outcome {
-    plan: plan.name,
-    unshifted_cents,
-    annual_cents,
-    saving_cents: unshifted_cents - annual_cents,
-    loads: List.filled_by(
-      loads.size,
-      index => report(
-        loads[index],
-        moves.filter(move => move.load == index),
-        year.calendar.periods,
-      ),
-    ),
-    bills,
+  Advice { moves, bills, unshifted_cents }
+}
+
+fn shifted_bills(plan: Plan, year: Year, loads: [Load], moves: [Move]) -> List<Bill> {
+  require year.is_finished()
+  proved require every move in moves { is_allowed(move, loads, year.calendar.periods) }
+  claim is_year_of_bills(result, plan.name, year.calendar)
+  claim billed_net_wh(result) == total_net_wh(year.readings)
+  claim if moves.all(move => move.to == move.from) {
+    result == pricing.price_year(plan, year.calendar, year.readings)
   }
+
+  shifted = shifting.apply(year.readings, year.calendar.periods, loads, moves)
+  pricing.price_year(plan, year.calendar, shifted)
 }
 
 fn report(load: Load, moves: [Move], periods: [Period]) -> LoadReport {
-  moved = moves.filter(move => move.to != move.from)
-  var runs_by_start = Map<Int, Int>()
-  for move in moved { runs_by_start.increment(periods[move.to].half_hour) }
+  claim result.name == load.name
+  claim result.moved == moves.count(move => move.to != move.from)
+  claim result.kept == moves.count(move => move.to == move.from)
+  claim result.moved + result.kept + result.not_found == load.usual_starts(periods).size
+  claim result.moved_wh == result.moved * load.profile_wh.sum()
+  claim result.moved_to == new_starts(moves, periods)
 
+  moved = moves.count(move => move.to != move.from)
   LoadReport {
     name: load.name,
-    moved: moved.size,
-    kept: moves.size - moved.size,
+    moved,
+    kept: moves.size - moved,
     not_found: load.usual_starts(periods).size - moves.size,
-    moved_wh: moved.size * load.profile_wh.sum(),
-    moved_to: runs_by_start
-      .map((half_hour, runs) => NewStart { start: ClockTime { half_hour }, runs })
-      .sorted_by(entry => (-entry.runs, entry.start.half_hour)),
+    moved_wh: moved * load.profile_wh.sum(),
+    moved_to: new_starts(moves, periods),
   }
+}
+
+spec fn is_moved_to(move: Move, periods: [Period], half_hour: Int) -> Bool {
+  move.to != move.from and move.to < periods.size and periods[move.to].half_hour == half_hour
+}
+
+// Lists the commonest time first, and then the earlier on the clock.
+fn new_starts(moves: [Move], periods: [Period]) -> List<NewStart> {
+  // Each time is listed once, with just the runs that were moved to it, and no run is left out.
+  claim every entry in result {
+    1 <= entry.runs == moves.count(move => is_moved_to(move, periods, entry.start.half_hour))
+  }
+
+  claim every at in 0..result.size {
+    every earlier in 0..at { result[earlier].start != result[at].start }
+  }
+
+  claim result.sum(entry => entry.runs) == moves.count(move => move.to != move.from)
+
+  var runs_at = [0; end_of_day]
+  for done, move in moves {
+    invariant runs_at.sum() == moves[..done].count(each => each.to != each.from)
+    invariant every half_hour in 0..end_of_day {
+      runs_at[half_hour] == moves[..done].count(each => is_moved_to(each, periods, half_hour))
+    }
+
+    if move.to != move.from { runs_at[periods[move.to].half_hour] += 1 }
+  }
+
+  var entries = List<NewStart>()
+  for half_hour, runs in runs_at {
+    invariant entries.sum(entry => entry.runs) == runs_at[..half_hour].sum()
+    invariant every entry in entries {
+      entry.start.half_hour < half_hour and 1 <= entry.runs == runs_at[entry.start.half_hour]
+    }
+
+    invariant every at in 0..entries.size {
+      every earlier in 0..at { entries[earlier].start != entries[at].start }
+    }
+
+    if runs > 0 {
+      entries.push(NewStart { start: ClockTime { half_hour }, runs })
+    }
+  }
+
+  entries.sorted_by(entry => -entry.runs)
 }

@@ -17,6 +17,12 @@ pub spec fn is_allowed(move: Move, loads: [Load], periods: [Period]) -> Bool {
   move.load < loads.size and (move.to == move.from or loads[move.load].may_start(periods, move.to))
 }
 
+// What a move adds to the use in one period. It's negative where the run used to be.
+spec fn change_wh(move: Move, loads: [Load], at: Int) -> Int {
+  load = loads.get(move.load) else return 0
+  (load.profile_wh.get(at - move.to) else 0) - (load.profile_wh.get(at - move.from) else 0)
+}
+
 pub fn apply(usage: [Reading?], periods: [Period], loads: [Load], moves: [Move]) -> List<Reading?> {
   require usage.size == periods.size
 
@@ -32,8 +38,22 @@ pub fn apply(usage: [Reading?], periods: [Period], loads: [Load], moves: [Move])
     net_wh(result[at]) <= net_wh(usage[at]) or loads.any(load => load.is_allowed_in(periods[at]))
   }
 
+  // Each period changes by just what the runs take from it and bring to it.
+  claim every at in 0..usage.size {
+    net_wh(result[at]) == net_wh(usage[at]) + moves.sum(move => change_wh(move, loads, at))
+  }
+
+  claim if moves.all(move => move.to == move.from) { result == usage }
+
   var shifted = copy usage
-  for move in moves {
+  for done, move in moves {
+    invariant every at in 0..usage.size {
+      net_wh(shifted[at])
+        == net_wh(usage[at]) + moves[..done].sum(each => change_wh(each, loads, at))
+    }
+
+    invariant if moves.all(each => each.to == each.from) { shifted == usage }
+
     profile = loads[move.load].profile_wh
     take_out(edit shifted, profile, move.from)
     put_in(edit shifted, profile, move)
@@ -57,6 +77,7 @@ pub fn shows_run(usage: [Reading?], profile: Profile, start: Size) -> Bool {
 
 pub fn take_out(edit usage: [Reading?], profile: Profile, start: Size) {
   claim total_net_wh(usage) == total_net_wh(old usage) - profile.sum()
+  claim every at in 0..usage.size { usage[at]?.export_wh == (old usage)[at]?.export_wh }
   claim every at in 0..usage.size {
     net_wh(usage[at]) == net_wh((old usage)[at]) - draw_wh(profile, start, at)
       and (usage[at] is none) == ((old usage)[at] is none)
@@ -82,6 +103,10 @@ pub fn supply(reading: Reading, profile: Profile, move: Move, at: Size) -> Suppl
 
 pub fn put_in(edit usage: [Reading?], profile: Profile, move: Move) {
   claim total_net_wh(usage) == total_net_wh(old usage) + profile.sum()
+  claim if move.to == move.from {
+    every at in 0..usage.size { usage[at]?.export_wh == (old usage)[at]?.export_wh }
+  }
+
   claim every at in 0..usage.size {
     net_wh(usage[at]) == net_wh((old usage)[at]) + draw_wh(profile, move.to, at)
       and (usage[at] is none) == ((old usage)[at] is none)
