@@ -50,6 +50,7 @@ pub fn Outcome.new(plan: Plan, year: Year, loads: [Load]) -> Outcome {
   spec periods = year.calendar.periods
   spec moves = advise(plan, year, loads).moves
   claim every move in moves { is_allowed(move, loads, periods) }
+  claim scheduling.is_orderly(moves, loads, periods)
   claim result.bills
     == pricing.price_year(plan, year.calendar, shifting.apply(year.readings, periods, loads, moves))
   claim result.saving_cents > 0 or moves.all(move => move.to == move.from)
@@ -87,6 +88,7 @@ type Advice { moves: List<Move>, bills: List<Bill>, unshifted_cents: Int }
 fn advise(plan: Plan, year: Year, loads: [Load]) -> Advice {
   require year.is_finished()
   claim every move in result.moves { is_allowed(move, loads, year.calendar.periods) }
+  claim scheduling.is_orderly(result.moves, loads, year.calendar.periods)
   claim result.bills == shifted_bills(plan, year, loads, result.moves)
   claim result.unshifted_cents
     == pricing.price_year(plan, year.calendar, year.readings).sum(bill => bill.total_cents)

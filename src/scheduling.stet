@@ -1,7 +1,7 @@
 // Chooses when to run each appliance under one plan. It takes all of the runs out of the readings,
 // and puts each back where it's then cheapest. With peak charges, tiers, or runs that compete for
 // solar power, that isn't always the cheapest schedule as a whole.
-import ./calendar { Span, periods_per_hour }
+import ./calendar { Period, Span, periods_per_hour }
 import ./loads { Load }
 import ./marginal { Draft }
 import ./plan { Plan }
@@ -23,11 +23,37 @@ type Run {
 // nothing, so a rise that no one run could justify may still pay. But they may not need to.
 type PeakPayer = this_run | rest_of_month
 
+// Each move is of one of its appliance's usual runs, by 12 hours at most. No run is there twice,
+// and a run that's moved overlaps no other run of its appliance.
+pub spec fn is_orderly(moves: [Move], loads: [Load], periods: [Period]) -> Bool {
+  moves.all(
+    move => is_usual_run(move.load, move.from, loads, periods) and -24 <= move.to - move.from <= 24
+  )
+    and every later in 0..moves.size {
+      every earlier in 0..later { is_clear_of(moves[earlier], moves[later], loads) }
+    }
+}
+
+spec fn is_usual_run(load: Size, start: Size, loads: [Load], periods: [Period]) -> Bool {
+  load < loads.size and loads[load].usual_starts(periods).has(start)
+}
+
+spec fn is_clear_of(earlier: Move, later: Move, loads: [Load]) -> Bool {
+  if earlier.load != later.load { return true }
+  both_stay = earlier.to == earlier.from and later.to == later.from
+  earlier.from < later.from
+    and (both_stay or earlier.to + run_length(loads, earlier.load) <= later.to)
+}
+
+spec fn run_length(loads: [Load], load: Int) -> Int { loads.get(load)?.profile_wh.size else 0 }
+
 // Returns one or more schedules that are worth pricing. They all have the same runs.
 pub fn proposals(plan: Plan, year: Year, loads: [Load]) -> List<List<Move>> {
   claim every moves in result {
     every move in moves { is_allowed(move, loads, year.calendar.periods) }
   }
+
+  claim every moves in result { is_orderly(moves, loads, year.calendar.periods) }
 
   cautious = schedule(plan, year, loads, :this_run)
   if plan.peak_charges.is_empty() { return [cautious] }
@@ -38,13 +64,31 @@ pub fn proposals(plan: Plan, year: Year, loads: [Load]) -> List<List<Move>> {
 fn schedule(plan: Plan, year: Year, loads: [Load], payer: PeakPayer = :this_run) -> List<Move> {
   require year.is_finished()
   claim every move in result { is_allowed(move, loads, year.calendar.periods) }
+  claim is_orderly(result, loads, year.calendar.periods)
 
   var usage = copy year.readings
   runs = take_out_runs(edit usage, year, loads)
 
   var draft = Draft(plan, year, usage), moves = List<Move>()
   var busy_until = List<Size>.filled(loads.size, 0)
-  for run in runs {
+  for done, run in runs {
+    invariant moves.size == done and busy_until.size == loads.size
+    invariant every at, move in moves {
+      move.load == runs[at].load
+        and move.from == runs[at].usual_start
+        and -24 <= move.to - move.from <= 24
+        and move.to + run_length(loads, move.load) <= busy_until[move.load]
+        and (move.to == move.from or move.to + run_length(loads, move.load) <= runs[at].room.end)
+    }
+
+    invariant every later in done..runs.size {
+      busy_until[runs[later].load] <= runs[later].usual_start + run_length(loads, runs[later].load)
+    }
+
+    invariant every later in 0..moves.size {
+      every earlier in 0..later { is_clear_of(moves[earlier], moves[later], loads) }
+    }
+
     profile = loads[run.load].profile_wh
     peak_sharers = if payer is :rest_of_month { run.runs_left_in_month } else { 1 }
     move = cheapest_move(draft, year, loads, run, busy_until[run.load], peak_sharers)
@@ -56,13 +100,45 @@ fn schedule(plan: Plan, year: Year, loads: [Load], payer: PeakPayer = :this_run)
   moves
 }
 
+spec fn leaves_room(earlier: Run, later: Run) -> Bool {
+  earlier.load != later.load or earlier.usual_start < earlier.room.end <= later.usual_start
+}
+
 // If two loads lay claim to the same energy, the first gets it.
 fn take_out_runs(edit usage: [Reading?], year: Year, loads: [Load]) -> List<Run> {
+  claim every run in result {
+    is_usual_run(run.load, run.usual_start, loads, year.calendar.periods)
+  }
+
+  claim every later in 0..result.size {
+    every earlier in 0..later { leaves_room(result[earlier], result[later]) }
+  }
+
   periods = year.calendar.periods
   var runs = List<Run>()
   for index, load in loads {
+    invariant every run in runs {
+      run.load < index and is_usual_run(run.load, run.usual_start, loads, periods)
+    }
+
+    invariant every later in 0..runs.size {
+      every earlier in 0..later { leaves_room(runs[earlier], runs[later]) }
+    }
+
     starts = load.usual_starts(periods)
     for at, usual_start in starts {
+      invariant every run in runs {
+        run.load <= index and is_usual_run(run.load, run.usual_start, loads, periods)
+      }
+
+      invariant every run in runs {
+        run.load < index or at == starts.size or run.usual_start < run.room.end <= starts[at]
+      }
+
+      invariant every later in 0..runs.size {
+        every earlier in 0..later { leaves_room(runs[earlier], runs[later]) }
+      }
+
       if not shifting.shows_run(usage, load.profile_wh, usual_start) { continue }
       shifting.take_out(edit usage, load.profile_wh, usual_start)
 
@@ -77,7 +153,18 @@ fn take_out_runs(edit usage: [Reading?], year: Year, loads: [Load]) -> List<Run>
   runs
 }
 
-// Of the starts that cost the same, it takes the nearest to the usual one, and then the earlier.
+// Whether a run may be moved to start at `to`.
+spec fn is_open(to: Int, year: Year, load: Load, run: Run, busy_until: Size) -> Bool {
+  end = to + load.profile_wh.size
+  -24 <= to - run.usual_start <= 24
+    and run.room.start <= to
+    and busy_until <= to
+    and end <= run.room.end
+    and end <= year.readings.size
+    and load.may_start(year.calendar.periods, to)
+    and every at in to..end { year.readings[at] is not none }
+}
+
 fn cheapest_move(
   draft: Draft,
   year: Year,
@@ -87,6 +174,18 @@ fn cheapest_move(
   peak_sharers: Int,
 ) -> Move {
   claim is_allowed(result, loads, year.calendar.periods)
+  claim result.load == run.load and result.from == run.usual_start
+  claim result.to == result.from or is_open(result.to, year, loads[run.load], run, busy_until)
+
+  // **Cheapest time.** Neither staying nor any open start costs less. Of those that cost the same,
+  // none is nearer to the usual start, or as near and earlier.
+  spec profile = loads[run.load].profile_wh
+  claim every to: Size {
+    if to == run.usual_start or is_open(to, year, loads[run.load], run, busy_until) {
+      (draft.cost(profile, result, peak_sharers), (result.to - result.from).abs(), result.to)
+        <= (draft.cost(profile, Move { ..result, to }, peak_sharers), (to - result.from).abs(), to)
+    }
+  }
 
   load = loads[run.load]
   length = load.profile_wh.size
@@ -95,7 +194,21 @@ fn cheapest_move(
 
   var best = Move { load: run.load, from: run.usual_start, to: run.usual_start }
   var best_score = (draft.cost(load.profile_wh, best, peak_sharers), 0)
-  for to in earliest..=latest {
+  for to in earliest..latest + 1 {
+    invariant best.load == run.load and best.from == run.usual_start
+    invariant best.to == best.from or best.to < to
+    invariant best_score == (draft.cost(profile, best, peak_sharers), (best.to - best.from).abs())
+    invariant every tried: Size {
+      if tried == run.usual_start or (tried < to and is_open(tried, year, load, run, busy_until)) {
+        (best_score.0, best_score.1, best.to)
+          <= (
+            draft.cost(profile, Move { ..best, to: tried }, peak_sharers),
+            (tried - best.from).abs(),
+            tried,
+          )
+      }
+    }
+
     if not load.may_start(year.calendar.periods, to) { continue }
     if year.readings[to..to + length].any(reading => reading is none) { continue }
 

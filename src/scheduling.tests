@@ -102,3 +102,9 @@ test "a run moves by 12 hours at most, either way" {
     expect starts(plan, evenings(), [dishwasher(allowed)])[0] == expected
   }
 }
+
+test "a daily run that lasts all day has nowhere to go" {
+  load = load_with(`"usual_start":"19:00","allowed":[{}],"profile_wh":` + "{List.filled(48, 50)}")
+  moves = schedule(plan_with(cheap_nights), daily_year(_ => reading(200)), [load])
+  expect moves.size == 364 and moves.all(move => move.to == move.from)
+}
