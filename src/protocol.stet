@@ -162,6 +162,9 @@ pub data MonthReport { month: time.YearMonth, readings: Coverage, bills: List<Bi
 pub data Ranking { readings: Coverage, plans: List<Placing> }
 
 pub fn Ranking.new(year: Year, costs: [Cost]) -> Ranking {
+  claim result.plans == ranking.rank(costs)
+  claim result.readings == Coverage(year, Span { start: 0, end: year.calendar.periods.size })
+
   Ranking { readings: Coverage(year, year.calendar.span()), plans: ranking.rank(costs) }
 }
 

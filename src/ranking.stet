@@ -33,6 +33,14 @@ pub fn rank(costs: [Cost]) -> List<Placing> {
     result[at - 1].cost.value.annual_cents <= result[at].cost.value.annual_cents
   }
 
+  // Two plans share a rank only if they cost the same, and otherwise the cheaper is ahead.
+  claim every placing in result {
+    every other in result {
+      (placing.rank < other.rank)
+        == (placing.cost.value.annual_cents < other.cost.value.annual_cents)
+    }
+  }
+
   // No plan is called the best while another is cheaper.
   claim every placing in result {
     (placing.rank == 1) == costs.all(cost => placing.cost.value.annual_cents <= cost.annual_cents)

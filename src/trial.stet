@@ -15,23 +15,66 @@ pub type Trial {
   pub readonly plans: List<Plan>,
   loads: List<Load>,
   costs: List<Cost> = [],  // one for each plan that has been tried
+  sent: ProofOnly<List<Outcome>> = proof_only([]),
+}
+  // Each plan's cost is that of the bills in the outcome that was sent for it.
+  claim @costs.size == @sent.size <= @plans.size
+  claim every at, cost in @costs { cost.plan == @plans[at].name and is_cost_of(cost, @sent[at]) }
+
+spec fn is_cost_of(cost: Cost, outcome: Outcome) -> Bool {
+  cost.plan == outcome.plan
+    and cost.annual_cents == outcome.annual_cents
+    and cost.monthly_cents == outcome.bills.map(bill => bill.total_cents)
 }
 
-pub fn Trial.new(take plans: List<Plan>, take loads: List<Load>) -> Trial { Trial { plans, loads } }
+pub fn Trial.new(take plans: List<Plan>, take loads: List<Load>) -> Trial {
+  claim result.plans == plans and result.loads == loads and result.sent.is_empty()
+
+  Trial { plans, loads }
+}
 
 // Returns the next few plans' outcomes, or the ranking once every plan has been tried.
 pub fn Trial.step(edit self, year: Year) -> List<Reply> {
   require year.is_finished()
+  claim @plans == old @plans and @loads == old @loads
+
+  // **Each plan once.** Outcomes are sent in the plans' order, each for the same readings and
+  // loads.
+  spec done = old @sent.size
+  claim if done < @plans.size {
+    result.size >= 1
+      and @sent.size == done + result.size
+      and @sent[..done] == old @sent
+      and every at, reply in result {
+        reply is :outcome(outcome)
+          and outcome == @sent[done + at]
+          and outcome == Outcome(@plans[done + at], year, @loads)
+      }
+  }
+
+  // **Ranking.** After the last plan, it's of those same costs.
+  claim if done == @plans.size {
+    result.size == 1
+      and result[0] is :ranking(ranking)
+      and ranking == Ranking(year, @costs)
+      and @sent == old @sent
+  }
 
   next_plans = @plans[@costs.size..].first_items(plans_per_step)
   if next_plans.is_empty() { return [:ranking(Ranking(year, @costs))] }
 
   outcomes = cores.map(next_plans, plan => Outcome(plan, year, @loads))
-  for outcome in outcomes {
-    var cost = Cost(outcome.plan)
-    for bill in outcome.bills { cost.add(bill) }
-    @costs.push(cost)
-  }
-
+  @costs += outcomes.map(outcome => cost_of(outcome))
+  @sent = proof_only(@sent + outcomes)
   outcomes.map(outcome => Reply.outcome(outcome))
+}
+
+fn cost_of(outcome: Outcome) -> Cost {
+  claim result.plan == outcome.plan
+  claim result.monthly_cents == outcome.bills.map(bill => bill.total_cents)
+  claim result.annual_cents == outcome.bills.sum(bill => bill.total_cents)
+
+  var cost = Cost(outcome.plan)
+  for bill in outcome.bills { cost.add(bill) }
+  cost
 }
