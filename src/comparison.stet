@@ -11,7 +11,7 @@ pub type Comparison {
   pub readonly plans: List<Plan>,
   costs: List<Cost>,  // one for each plan
   months_sent: Size = 0,
-  sent: ProofOnly<List<MonthReport>> = proof_only([]),
+  pub readonly sent: ProofOnly<List<MonthReport>> = proof_only([]),
 }
   // Each plan's cost is that of its bills in the months that have been sent.
   claim @sent.size == @months_sent <= months_per_year and @costs.size == @plans.size

@@ -16,6 +16,16 @@ pub type Session {
   year: Year? = none,
   calls: List<OpenCall> = [],  // in the order of their next turns
 }
+  claim @calls.all_distinct(call => call.id)
+
+  // **Same readings.** No request or call replaces the year, or changes what has been uploaded.
+  claim every method {
+    if old @year is some(before) {
+      @year is some(after)
+        and identical(after.calendar, before.calendar)
+        and before.readings.is_prefix_of(after.readings)
+    }
+  }
 
 pub fn Session.new() -> Session { Session {} }
 
@@ -31,6 +41,27 @@ pub fn Session.receive(edit self, id: CallId, line: [u8]) -> Text {
 }
 
 fn Session.run(edit self, id: CallId, request: Request) -> Text {
+  proved require @calls.all(call => call.id != id)
+  claim if fails { identical(self, old self) }
+  claim request is :begin(_) | :readings(_) | :finish or identical(@year, old @year)
+
+  // A call is opened with just what it asked about, and only a cancel disturbs another.
+  claim if succeeds {
+    match request {
+      :compare(compare) => has_opened(old self, self, id)
+        and @calls.last()?.work is some(:comparison(comparison))
+        and comparison.plans == compare.plans
+        and comparison.sent.is_empty()
+      :shift(shift) => has_opened(old self, self, id)
+        and @calls.last()?.work is some(:trial(trial))
+        and trial.plans == shift.plans
+        and trial.loads == shift.loads
+        and trial.sent.is_empty()
+      :cancel(cancel) => identical(@calls, (old @calls).filter(call => call.id != cancel.target))
+      :begin(_) | :readings(_) | :finish => identical(@calls, old @calls)
+    }
+  }
+
   match request {
     :begin(begin) => protocol.encode(id, :begun(@begin(begin)))
     :readings(batch) => protocol.encode(id, :accepted(@add_readings(batch)))
@@ -39,6 +70,12 @@ fn Session.run(edit self, id: CallId, request: Request) -> Text {
     :shift(shift) => @open(id, :trial(Trial(shift.plans, shift.loads)))
     :cancel(cancel) => @cancel(cancel.target) + protocol.encode(id, :ok)
   }
+}
+
+spec fn has_opened(before: Session, after: Session, id: CallId) -> Bool {
+  after.calls.last() is some(call)
+    and call.id == id
+    and identical(after.calls, before.calls + [call])
 }
 
 fn Session.begin(edit self, begin: protocol.Begin) -> Stretch {
@@ -64,6 +101,8 @@ fn Session.finish(edit self) -> Coverage {
 }
 
 fn Session.open(edit self, id: CallId, take work: Work) -> Text {
+  proved require @calls.all(call => call.id != id)
+
   if @year is none { fail not_begun() }
   if @calls.sum(call => call.work.plan_count()) + work.plan_count() > max_open_plans {
     fail Refusal(:too_many_plans, "open calls may have at most {max_open_plans} plans in all")
@@ -112,12 +151,41 @@ pub fn Session.has_ready_call(self) -> Bool {
 // Lets one ready call take a short step, and returns what to send. That call then goes to the back
 // of the line, so that a large one doesn't hold up the others.
 pub fn Session.take_turn(edit self) -> Text? {
+  // **Same readings.** A call, even a trial, leaves the readings as they were for the next.
+  claim identical(@year, old @year)
+
+  // The first ready call takes one step, and its replies go out under its id. It ends with its
+  // ranking, and every other call stays open.
+  spec queue = old @calls
+  spec first_ready = queue.find_where(call => old @year is some(year) and call.work.is_ready(year))
+  claim Work.step.calls.size <= 1
+  claim before Work.step(work, year) {
+    first_ready is some(at) and identical(work, queue[at].work) and identical(some(year), old @year)
+  }
+
+  claim if first_ready is some(at) {
+    any Work.step(stepped, _) returned replies {
+      result == encode_all(queue[at].id, replies)
+        and if replies.any(reply => reply is :ranking(_)) {
+          identical(@calls, queue.without(at))
+        } else {
+          identical(@calls, queue.without(at) + [OpenCall { id: queue[at].id, work: stepped }])
+        }
+    }
+  } else {
+    result is none and identical(@calls, queue)
+  }
+
   year = try @year
   var call = @calls.remove(try @calls.find_where(open => open.work.is_ready(year)))
   replies = call.work.step(year)
-  output = replies.map(reply => protocol.encode(call.id, reply)).join("")
+  output = encode_all(call.id, replies)
   if not replies.any(reply => reply is :ranking(_)) { @calls.push(call) }
   output
+}
+
+fn encode_all(id: CallId, replies: [Reply]) -> Text {
+  replies.map(reply => protocol.encode(id, reply)).join("")
 }
 
 // Ends the calls that are waiting for readings, once no more can arrive.

@@ -13,9 +13,9 @@ const plans_per_step = 8
 
 pub type Trial {
   pub readonly plans: List<Plan>,
-  loads: List<Load>,
+  pub readonly loads: List<Load>,
   costs: List<Cost> = [],  // one for each plan that has been tried
-  sent: ProofOnly<List<Outcome>> = proof_only([]),
+  pub readonly sent: ProofOnly<List<Outcome>> = proof_only([]),
 }
   // Each plan's cost is that of the bills in the outcome that was sent for it.
   claim @costs.size == @sent.size <= @plans.size
