@@ -311,3 +311,30 @@ test "advice counts each load's own runs, and gives their new times, commonest f
     )
   })
 }
+
+// ## Privacy
+
+test "nothing that a household is told depends on another's connection" with scenarios {
+  with_server(() => {
+    requests = [
+      finish,
+      `{"id":9,"call":"cancel","target":4}`,
+      begin,
+      compare_call(4, [flat, night]),
+      shift_call(5, [flat, night]),
+      readings_call("2026-01-31T23:00:00Z", "[1500,500,0,0]"),
+      finish,
+    ]
+    alone = send("first", requests)
+    expect field(alone, "reply").count(kind => kind == "ranking") == 2
+
+    // The neighbor has other readings for the same times, the same ids, and all of its quota.
+    many = List.filled_by(999, n => flat.replace("flat", "{n}"))
+    upload = readings_call("2026-01-31T23:00:00Z", "[7777]")
+    expect outline(send("neighbor", [begin, upload, compare_call(4, many), shift_call(5, [flat])]))
+      == ["1 begun", "2 accepted", "4 opened", "5 opened"]
+
+    expect send("second", requests) == alone
+    expect receive("neighbor").is_empty()
+  })
+}

@@ -32,7 +32,7 @@ pub fn Session.new() -> Session { Session {} }
 // ## Requests
 
 // Carries out a request, and returns what to send. One that's refused changes nothing.
-pub fn Session.receive(edit self, id: CallId, line: [u8]) -> Text {
+pub fn Session.receive(edit self, id: CallId, line: [u8]) -> Text uses nothing {
   if @calls.any(call => call.id == id) {
     return protocol.encode(id, :error(Refusal(:id_in_use, "a call with this id is still open")))
   }
@@ -150,7 +150,7 @@ pub fn Session.has_ready_call(self) -> Bool {
 
 // Lets one ready call take a short step, and returns what to send. That call then goes to the back
 // of the line, so that a large one doesn't hold up the others.
-pub fn Session.take_turn(edit self) -> Text? {
+pub fn Session.take_turn(edit self) -> Text? uses tasks {
   // **Same readings.** A call, even a trial, leaves the readings as they were for the next.
   claim identical(@year, old @year)
 

@@ -22,7 +22,8 @@ pub const options: listener.Options = listener.Options {
   memory_per_connection: 4 << 20,
 }
 
-pub fn handle_connection(edit connection: listener.Connection) {
+// Connections could only share something through a port, so adding one here needs care.
+pub fn handle_connection(edit connection: listener.Connection) uses tasks, Clock, network.io {
   var session = Session()
   loop {
     if session.take_turn() is some(replies) { send(edit connection, replies) }
