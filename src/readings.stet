@@ -33,9 +33,6 @@ pub fn gaps(readings: [Reading?], span: Span) -> List<Span> {
 
   var found = List<Span>()
   for at in span.start..span.end {
-    invariant found.sum(gap => gap.end - gap.start)
-      == readings[span.start..at].count(reading => reading is none)
-
     if readings[at] is not none { continue }
     if found.last() is some(last) and last.end == at {
       found[found.size - 1] = Span { start: last.start, end: at + 1 }

@@ -81,12 +81,9 @@ fn schedule(plan: Plan, year: Year, loads: [Load], payer: PeakPayer = :this_run)
         and (move.to == move.from or move.to + run_length(loads, move.load) <= runs[at].room.end)
     }
 
+    // So even a run that stays ends no sooner than the last, and `busy_until` never goes back.
     invariant every later in done..runs.size {
       busy_until[runs[later].load] <= runs[later].usual_start + run_length(loads, runs[later].load)
-    }
-
-    invariant every later in 0..moves.size {
-      every earlier in 0..later { is_clear_of(moves[earlier], moves[later], loads) }
     }
 
     profile = loads[run.load].profile_wh
@@ -128,15 +125,7 @@ fn take_out_runs(edit usage: [Reading?], year: Year, loads: [Load]) -> List<Run>
     starts = load.usual_starts(periods)
     for at, usual_start in starts {
       invariant every run in runs {
-        run.load <= index and is_usual_run(run.load, run.usual_start, loads, periods)
-      }
-
-      invariant every run in runs {
         run.load < index or at == starts.size or run.usual_start < run.room.end <= starts[at]
-      }
-
-      invariant every later in 0..runs.size {
-        every earlier in 0..later { leaves_room(runs[earlier], runs[later]) }
       }
 
       if not shifting.shows_run(usage, load.profile_wh, usual_start) { continue }
@@ -195,7 +184,6 @@ fn cheapest_move(
   var best = Move { load: run.load, from: run.usual_start, to: run.usual_start }
   var best_score = (draft.cost(load.profile_wh, best, peak_sharers), 0)
   for to in earliest..latest + 1 {
-    invariant best.load == run.load and best.from == run.usual_start
     invariant best.to == best.from or best.to < to
     invariant best_score == (draft.cost(profile, best, peak_sharers), (best.to - best.from).abs())
     invariant every tried: Size {

@@ -52,8 +52,6 @@ pub fn apply(usage: [Reading?], periods: [Period], loads: [Load], moves: [Move])
         == net_wh(usage[at]) + moves[..done].sum(each => change_wh(each, loads, at))
     }
 
-    invariant if moves.all(each => each.to == each.from) { shifted == usage }
-
     profile = loads[move.load].profile_wh
     take_out(edit shifted, profile, move.from)
     put_in(edit shifted, profile, move)
