@@ -108,3 +108,10 @@ test "a daily run that lasts all day has nowhere to go" {
   moves = schedule(plan_with(cheap_nights), daily_year(_ => reading(200)), [load])
   expect moves.size == 364 and moves.all(move => move.to == move.from)
 }
+
+test "a rise in a peak is shared by the runs that are left in its month" {
+  year = evenings()
+  var usage = copy year.readings
+  left = take_out_runs(edit usage, year, [dishwasher()]).map(run => run.runs_left_in_month)
+  expect (left[0], left[30], left[31], left[364]) == (31, 1, 28, 1)
+}
