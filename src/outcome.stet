@@ -51,9 +51,17 @@ pub fn Outcome.new(plan: Plan, year: Year, loads: [Load]) -> Outcome {
   spec moves = advise(plan, year, loads).moves
   claim every move in moves { is_allowed(move, loads, periods) }
   claim scheduling.is_orderly(moves, loads, periods)
-  claim result.bills
-    == pricing.price_year(plan, year.calendar, shifting.apply(year.readings, periods, loads, moves))
-  claim result.saving_cents > 0 or moves.all(move => move.to == move.from)
+  claim if moves.all(move => move.to == move.from) {
+    result.bills == unshifted
+  } else {
+    result.saving_cents > 0
+      and result.bills == pricing.price_year(
+        plan,
+        year.calendar,
+        shifting.apply(year.readings, periods, loads, moves),
+      )
+  }
+
   claim result.loads.size == loads.size and every index, load in loads {
     result.loads[index] == report(load, moves.filter(move => move.load == index), periods)
   }
@@ -89,18 +97,20 @@ fn advise(plan: Plan, year: Year, loads: [Load]) -> Advice {
   require year.is_finished()
   claim every move in result.moves { is_allowed(move, loads, year.calendar.periods) }
   claim scheduling.is_orderly(result.moves, loads, year.calendar.periods)
-  claim result.bills == shifted_bills(plan, year, loads, result.moves)
-  claim result.unshifted_cents
-    == pricing.price_year(plan, year.calendar, year.readings).sum(bill => bill.total_cents)
-  claim result.bills.sum(bill => bill.total_cents) <= result.unshifted_cents
+  spec unshifted = pricing.price_year(plan, year.calendar, year.readings)
+  claim result.unshifted_cents == unshifted.sum(bill => bill.total_cents)
 
   // Nobody is asked to move anything for no saving.
-  claim result.bills.sum(bill => bill.total_cents) < result.unshifted_cents
-    or result.moves.all(move => move.to == move.from)
+  claim if result.moves.all(move => move.to == move.from) {
+    result.bills == unshifted
+  } else {
+    result.bills == shifted_bills(plan, year, loads, result.moves)
+      and result.bills.sum(bill => bill.total_cents) < result.unshifted_cents
+  }
 
   proposals = scheduling.proposals(plan, year, loads)
   var moves = proposals[0].map(move => Move { ..move, to: move.from })
-  var bills = shifted_bills(plan, year, loads, moves)
+  var bills = pricing.price_year(plan, year.calendar, year.readings)
   unshifted_cents = bills.sum(bill => bill.total_cents)
 
   // A schedule is made one run at a time and before any rounding, so it may save nothing.
