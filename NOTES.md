@@ -16,6 +16,8 @@ SPEC.md is a short brief. Each of these was decided without the owner.
 5. Moving an appliance neither makes nor loses a watt-hour.
 6. An appliance that's moved runs wholly within the hours that I allow.
 7. I'm never advised to move appliances for a year that costs me more.
+8. The runs that I'm advised to move are the ones that were priced.
+9. No other connection can see my readings or disturb my calls.
 
 ## Other rules that a user would notice
 - Each part of a bill is rounded once a month to the nearest cent, with halves going away from zero. A part whose quantity is zero is left out.

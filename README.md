@@ -71,14 +71,33 @@ A request is refused, and changes nothing, with `invalid` (which covers unknown 
 **Limits.** A line has up to 1 MiB, and a connection's open calls up to 1,000 plans in all. A plan has up to 100 bands of each kind, 20 tiers and 12 peak charges. A trial has up to 16 loads, each up to a day long and with up to 16 sets of allowed hours. A half hour has up to 1,000,000 Wh, and a rate is within 100,000 cents of zero.
 
 ## What's proved
-- Once the upload has passed a half hour, its reading never changes. Under any plan, a bill's energy and export parts are for exactly the watt-hours in the readings that it's given.
-- The list of gaps covers every half hour that has no reading, and no other.
+The proofs are about calls that return, and don't rule out a panic, which would end that one connection. They stop at replies as values, so reading and writing JSON and sending it are only tested.
+
+**Readings**
+- Once the upload has passed a half hour, no request changes its reading. A comparison or a trial leaves the readings exactly as they were for the next call.
+- The gaps cover every half hour that has no reading, and no other. They're in order and apart, and their lengths add up to `missing_half_hours`. The dates and times that name them are only tested, as is finding the half hour at which a batch starts.
+
+**Bills**
+- A year's twelve months are in order, and each half hour is in just one. That they begin and end where the household's clock says is only tested.
+- Under any plan, a bill's energy and export parts are for exactly the month's watt-hours.
 - A bill's total is the sum of its parts, and an annual cost is the sum of its monthly totals.
-- A ranking lists each cost that it's given once, cheapest first, and rank 1 goes to just the cheapest.
-- Moving appliances leaves the year's imports less its exports the same to the watt-hour, and the same half hours missing.
-- Every half hour of a moved run is within that appliance's allowed hours, and use never rises at a time when no appliance is allowed.
-- An outcome's annual cost is never above that of the same plan with nothing moved. That holds because each schedule is priced, and dropped unless it's cheaper.
+- The function that prices a part gives its quantity at its rate, to the nearest cent. Which quantity and rate each band, tier, peak charge and standing charge gets is only tested.
 
-The proofs are about calls that return, and don't rule out a panic, which would end that one connection. That no reading goes below zero is checked at run time.
+**Calls and rankings**
+- A comparison gives each month once and in order, with a bill for every plan that was asked about. A trial gives one outcome for each plan, in order.
+- The ranking comes after those, and lists each of those plans once, with the totals of the very bills that the call gave. A cheaper plan is always listed and ranked ahead of a dearer one, equal costs share a rank, and rank 1 goes to just the cheapest. The other ranks' numbers and the order of ties are only tested.
+- A call's replies go out under its own id, and no request or turn drops it until it's ranked or canceled. A valid request that's refused changes nothing. When a call is ready, handing its turn to the comparison or trial, and ending it with its connection are only tested.
 
-The rest is only tested. That includes the calendar and clock changes, the amount of each charge (against an independent model in test/reference.py), the choice of times, the counts of moved runs, that each call passes the right readings and bills to the proved code, and reading and writing the protocol.
+**Trials**
+- An outcome's bills are for the year's own imports less its exports, to the watt-hour.
+- Its bills and its `loads` come from one schedule. The bills price the readings with just those runs moved, and `moved`, `kept`, `moved_wh` and `moved_to` count those same runs. How a moved run's energy divides between solar power and the grid is only tested.
+- Every half hour of a moved run is within that appliance's allowed hours, use never rises at a time when no appliance is allowed, and the same half hours stay missing.
+- No run is counted twice, moved by more than 12 hours, or moved on top of another run of its appliance. Finding the runs is only tested.
+- Of the starts that are open to it, a run takes the one with the lowest estimated cost, then the nearest, and then the earlier. The estimate, and the room that the appliance's other runs leave, are only tested. The whole schedule isn't always the cheapest.
+- An outcome's annual cost is never above that of the same plan with nothing moved, and nothing is moved unless the year gets cheaper. That holds because each schedule is priced, and dropped unless it's cheaper.
+
+## What's checked in other ways
+- **At run time:** that no shifted reading goes below zero, that no run is put in a missing half hour, and the limits on requests.
+- **By the compiler:** that a connection's code uses only tasks, the clock and network connections, so it has no state in common with another. A test also compares a household's replies with and without a neighbor. How long replies take isn't hidden.
+- **Against an independent model in Python,** on random years with gaps and clock changes: every part of every bill, the coverage and the rankings (test/reference.py), and each trial's counts, new start times and shifted bills (test/advice.py). The model places runs by the same method as the server, so it doesn't show that the method is a good one.
+- **By other tests:** the calendar and odd clock changes, the protocol, timeouts and shutdown, and the largest inputs over real sockets (test/connections.py).
