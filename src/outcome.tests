@@ -42,3 +42,17 @@ test "a year whose clocks go back over midnight has a run and a standing charge 
   expect outcome.bills.map(bill => bill.total_cents)
     == [31, 28, 31, 30, 31, 30, 31, 31, 30, 31, 30, 31]
 }
+
+test "two appliances save nothing by trading places" {
+  // Passing clouds leave both imports and exports in each half hour.
+  year = sparse_year([("2026-01-05T12:00:00Z", 1000, 1000), ("2026-01-05T12:30:00Z", 1000, 1000)])
+  plan = plan_with(`"cents_per_kwh":25,"export_cents_per_kwh":5`)
+  loads = ["12:00", "12:30"].map(
+    start => load_with(`"profile_wh":[1000],"allowed":[{}],"usual_start":"` + start + `"`)
+  )
+
+  // One can join the other, and use that half hour's exports. The other has to stay on the grid.
+  outcome = Outcome(plan, year, loads)
+  expect (outcome.unshifted_cents, outcome.annual_cents) == (40, 20)
+  expect outcome.loads.sum(load => load.moved) == 1
+}
