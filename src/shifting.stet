@@ -23,6 +23,12 @@ spec fn change_wh(move: Move, loads: [Load], at: Int) -> Int {
   (load.profile_wh.get(at - move.to) else 0) - (load.profile_wh.get(at - move.from) else 0)
 }
 
+spec fn has_right_exports(shifted: Reading?, metered: Reading?) -> Bool {
+  spare_wh = metered?.export_wh else 0
+  rise_wh = max(net_wh(shifted) - net_wh(metered), 0)
+  (shifted?.export_wh else 0) == max(spare_wh - rise_wh, 0)
+}
+
 pub fn apply(usage: [Reading?], periods: [Period], loads: [Load], moves: [Move]) -> List<Reading?> {
   require usage.size == periods.size
 
@@ -42,6 +48,9 @@ pub fn apply(usage: [Reading?], periods: [Period], loads: [Load], moves: [Move])
   claim every at in 0..usage.size {
     net_wh(result[at]) == net_wh(usage[at]) + moves.sum(move => change_wh(move, loads, at))
   }
+
+  // **Solar power.** Exports fall only where use rises, and by that much until they run out.
+  claim every at in 0..usage.size { has_right_exports(result[at], usage[at]) }
 
   claim if moves.all(move => move.to == move.from) { result == usage }
 
