@@ -55,7 +55,7 @@ Each request and reply is one line of JSON. A connection has one year, which no 
 - A peak charge is on the month's highest half hour of imports within its hours, where 1 kWh counts as 2 kW.
 - Hours are on the household's clock, in whole half hours, from `from` up to `to`, and may run through midnight. A field that's left out doesn't narrow them, so `{}` is always.
 
-**A load** has a `name`, a `profile_wh` with what it draws in each half hour of a run, a `usual_start`, and a list of `allowed` hours. It runs daily, unless it has `days` or `months`. Under each plan, each run is moved whole to the cheapest allowed time within 12 hours of its usual one, or else stays. There it uses solar power that would have been exported before it imports any. Runs are placed one at a time, so where they affect each other, as through a peak charge, a cheaper schedule may exist.
+**A load** has a `name`, a `profile_wh` with what it draws in each half hour of a run, a `usual_start`, and a list of `allowed` hours. It runs daily, unless it has `days` or `months`. Under each plan, each run is moved whole to the cheapest allowed time within 12 hours of its usual one, or else stays. Where that raises a half hour's use above what was metered, the extra comes first from solar power that would have been exported. Runs are placed one at a time, so where they affect each other, as through a peak charge, a cheaper schedule may exist.
 
 | Reply | Holds |
 |-|-|
@@ -90,7 +90,8 @@ The proofs are about calls that return, and don't rule out a panic, which would 
 
 **Trials**
 - An outcome's bills are for the year's own imports less its exports, to the watt-hour.
-- Its bills and its `loads` come from one schedule. The bills price the readings with just those runs moved, and `moved`, `kept`, `moved_wh` and `moved_to` count those same runs. How a moved run's energy divides between solar power and the grid is only tested.
+- Its bills and its `loads` come from one schedule. The bills price the readings with just those runs moved, and `moved`, `kept`, `moved_wh` and `moved_to` count those same runs.
+- A half hour's exports fall only if its use rises, and by that much until they run out. So moves that leave its use as it was leave its reading as it was.
 - Every half hour of a moved run is within that appliance's allowed hours, use never rises at a time when no appliance is allowed, and the same half hours stay missing.
 - No run is counted twice, moved by more than 12 hours, or moved on top of another run of its appliance. Finding the runs is only tested.
 - Of the starts that are open to it, a run takes the one with the lowest estimated cost, then the nearest, and then the earlier. The estimate, and the room that the appliance's other runs leave, are only tested. The whole schedule isn't always the cheapest.

@@ -15,6 +15,7 @@ type MonthSoFar { span: Span, import_wh: Int, peak_wh: List<Int> }
 pub type Draft {
   plan: read Plan,
   dates: read Calendar,
+  metered: [Reading?],
   import_rates: List<Int>,
   export_rates: List<Int>,
   usage: List<Reading?>,
@@ -37,7 +38,7 @@ pub fn Draft.new(plan: Plan, year: Year, take usage: List<Reading?>) -> Draft {
 
   import_rates = rates(dates, plan.bands, plan.cents_per_kwh)
   export_rates = rates(dates, plan.export_bands, plan.export_cents_per_kwh)
-  Draft { plan, dates, import_rates, export_rates, usage, months }
+  Draft { plan, dates, metered: year.readings, import_rates, export_rates, usage, months }
 }
 
 fn rates(dates: Calendar, bands: [Band], base_rate: Rate) -> List<Int> {
@@ -58,7 +59,7 @@ pub fn Draft.cost(self, profile: Profile, move: Move, peak_sharers: Int = 1) -> 
     var added_wh = 0, peak_wh = copy month.peak_wh
     for at in span.start..span.end {
       reading = @usage[at] else panic("a run is only tried where there are readings")
-      Supply { solar_wh, grid_wh } = shifting.supply(reading, profile, move, at)
+      Supply { solar_wh, grid_wh } = shifting.supply(reading, @metered[at], profile[at - move.to])
       cost += grid_wh * @import_rates[at] + solar_wh * @export_rates[at]
       added_wh += grid_wh
       raise_peaks(edit peak_wh, @plan, @dates.periods[at], reading.import_wh + grid_wh)
@@ -81,13 +82,13 @@ pub fn Draft.place(edit self, profile: Profile, move: Move) {
     span = month.span.overlap(move.to, profile.size) else continue
     for at in span.start..span.end {
       reading = @usage[at] else panic("a run is only put where there are readings")
-      grid_wh = shifting.supply(reading, profile, move, at).grid_wh
+      grid_wh = shifting.supply(reading, @metered[at], profile[at - move.to]).grid_wh
       month.import_wh += grid_wh
       raise_peaks(edit month.peak_wh, @plan, @dates.periods[at], reading.import_wh + grid_wh)
     }
   }
 
-  shifting.put_in(edit @usage, profile, move)
+  shifting.put_in(edit @usage, @metered, profile, move.to)
 }
 
 // What the run draws in this month at its usual time.

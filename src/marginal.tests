@@ -35,14 +35,23 @@ test "a move's cost is the difference that it makes to the bills" (
   }
 
   var usage = copy without_runs
-  for stay in stays { shifting.put_in(edit usage, load.profile_wh, stay) }
+  for stay in stays {
+    for offset, wh in load.profile_wh {
+      edit known = usage[stay.from + offset] else panic("the six periods have readings")
+      known.import_wh += wh
+    }
+  }
+
   year.add(0, usage)
 
   var draft = Draft(plan, year, without_runs)
   draft.place(load.profile_wh, moves[0])
   cents = [moves[1], stays[1]].map(last => {
     var shifted = copy without_runs
-    for move in [moves[0], last] { shifting.put_in(edit shifted, load.profile_wh, move) }
+    for move in [moves[0], last] {
+      shifting.put_in(edit shifted, usage, load.profile_wh, move.to)
+    }
+
     year.calendar.months[..2].sum(
       month => pricing.price_month(plan, year.calendar, shifted, month).total_cents
     )

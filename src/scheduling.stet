@@ -129,7 +129,7 @@ fn take_out_runs(edit usage: [Reading?], year: Year, loads: [Load]) -> List<Run>
       }
 
       if not shifting.shows_run(usage, load.profile_wh, usual_start) { continue }
-      shifting.take_out(edit usage, load.profile_wh, usual_start)
+      shifting.take_out(edit usage, year.readings, load.profile_wh, usual_start)
 
       start = if at == 0 { 0 } else { starts[at - 1] + load.profile_wh.size }
       end = starts.get(at + 1) else usage.size

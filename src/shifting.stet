@@ -62,8 +62,8 @@ pub fn apply(usage: [Reading?], periods: [Period], loads: [Load], moves: [Move])
     }
 
     profile = loads[move.load].profile_wh
-    take_out(edit shifted, profile, move.from)
-    put_in(edit shifted, profile, move)
+    take_out(edit shifted, usage, profile, move.from)
+    put_in(edit shifted, usage, profile, move.to)
   }
 
   shifted
@@ -82,50 +82,51 @@ pub fn shows_run(usage: [Reading?], profile: Profile, start: Size) -> Bool {
   }
 }
 
-pub fn take_out(edit usage: [Reading?], profile: Profile, start: Size) {
+// Where a change in one period's use comes from. Neither part is positive if the use falls.
+pub data Supply { solar_wh: Int, grid_wh: Int }
+
+// Only use beyond what was `metered` can take power that was exported. So a run that takes the
+// place of one that was on the grid is on the grid too. `reading` has the changes so far.
+pub fn supply(reading: Reading, metered: Reading?, added_wh: Int) -> Supply {
+  Reading { import_wh, export_wh } = metered else panic("a move doesn't fill a missing period")
+  rise_wh = (reading.import_wh - reading.export_wh) + added_wh - (import_wh - export_wh)
+  solar_wh = reading.export_wh - (export_wh - rise_wh).clamp(0, export_wh)
+  Supply { solar_wh, grid_wh: added_wh - solar_wh }
+}
+
+fn after_adding(reading: Reading?, metered: Reading?, added_wh: Int) -> Reading {
+  claim reading is not none and net_wh(result) == net_wh(reading) + added_wh
+  claim has_right_exports(result, metered)
+
+  known = reading else panic("a run is only ever where there are readings")
+  Supply { solar_wh, grid_wh } = supply(known, metered, added_wh)
+  Reading { import_wh: known.import_wh + grid_wh, export_wh: known.export_wh - solar_wh }
+}
+
+pub fn take_out(edit usage: [Reading?], metered: [Reading?], profile: Profile, start: Size) {
   claim total_net_wh(usage) == total_net_wh(old usage) - profile.sum()
-  claim every at in 0..usage.size { usage[at]?.export_wh == (old usage)[at]?.export_wh }
   claim every at in 0..usage.size {
     net_wh(usage[at]) == net_wh((old usage)[at]) - draw_wh(profile, start, at)
       and (usage[at] is none) == ((old usage)[at] is none)
+      and (usage[at] == (old usage)[at] or has_right_exports(usage[at], metered[at]))
   }
 
   for offset, wh in profile {
-    reading = usage[start + offset] else panic("the readings show this run")
-    usage[start + offset] = Reading { ..reading, import_wh: reading.import_wh - wh }
+    at = start + offset
+    usage[at] = after_adding(usage[at], metered[at], -wh)
   }
 }
 
-// Where a moved run's energy comes from in one period.
-pub data Supply { solar_wh: Size, grid_wh: Size }
-
-// A run first uses what would have been exported. But what it already imported in this period is
-// still imported, so a run that stays leaves the readings as they were.
-pub fn supply(reading: Reading, profile: Profile, move: Move, at: Size) -> Supply {
-  wh = draw_wh(profile, move.to, at)
-  added_wh = max(wh - draw_wh(profile, move.from, at), 0)
-  solar_wh = min(added_wh, reading.export_wh)
-  Supply { solar_wh, grid_wh: wh - solar_wh }
-}
-
-pub fn put_in(edit usage: [Reading?], profile: Profile, move: Move) {
+pub fn put_in(edit usage: [Reading?], metered: [Reading?], profile: Profile, start: Size) {
   claim total_net_wh(usage) == total_net_wh(old usage) + profile.sum()
-  claim if move.to == move.from {
-    every at in 0..usage.size { usage[at]?.export_wh == (old usage)[at]?.export_wh }
-  }
-
   claim every at in 0..usage.size {
-    net_wh(usage[at]) == net_wh((old usage)[at]) + draw_wh(profile, move.to, at)
+    net_wh(usage[at]) == net_wh((old usage)[at]) + draw_wh(profile, start, at)
       and (usage[at] is none) == ((old usage)[at] is none)
+      and (usage[at] == (old usage)[at] or has_right_exports(usage[at], metered[at]))
   }
 
-  for offset in 0..profile.size {
-    at = move.to + offset
-    reading = usage[at] else panic("a run is only put where there are readings")
-    Supply { solar_wh, grid_wh } = supply(reading, profile, move, at)
-    usage[at] = Reading {
-      import_wh: reading.import_wh + grid_wh,
-      export_wh: reading.export_wh - solar_wh,
-    }
+  for offset, wh in profile {
+    at = start + offset
+    usage[at] = after_adding(usage[at], metered[at], wh)
   }
 }

@@ -43,12 +43,13 @@ def find_runs(readings, loads):
     return runs, rest
 
 
-def with_run(readings, run, to):
-    """Returns the half hours that a run changes. What it imported there before, it still does."""
-    usual, changed = dict(enumerate(run.profile, run.start)), {}
+def with_run(usage, metered, run, to):
+    """Returns the half hours that a run changes. It first imports what other runs have left."""
+    changed = {}
     for at, wh in enumerate(run.profile, to):
-        imported, exported = readings[at]
-        solar = min(max(wh - usual.get(at, 0), 0), exported)
+        imported, exported = usage[at]
+        vacated = max(metered[at][0] - imported, 0)
+        solar = min(max(wh - vacated, 0), exported)
         changed[at] = (imported + wh - solar, exported - solar)
     return changed
 
@@ -102,7 +103,7 @@ def schedule(plan, readings, loads, shares_peaks):
 
     def cost(run, to):
         """What the run adds to the bills before rounding, times the runs that share a peak."""
-        changed, added_wh, total = with_run(usage, run, to), Counter(), 0
+        changed, added_wh, total = with_run(usage, readings, run, to), Counter(), 0
         for at, (imported, exported) in changed.items():
             total += (imported - usage[at][0]) * buy[at] - (exported - usage[at][1]) * sell[at]
             added_wh[TIMES[at].month] += imported - usage[at][0]
@@ -126,7 +127,7 @@ def schedule(plan, readings, loads, shares_peaks):
             and all(allowed[run.load][to : to + length])
         ]
         best = min(choices, key=lambda to: (cost(run, to), abs(to - run.start), to))
-        changed = with_run(usage, run, best)
+        changed = with_run(usage, readings, run, best)
         for key, wh in peaks_of(changed).items():
             peaks[key] = max(peaks[key], wh)
         for at, reading in changed.items():
