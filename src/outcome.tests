@@ -56,3 +56,12 @@ test "two appliances save nothing by trading places" {
   expect (outcome.unshifted_cents, outcome.annual_cents) == (40, 20)
   expect outcome.loads.sum(load => load.moved) == 1
 }
+
+test "a month's last run follows the others into the next month's night" {
+  year = daily_year(half_hour => reading(if half_hour == 38 { 1000 + 3500 } else { 200 }))
+  plan = plan_with(`"cents_per_kwh":20,"peak_charges":[{"name":"peak","cents_per_kw":1200}]`)
+  car = load_with(`"profile_wh":[3500],"usual_start":"19:00","allowed":[{"to":"07:00"}]`)
+
+  // The peak falls from 9 kW to 7.4, except in December, whose last run can't leave the year.
+  expect Outcome(plan, year, [car]).saving_cents == 11 * 1920
+}
