@@ -65,3 +65,47 @@ test "a month's last run follows the others into the next month's night" {
   // The peak falls from 9 kW to 7.4, except in December, whose last run can't leave the year.
   expect Outcome(plan, year, [car]).saving_cents == 11 * 1920
 }
+
+type Kwh = Int where 0 <= it <= 3
+
+// These are clear of London's clock changes.
+table Start | half_hour: Int {
+  night     | 6
+  morning   | 12
+  evening   | 38
+  late      | 44
+}
+
+fn Start.clock(self, later_by: Int = 0) -> Text {
+  json.quote("{ClockTime { half_hour: @half_hour + later_by }}")
+}
+
+// The year's first and last runs may have nowhere to go, so their months are left out.
+test "if every day is alike, the advice is as good as setting a timer" (
+  usual: Start,
+  timer: Start,
+  background: [Kwh; 4],
+  draw: Kwh,
+  has_dear_peak: Bool,
+  has_cheap_nights: Bool,
+) {
+  plan = plan_with(
+    `"cents_per_kwh":20,"bands":[{"name":"night","hours":{"to":"07:00"},"cents_per_kwh":`
+      + (if has_cheap_nights { "10" } else { "20" })
+      + `}],"peak_charges":[{"name":"peak","cents_per_kw":`
+      + (if has_dear_peak { "1200" } else { "100" })
+      + `}]`
+  )
+  load = load_with(
+    "\"profile_wh\":[{draw * 1000}],\"usual_start\":{usual.clock()},"
+      + "\"allowed\":[\{\"from\":{timer.clock()},\"to\":{timer.clock(later_by: 1)}}]"
+  )
+  years = [usual, timer].map(start => daily_year(half_hour => {
+    other_kwh = Start.all.find_where(at => at.half_hour == half_hour).map(at => background[at])
+    reading(1000 * ((other_kwh else 0) + if half_hour == start.half_hour { draw } else { 0 }))
+  }))
+
+  advised = Outcome(plan, years[0], [load]).bills[1..11]
+  timed = pricing.price_year(plan, years[1].calendar, years[1].readings)[1..11]
+  expect advised.sum(bill => bill.total_cents) <= timed.sum(bill => bill.total_cents)
+}
