@@ -77,18 +77,28 @@ pub fn Draft.cost(self, profile: Profile, move: Move, peak_sharers: Int = 1) -> 
 }
 
 pub fn Draft.place(edit self, profile: Profile, move: Move) {
+  @accept_peaks(profile, move)
   for edit month in @months {
     month.import_wh -= month.usual_wh(profile, move)
     span = month.span.overlap(move.to, profile.size) else continue
     for at in span.start..span.end {
       reading = @usage[at] else panic("a run is only put where there are readings")
-      grid_wh = shifting.supply(reading, @metered[at], profile[at - move.to]).grid_wh
-      month.import_wh += grid_wh
-      raise_peaks(edit month.peak_wh, @plan, @dates.periods[at], reading.import_wh + grid_wh)
+      month.import_wh += shifting.supply(reading, @metered[at], profile[at - move.to]).grid_wh
     }
   }
 
   shifting.put_in(edit @usage, @metered, profile, move.to)
+}
+
+// Counts the peaks that this run would set as paid for, without placing it.
+pub fn Draft.accept_peaks(edit self, profile: Profile, move: Move) {
+  for edit month in @months {
+    span = month.span.overlap(move.to, profile.size) else continue
+    for at in span.start..span.end {
+      reading = shifting.after_adding(@usage[at], @metered[at], profile[at - move.to])
+      raise_peaks(edit month.peak_wh, @plan, @dates.periods[at], reading.import_wh)
+    }
+  }
 }
 
 // What the run draws in this month at its usual time.

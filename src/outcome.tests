@@ -109,3 +109,13 @@ test "if every day is alike, the advice is as good as setting a timer" (
   timed = pricing.price_year(plan, years[1].calendar, years[1].readings)[1..11]
   expect advised.sum(bill => bill.total_cents) <= timed.sum(bill => bill.total_cents)
 }
+
+test "a month's last run takes a cheap night, though its own month's peak is already paid for" {
+  year = daily_year(half_hour => reading(if half_hour == 44 { 1000 } else { 0 }))
+  plan = plan_with(
+    `"cents_per_kwh":20,"peak_charges":[{"name":"peak","cents_per_kw":1200}],`
+      + `"bands":[{"name":"night","hours":{"to":"07:00"},"cents_per_kwh":10}]`
+  )
+  load = load_with(`"profile_wh":[1000],"usual_start":"22:00","allowed":[{"to":"07:00"}]`)
+  expect Outcome(plan, year, [load]).saving_cents == 364 * 10
+}

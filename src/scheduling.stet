@@ -23,6 +23,10 @@ type Run {
 // nothing, so a rise that no one run could justify may still pay. But they may not need to.
 type PeakPayer = this_run | rest_of_month
 
+fn PeakPayer.sharers(self, run: Run) -> Int {
+  if self is :rest_of_month { run.runs_left_in_month } else { 1 }
+}
+
 // Each move is of one of its appliance's usual runs, by 12 hours at most. No run is there twice,
 // and a run that's moved overlaps no other run of its appliance.
 pub spec fn is_orderly(moves: [Move], loads: [Load], periods: [Period]) -> Bool {
@@ -86,15 +90,30 @@ fn schedule(plan: Plan, year: Year, loads: [Load], payer: PeakPayer = :this_run)
       busy_until[runs[later].load] <= runs[later].usual_start + run_length(loads, runs[later].load)
     }
 
+    if done == 0 or runs[done - 1].load != run.load {
+      foresee_peaks(edit draft, year, loads, runs.filter(own => own.load == run.load), payer)
+    }
+
     profile = loads[run.load].profile_wh
-    peak_sharers = if payer is :rest_of_month { run.runs_left_in_month } else { 1 }
-    move = cheapest_move(draft, year, loads, run, busy_until[run.load], peak_sharers)
+    move = cheapest_move(draft, year, loads, run, busy_until[run.load], payer.sharers(run))
     draft.place(profile, move)
     busy_until[run.load] = move.to + profile.size
     moves.push(move)
   }
 
   moves
+}
+
+// A run at a month's edge chooses between two months, and mustn't shun one for a peak that the
+// appliance will set there anyway. Each month's second run, which is clear of its start, shows that
+// peak. `runs` are those of one appliance.
+fn foresee_peaks(edit draft: Draft, year: Year, loads: [Load], runs: [Run], payer: PeakPayer) {
+  for month in year.calendar.months {
+    in_month = runs.filter(run => month.span.start <= run.usual_start < month.span.end)
+    run = in_month.get(1) else continue
+    move = cheapest_move(draft, year, loads, run, 0, payer.sharers(run))
+    draft.accept_peaks(loads[run.load].profile_wh, move)
+  }
 }
 
 spec fn leaves_room(earlier: Run, later: Run) -> Bool {

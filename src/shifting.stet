@@ -94,7 +94,7 @@ pub fn supply(reading: Reading, metered: Reading?, added_wh: Int) -> Supply {
   Supply { solar_wh, grid_wh: added_wh - solar_wh }
 }
 
-fn after_adding(reading: Reading?, metered: Reading?, added_wh: Int) -> Reading {
+pub fn after_adding(reading: Reading?, metered: Reading?, added_wh: Int) -> Reading {
   claim reading is not none and net_wh(result) == net_wh(reading) + added_wh
   claim has_right_exports(result, metered)
 

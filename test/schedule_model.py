@@ -4,6 +4,7 @@ Readings are a list with an (import, export) pair for each half hour of the mode
 """
 from collections import Counter, namedtuple
 from decimal import Decimal
+from itertools import groupby
 
 from model import DAYS, MONTHS, TIMES, covers, expected_parts, rows_in
 
@@ -108,33 +109,42 @@ def schedule(plan, readings, loads, shares_peaks):
             total += (imported - usage[at][0]) * buy[at] - (exported - usage[at][1]) * sell[at]
             added_wh[TIMES[at].month] += imported - usage[at][0]
         for month, wh in added_wh.items():
-            total += tier_cost(plan["tiers"], month_wh[month] + wh)
-            total -= tier_cost(plan["tiers"], month_wh[month])
+            usual = enumerate(run.profile, run.start)
+            other_wh = month_wh[month] - sum(own for at, own in usual if TIMES[at].month == month)
+            total += tier_cost(plan["tiers"], other_wh + wh) - tier_cost(plan["tiers"], other_wh)
         total *= run.left_in_month if shares_peaks else 1
         for (month, n), wh in peaks_of(changed).items():
             total += max(wh - peaks[month, n], 0) * 2 * exact(charges[n]["cents_per_kw"])
         return total
 
-    placed, free_from = [], Counter()
-    for run in runs:
-        for at, wh in enumerate(run.profile, run.start):
-            month_wh[TIMES[at].month] -= wh
+    def cheapest(run, free_from):
         length = len(run.profile)
         choices = [run.start] + [
             to
             for to in range(run.start - REACH, run.start + REACH + 1)
-            if max(run.before, free_from[run.load]) <= to <= run.after - length
+            if max(run.before, free_from) <= to <= run.after - length
             and all(allowed[run.load][to : to + length])
         ]
-        best = min(choices, key=lambda to: (cost(run, to), abs(to - run.start), to))
-        changed = with_run(usage, readings, run, best)
-        for key, wh in peaks_of(changed).items():
-            peaks[key] = max(peaks[key], wh)
-        for at, reading in changed.items():
-            month_wh[TIMES[at].month] += reading[0] - usage[at][0]
-            usage[at] = reading
-        free_from[run.load] = best + length
-        placed.append((run, best))
+        return min(choices, key=lambda to: (cost(run, to), abs(to - run.start), to))
+
+    placed = []
+    for index in range(len(loads)):
+        own, free_from = [run for run in runs if run.load == index], 0
+        for _, in_month in groupby(own, key=lambda run: TIMES[run.start].month):
+            for second in list(in_month)[1:2]:
+                peaks |= peaks_of(with_run(usage, readings, second, cheapest(second, 0)))
+
+        for run in own:
+            best = cheapest(run, free_from)
+            changed = with_run(usage, readings, run, best)
+            peaks |= peaks_of(changed)
+            for at, wh in enumerate(run.profile, run.start):
+                month_wh[TIMES[at].month] -= wh
+            for at, reading in changed.items():
+                month_wh[TIMES[at].month] += reading[0] - usage[at][0]
+                usage[at] = reading
+            free_from = best + len(run.profile)
+            placed.append((run, best))
     return placed, usage
 
 
