@@ -1,5 +1,6 @@
 #!/usr/bin/env python3
 """Checks the times, counts and bills of random trials against a plain model of the scheduling."""
+import multiprocessing
 import random
 
 from client import Client, server
@@ -68,9 +69,11 @@ def check_trial():
     client.send(1, "shift", plans=plans, loads=loads)
     outcomes = [reply for reply in client.until("ranking") if reply["reply"] == "outcome"]
 
+    with multiprocessing.get_context("fork").Pool() as pool:
+        expected = pool.starmap(advise, [(plan, readings, loads) for plan in plans], chunksize=1)
+
     winners = set()
-    for plan, outcome in zip(plans, outcomes, strict=True):
-        winner, placed, shifted = advise(plan, readings, loads)
+    for plan, outcome, (winner, placed, shifted) in zip(plans, outcomes, expected, strict=True):
         winners.add(winner)
         reports = [expected_report(index, load, placed) for index, load in enumerate(loads)]
         assert (outcome["plan"], outcome["loads"]) == (plan["name"], reports), (outcome, reports)

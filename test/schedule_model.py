@@ -4,6 +4,7 @@ Readings are a list with an (import, export) pair for each half hour of the mode
 """
 from collections import Counter, namedtuple
 from decimal import Decimal
+from functools import cache
 from itertools import groupby
 
 from model import DAYS, MONTHS, TIMES, covers, expected_parts, rows_in
@@ -14,6 +15,7 @@ REACH = 24  # half hours
 Run = namedtuple("Run", "load profile start before after left_in_month")
 
 
+@cache
 def clock(at):
     return f"{TIMES[at]:%H:%M}"
 
@@ -55,6 +57,7 @@ def with_run(usage, metered, run, to):
     return changed
 
 
+@cache
 def exact(rate):
     return int(Decimal(str(rate)) * 10_000)
 
