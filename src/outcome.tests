@@ -119,3 +119,22 @@ test "a month's last run takes a cheap night, though its own month's peak is alr
   load = load_with(`"profile_wh":[1000],"usual_start":"22:00","allowed":[{"to":"07:00"}]`)
   expect Outcome(plan, year, [load]).saving_cents == 364 * 10
 }
+
+test "a car isn't charged on top of a water heater that's listed after it" {
+  year = daily_year(half_hour => match half_hour {
+    0 | 1 => reading(1500)
+    44 | 45 => reading(3500)
+    else => reading(0)
+  })
+
+  plan = plan_with(
+    `"cents_per_kwh":20,"peak_charges":[{"name":"peak","cents_per_kw":1200}],`
+      + `"bands":[{"name":"night","hours":{"to":"07:00"},"cents_per_kwh":10}]`
+  )
+  car = load_with(`"profile_wh":[3500,3500],"usual_start":"22:00","allowed":[{"to":"07:00"}]`)
+  heater = load_with(`"profile_wh":[1500,1500],"usual_start":"00:00","allowed":[{"to":"01:00"}]`)
+
+  // From 01:00, each charge saves 70 cents, and the peak is as it was.
+  loads: List<Load> = each([car], [heater, car], [car, heater])
+  expect Outcome(plan, year, loads).saving_cents == 364 * 70
+}
