@@ -138,3 +138,66 @@ test "a car isn't charged on top of a water heater that's listed after it" {
   loads: List<Load> = each([car], [heater, car], [car, heater])
   expect Outcome(plan, year, loads).saving_cents == 364 * 70
 }
+
+// ## Several appliances, in the six half hours from one midnight
+
+type Slot = Int where 0 <= it < 6
+type Appliance { draw: Kwh, usual: Slot, allowed: Slot? }  // With none, it may run at any time.
+
+fn slot_clock(slot: Int) -> Text { json.quote("{ClockTime { half_hour: slot }}") }
+
+fn Appliance.load(self) -> Load {
+  hours = @allowed.map(slot => "\"from\":{slot_clock(slot)},\"to\":{slot_clock(slot + 1)}") else ""
+  load_with(
+    "\"profile_wh\":[{@draw * 1000}],\"usual_start\":{slot_clock(@usual)},\"allowed\":[\{{hours}}]"
+  )
+}
+
+// `background` has the other imports, and the exports.
+fn year_with(appliances: [Appliance], background: [(Kwh, Kwh); 6]) -> Year {
+  var year = Year(samples.london())
+  for slot, (imported, exported) in background {
+    draw = appliances.sum(appliance => if appliance.usual == slot { appliance.draw } else { 0 })
+    year.add(slot, [reading((imported + draw) * 1000, exported * 1000)])
+  }
+
+  year.finish()
+  year
+}
+
+fn plan_with_peak(cents_per_kw: u8) -> Plan {
+  plan_with(
+    `"cents_per_kwh":30,"export_cents_per_kwh":5,`
+      + `"bands":[{"name":"early","hours":{"to":"01:00"},"cents_per_kwh":10}],`
+      + "\"peak_charges\":[\{\"name\":\"peak\",\"cents_per_kw\":{cents_per_kw}}]"
+  )
+}
+
+test "the order in which appliances are listed changes neither the bills nor the advice" (
+  appliances: [Appliance; 3],
+  background: [(Kwh, Kwh); 6],
+  cents_per_kw: u8,
+) {
+  year = year_with(appliances, background)
+  plan = plan_with_peak(cents_per_kw)
+  loads = List.filled_by(3, index => Load { ..appliances[index].load(), name: "{index}" })
+  listed = Outcome(plan, year, loads)
+  order = each([1, 0, 2], [1, 2, 0])
+  reordered = Outcome(plan, year, order.map(index => loads[index]))
+  expect reordered.annual_cents == listed.annual_cents
+  expect reordered == Outcome { ..listed, loads: order.map(index => listed.loads[index]) }
+}
+
+test "an appliance saves no less because others that can't move are listed with it" (
+  flexible: Appliance,
+  others: [(Kwh, Slot); 2],
+  background: [(Kwh, Kwh); 6],
+  cents_per_kw: u8,
+) {
+  fixed = others.map(((draw, usual)) => Appliance { draw, usual, allowed: usual })
+  appliances = [fixed[0], flexible, fixed[1]]
+  year = year_with(appliances, background)
+  plan = plan_with_peak(cents_per_kw)
+  expect Outcome(plan, year, appliances.map(appliance => appliance.load())).saving_cents
+    >= Outcome(plan, year, [flexible.load()]).saving_cents
+}
