@@ -24,7 +24,8 @@ SPEC.md is a short brief. Each of these was decided without the owner.
 - A bill may be negative. Credit isn't capped or carried over, and imports and exports aren't netted. Rates are taken to include any tax.
 - A half hour goes by its own date, so Friday from 22:00 to 07:00 is Friday's early morning and late evening, and none of Saturday.
 - Plans that cost the same share a rank, and stay in the order given. Plans in one call need different names.
-- A run is found only if every half hour of it has a reading whose imports cover its draw, after earlier loads have taken theirs. So a run that's already on solar power isn't moved.
+- Appliances are placed in order of their highest half hour's draw, largest first, and then by name. Their order in the request only decides the order of their reports.
+- A run is found only if every half hour of it has a reading whose imports cover its draw, after the loads that are placed before it have taken theirs. So a run that's already on solar power isn't moved.
 - A run is never moved into a missing period, out of the year, or on top of another run of the same appliance, whether at that run's usual time or its new one. Different appliances may run together, and a run may move into another month.
 - Of equally cheap times, a run takes the nearest to its usual one, and then the earlier.
 - `moved_to` lists the commonest start first, and then the earlier on the clock.

@@ -1,14 +1,14 @@
 // Tracks what it would cost to put a run at each time, while runs are placed one after another.
 // Costs here are exact and unrounded, in watt-hours times a Rate's units.
 import ./calendar { Calendar, Span, periods_per_hour }
-import ./loads { Profile }
+import ./loads { Load, Profile }
 import ./plan { Band, Plan, Rate, Tiers, band_index, tier_wh }
 import ./pricing
 import ./readings { Reading }
 import ./shifting { Move, Supply }
 import ./upload { Year }
 
-// The month's imports count the runs that are still to be placed, since nearly all of those will
+// The month's imports count the runs that are lifted out, since nearly all of those will
 // stay in it. Its peaks don't, or no single run would gain by leaving a peak that recurs every day.
 type MonthSoFar { span: Span, import_wh: Int, peak_wh: List<Int> }
 
@@ -22,23 +22,30 @@ pub type Draft {
   months: List<MonthSoFar>,
 }
 
-// `usage` is the year's readings with all of the runs taken out.
-pub fn Draft.new(plan: Plan, year: Year, take usage: List<Reading?>) -> Draft {
+pub fn Draft.new(plan: Plan, year: Year) -> Draft {
   dates = year.calendar
-  months = dates.months.map(month => {
-    Span { start, end } = month.span
-    MonthSoFar {
-      span: month.span,
-      import_wh: readings.total_import_wh(year.readings[start..end]),
-      peak_wh: plan.peak_charges.map(
-        charge => pricing.peak_wh(charge.hours, dates.periods[start..end], usage[start..end])
-      ),
-    }
+  months = dates.months.map(month => MonthSoFar {
+    span: month.span,
+    import_wh: readings.total_import_wh(year.readings[month.span.start..month.span.end]),
+    peak_wh: peaks_in(month.span, plan, dates, year.readings),
   })
 
-  import_rates = rates(dates, plan.bands, plan.cents_per_kwh)
-  export_rates = rates(dates, plan.export_bands, plan.export_cents_per_kwh)
-  Draft { plan, dates, metered: year.readings, import_rates, export_rates, usage, months }
+  Draft {
+    plan,
+    dates,
+    metered: year.readings,
+    import_rates: rates(dates, plan.bands, plan.cents_per_kwh),
+    export_rates: rates(dates, plan.export_bands, plan.export_cents_per_kwh),
+    usage: year.readings,
+    months,
+  }
+}
+
+fn peaks_in(span: Span, plan: Plan, dates: Calendar, usage: [Reading?]) -> List<Int> {
+  Span { start, end } = span
+  plan.peak_charges.map(
+    charge => pricing.peak_wh(charge.hours, dates.periods[start..end], usage[start..end])
+  )
 }
 
 fn rates(dates: Calendar, bands: [Band], base_rate: Rate) -> List<Int> {
@@ -48,8 +55,27 @@ fn rates(dates: Calendar, bands: [Band], base_rate: Rate) -> List<Int> {
   })
 }
 
-// What the run would add to the year's bills. It may cross from one month into the next. A rise
-// in a peak charge is divided among `peak_sharers` runs.
+// Takes these runs out of their usual times, so that each can be placed.
+pub fn Draft.lift(edit self, loads: [Load], runs: [Move]) {
+  for run in runs {
+    profile = loads[run.load].profile_wh
+    for edit month in @months {
+      span = month.span.overlap(run.from, profile.size) else continue
+      for at in span.start..span.end {
+        // A run that came here for solar power now takes this one's place on the grid.
+        reading = @usage[at] else panic("the readings show this run")
+        month.import_wh -= shifting.supply(reading, @metered[at], -profile[at - run.from]).solar_wh
+      }
+    }
+
+    shifting.take_out(edit @usage, @metered, profile, run.from)
+  }
+
+  for edit month in @months { month.peak_wh = peaks_in(month.span, @plan, @dates, @usage) }
+}
+
+// What a lifted run would add to the year's bills. It may cross from one month into the next. A
+// rise in a peak charge is divided among `peak_sharers` runs.
 pub fn Draft.cost(self, profile: Profile, move: Move, peak_sharers: Int = 1) -> Int {
   require peak_sharers >= 1
 

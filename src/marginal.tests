@@ -19,6 +19,7 @@ test "a move's cost is the difference that it makes to the bills" (
   background: [(Kwh, Kwh); 6],
   draw: [Kwh; 2],
   offsets: [(Offset, Offset); 2],
+  are_lifted_together: Bool,
 ) {
   plan = plan_with(every_charge)
   load = load_with(
@@ -44,8 +45,10 @@ test "a move's cost is the difference that it makes to the bills" (
 
   year.add(0, usage)
 
-  var draft = Draft(plan, year, without_runs)
+  var draft = Draft(plan, year)
+  draft.lift([load], if are_lifted_together { stays[..] } else { stays[..1] })
   draft.place(load.profile_wh, moves[0])
+  if not are_lifted_together { draft.lift([load], stays[1..]) }
   cents = [moves[1], stays[1]].map(last => {
     var shifted = copy without_runs
     for move in [moves[0], last] {

@@ -1,8 +1,8 @@
 import ./samples { daily_year, load_with, plan_with, reading, sparse_year }
 
 test "nothing is moved if the moves together would cost more" {
-  // The first load saves a cent by moving to 19:00, where the second is stuck, and doubles the
-  // peak.
+  // With the second load left out, the first saves a cent by moving to 19:00. But the second is
+  // stuck there, which doubles the peak.
   year = sparse_year([("2026-01-05T18:00:00Z", 1000, 0), ("2026-01-05T19:00:00Z", 1000, 0)])
   plan = plan_with(
     `"cents_per_kwh":30,"peak_charges":[{"name":"peak","cents_per_kw":1000}],`
@@ -13,7 +13,7 @@ test "nothing is moved if the moves together would cost more" {
       `"profile_wh":[1000],"allowed":[{"from":"19:00"}],"usual_start":"` + start + `"`
     )
   )
-  expect scheduling.proposals(plan, year, loads)[0].any(move => move.to != move.from)
+  expect scheduling.proposals(plan, year, loads)[2].any(move => move.to != move.from)
 
   outcome = Outcome(plan, year, loads)
   expect (outcome.annual_cents, outcome.saving_cents) == (2059, 0)
@@ -137,6 +137,15 @@ test "a car isn't charged on top of a water heater that's listed after it" {
   // From 01:00, each charge saves 70 cents, and the peak is as it was.
   loads: List<Load> = each([car], [heater, car], [car, heater])
   expect Outcome(plan, year, loads).saving_cents == 364 * 70
+}
+
+test "two appliances together leave a peak that neither could lower alone" {
+  year = daily_year(half_hour => reading(if half_hour is 16 | 38 { 2000 } else { 0 }))
+  plan = plan_with(`"cents_per_kwh":20,"peak_charges":[{"name":"peak","cents_per_kw":1000}]`)
+  loads = ["08:00", "19:00"].map(
+    start => load_with(`"profile_wh":[1000],"allowed":[{}],"usual_start":"` + start + `"`)
+  )
+  expect Outcome(plan, year, loads).saving_cents == 12 * 2000
 }
 
 // ## Several appliances, in the six half hours from one midnight

@@ -1,11 +1,11 @@
-// Chooses when to run each appliance under one plan. It takes all of the runs out of the readings,
-// and puts each back where it's then cheapest. With peak charges, tiers, or runs that compete for
-// solar power, that isn't always the cheapest schedule as a whole.
+// Chooses when to run each appliance under one plan. It takes an appliance's runs out of the
+// readings, and puts each back where it's then cheapest. With peak charges, tiers, or runs that
+// compete for solar power, that isn't always the cheapest schedule as a whole.
+import json
 import ./calendar { Period, Span, periods_per_hour }
 import ./loads { Load }
 import ./marginal { Draft }
 import ./plan { Plan }
-import ./readings { Reading }
 import ./shifting { Move, is_allowed }
 import ./upload { Year }
 
@@ -18,6 +18,13 @@ type Run {
   room: Span,               // the time between the appliance's usual runs before and after this one
   runs_left_in_month: Int,  // of this appliance, counting this one
 }
+
+fn Run.stay(self) -> Move { Move { load: @load, from: @usual_start, to: @usual_start } }
+
+// Where the appliances that haven't had their turn are taken to be. With them in place, a run won't
+// pile onto one that can't move. With them left out, several can together leave a peak that no one
+// of them could lower.
+type LaterLoads = in_place | left_out
 
 // Who is taken to pay when a run raises a month's peak. Later runs can then reach that peak for
 // nothing, so a rise that no one run could justify may still pay. But they may not need to.
@@ -59,21 +66,35 @@ pub fn proposals(plan: Plan, year: Year, loads: [Load]) -> List<List<Move>> {
 
   claim every moves in result { is_orderly(moves, loads, year.calendar.periods) }
 
-  cautious = schedule(plan, year, loads, :this_run)
+  cautious = schedule(plan, year, loads, :this_run, :in_place)
   if plan.peak_charges.is_empty() { return [cautious] }
-  [cautious, schedule(plan, year, loads, :rest_of_month)]
+  bold = schedule(plan, year, loads, :rest_of_month, :in_place)
+  if loads.size == 1 { return [cautious, bold] }
+
+  [
+    cautious,
+    bold,
+    schedule(plan, year, loads, :this_run, :left_out),
+    schedule(plan, year, loads, :rest_of_month, :left_out),
+  ]
 }
 
 // Returns a move for each run that the readings show, by load and then by time.
-fn schedule(plan: Plan, year: Year, loads: [Load], payer: PeakPayer = :this_run) -> List<Move> {
+fn schedule(
+  plan: Plan,
+  year: Year,
+  loads: [Load],
+  payer: PeakPayer = :this_run,
+  later_loads: LaterLoads = :in_place,
+) -> List<Move> {
   require year.is_finished()
   claim every move in result { is_allowed(move, loads, year.calendar.periods) }
   claim is_orderly(result, loads, year.calendar.periods)
 
-  var usage = copy year.readings
-  runs = take_out_runs(edit usage, year, loads)
+  runs = find_runs(year, loads)
+  var draft = Draft(plan, year), moves = List<Move>()
+  if later_loads is :left_out { draft.lift(loads, runs.map(Run.stay)) }
 
-  var draft = Draft(plan, year, usage), moves = List<Move>()
   var busy_until = List<Size>.filled(loads.size, 0)
   for done, run in runs {
     invariant moves.size == done and busy_until.size == loads.size
@@ -91,7 +112,9 @@ fn schedule(plan: Plan, year: Year, loads: [Load], payer: PeakPayer = :this_run)
     }
 
     if done == 0 or runs[done - 1].load != run.load {
-      foresee_peaks(edit draft, year, loads, runs.filter(own => own.load == run.load), payer)
+      own_runs = runs.filter(own => own.load == run.load)
+      if later_loads is :in_place { draft.lift(loads, own_runs.map(Run.stay)) }
+      foresee_peaks(edit draft, year, loads, own_runs, payer)
     }
 
     profile = loads[run.load].profile_wh
@@ -120,8 +143,19 @@ spec fn leaves_room(earlier: Run, later: Run) -> Bool {
   earlier.load != later.load or earlier.usual_start < earlier.room.end <= later.usual_start
 }
 
-// If two loads lay claim to the same energy, the first gets it.
-fn take_out_runs(edit usage: [Reading?], year: Year, loads: [Load]) -> List<Run> {
+// The appliance with the highest draw goes first, since it's the hardest to fit under a peak. Ties
+// go by the appliances' own fields, so that their order in the request can't matter.
+fn placing_order(loads: [Load]) -> List<Size> {
+  claim is_permutation(result, range_list(0, loads.size))
+
+  keys = loads.map(
+    load => (-(load.profile_wh.max() else panic("a profile isn't empty")), json.encode(load))
+  )
+  List<Size>.filled_by(loads.size, index => index).sorted_by(index => keys[index])
+}
+
+// If two loads lay claim to the same energy, the one that's placed first gets it.
+fn find_runs(year: Year, loads: [Load]) -> List<Run> {
   claim every run in result {
     is_usual_run(run.load, run.usual_start, loads, year.calendar.periods)
   }
@@ -131,20 +165,22 @@ fn take_out_runs(edit usage: [Reading?], year: Year, loads: [Load]) -> List<Run>
   }
 
   periods = year.calendar.periods
-  var runs = List<Run>()
-  for index, load in loads {
+  order = placing_order(loads)
+  var usage = copy year.readings, runs = List<Run>()
+  for done, index in order {
     invariant every run in runs {
-      run.load < index and is_usual_run(run.load, run.usual_start, loads, periods)
+      order[..done].has(run.load) and is_usual_run(run.load, run.usual_start, loads, periods)
     }
 
     invariant every later in 0..runs.size {
       every earlier in 0..later { leaves_room(runs[earlier], runs[later]) }
     }
 
+    load = loads[index]
     starts = load.usual_starts(periods)
     for at, usual_start in starts {
       invariant every run in runs {
-        run.load < index or at == starts.size or run.usual_start < run.room.end <= starts[at]
+        run.load != index or at == starts.size or run.usual_start < run.room.end <= starts[at]
       }
 
       if not shifting.shows_run(usage, load.profile_wh, usual_start) { continue }
@@ -200,7 +236,7 @@ fn cheapest_move(
   earliest = max(run.usual_start - max_distance, max(run.room.start, busy_until))
   latest = min(run.usual_start + max_distance, run.room.end - length)
 
-  var best = Move { load: run.load, from: run.usual_start, to: run.usual_start }
+  var best = run.stay()
   var best_score = (draft.cost(load.profile_wh, best, peak_sharers), 0)
   for to in earliest..latest + 1 {
     invariant best.to == best.from or best.to < to

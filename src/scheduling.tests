@@ -16,8 +16,8 @@ fn evenings(noon_export_wh: Size = 0) -> Year {
   })
 }
 
-fn starts(plan: Str, year: Year, loads: [Load]) -> List<Text> {
-  schedule(plan_with(plan), year, loads)
+fn starts(plan: Str, year: Year, loads: [Load], later_loads: LaterLoads = :in_place) -> List<Text> {
+  schedule(plan_with(plan), year, loads, :this_run, later_loads)
     .map(move => year.calendar.timestamp(move.to).first_bytes(16))
 }
 
@@ -48,7 +48,7 @@ test "runs leave a peak that recurs every day, and don't pile up into a new one"
     half_hour => reading(if half_hour == 38 { 1200 } else if half_hour == 39 { 800 } else { 0 })
   )
   late = dishwasher(`{"from":"22:00"}`)
-  times = starts(plan, year, [late, late])
+  times = starts(plan, year, [late, late], :left_out)
   expect times[..365].all(start => start.ends_with("T19:00"))
   expect times[365..].all(start => start.ends_with("T22:00"))
 }
@@ -110,8 +110,6 @@ test "a daily run that lasts all day has nowhere to go" {
 }
 
 test "a rise in a peak is shared by the runs that are left in its month" {
-  year = evenings()
-  var usage = copy year.readings
-  left = take_out_runs(edit usage, year, [dishwasher()]).map(run => run.runs_left_in_month)
+  left = find_runs(evenings(), [dishwasher()]).map(run => run.runs_left_in_month)
   expect (left[0], left[30], left[31], left[364]) == (31, 1, 28, 1)
 }

@@ -6,7 +6,7 @@ import random
 from client import Client, server
 from model import DAYS, MONTHS, TIMES, check_bill, rows_in
 from samples import random_hours, random_plan, upload_random_year
-from schedule_model import advise, annual_cents, as_rows, expected_report
+from schedule_model import METHODS, advise, annual_cents, as_rows, expected_report
 
 ALWAYS = {"from": "00:00", "to": "24:00", "days": DAYS, "months": list(range(1, 13))}
 
@@ -59,12 +59,23 @@ def random_loads():
     ]
 
 
-def check_trial():
+def random_trial():
+    return CHOSEN_PLANS + [random_plan(f"plan {n}") for n in range(4)], random_loads()
+
+
+def trial_with_one_way_out():
+    """With only one time to go to, a run often has to raise the peak."""
+    peak = {"name": "peak", "hours": ALWAYS, "cents_per_kw": 40}
+    only_start = {**ALWAYS, "from": "20:00", "to": "20:30"}
+    return [dear_at_noon("a low peak charge", 40, 10, [peak])], [load("12:00", [900], [only_start])]
+
+
+def check_trial(make_trial):
     """Returns the names of the schedules that won."""
     client = Client("2023-07", "Australia/Adelaide")
     uploaded = {row[0]: row[1:] for row in upload_random_year(client)}
     readings = [uploaded.get(time) for time in TIMES]
-    plans, loads = CHOSEN_PLANS + [random_plan(f"plan {n}") for n in range(4)], random_loads()
+    plans, loads = make_trial()
     client.send(0, "finish")
     client.send(1, "shift", plans=plans, loads=loads)
     outcomes = [reply for reply in client.until("ranking") if reply["reply"] == "outcome"]
@@ -91,5 +102,6 @@ with server():
     winners = set()
     for seed in range(2):
         random.seed(seed)
-        winners |= check_trial()
-    assert winners == {"unmoved", "own peaks", "shared peaks"}, winners
+        winners |= check_trial(random_trial)
+    winners |= check_trial(trial_with_one_way_out)
+    assert winners == {"unmoved", *(name for name, _, _ in METHODS)}, winners

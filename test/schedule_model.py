@@ -11,6 +11,14 @@ from model import DAYS, MONTHS, TIMES, covers, expected_parts, rows_in
 
 REACH = 24  # half hours
 
+# Each has a name, whether runs share a rise in a peak, and whether all are taken out at the start.
+METHODS = [
+    ("own peaks", False, False),
+    ("shared peaks", True, False),
+    ("own peaks, all lifted", False, True),
+    ("shared peaks, all lifted", True, True),
+]
+
 # `before` and `after` are where the appliance's neighboring usual runs end and start.
 Run = namedtuple("Run", "load profile start before after left_in_month")
 
@@ -30,9 +38,9 @@ def usual_starts(load):
 
 
 def find_runs(readings, loads):
-    """Returns the runs that the readings show, and the readings without them."""
+    """Returns the runs that the readings show, in the order in which they're placed."""
     rest, runs = list(readings), []
-    for index, load in enumerate(loads):
+    for load in sorted(loads, key=lambda load: (-max(load["profile_wh"]), load["name"])):
         profile, starts = load["profile_wh"], usual_starts(load)
         for n, start in enumerate(starts):
             draws = list(enumerate(profile, start))
@@ -42,8 +50,8 @@ def find_runs(readings, loads):
                 before = starts[n - 1] + len(profile) if n else 0
                 after = (starts + [len(TIMES)])[n + 1]
                 left = sum(TIMES[later].month == TIMES[start].month for later in starts[n:])
-                runs.append(Run(index, profile, start, before, after, left))
-    return runs, rest
+                runs.append(Run(loads.index(load), profile, start, before, after, left))
+    return runs
 
 
 def with_run(usage, metered, run, to):
@@ -77,9 +85,9 @@ def tier_cost(tiers, wh):
     return cost
 
 
-def schedule(plan, readings, loads, shares_peaks):
+def schedule(plan, readings, loads, shares_peaks, lifts_all):
     """Returns each run with its new start, and the readings that result."""
-    runs, usage = find_runs(readings, loads)
+    runs, usage = find_runs(readings, loads), list(readings)
     buy = rate_at_each_time(plan["bands"], plan["cents_per_kwh"])
     sell = rate_at_each_time(plan["export_bands"], plan["export_cents_per_kwh"])
     allowed = [
@@ -99,11 +107,19 @@ def schedule(plan, readings, loads, shares_peaks):
                 found[TIMES[at].month, n] = max(found[TIMES[at].month, n], imported)
         return found
 
-    # Tiers count the runs that are still to be placed, where they usually are. Peaks don't.
-    peaks = peaks_of({at: reading for at, reading in enumerate(usage) if reading})
-    month_wh = Counter()
-    for time, reading in zip(TIMES, readings):
-        month_wh[time.month] += reading[0] if reading else 0
+    def lift(lifted):
+        """Returns each month's peaks without these runs, and its imports with them as usual."""
+        month_wh = Counter()
+        for run in lifted:
+            for at, wh in enumerate(run.profile, run.start):
+                imported, exported = usage[at]
+                added = max(imported - readings[at][0], 0)  # These imports are the first to go.
+                solar = min(max(wh - added, 0), readings[at][1] - exported)
+                usage[at] = (imported - wh + solar, exported + solar)
+                month_wh[TIMES[at].month] += wh
+        for time, reading in zip(TIMES, usage):
+            month_wh[time.month] += reading[0] if reading else 0
+        return peaks_of({at: reading for at, reading in enumerate(usage) if reading}), month_wh
 
     def cost(run, to):
         """What the run adds to the bills before rounding, times the runs that share a peak."""
@@ -131,8 +147,12 @@ def schedule(plan, readings, loads, shares_peaks):
         return min(choices, key=lambda to: (cost(run, to), abs(to - run.start), to))
 
     placed = []
-    for index in range(len(loads)):
-        own, free_from = [run for run in runs if run.load == index], 0
+    if lifts_all:
+        peaks, month_wh = lift(runs)
+    for _, own in groupby(runs, key=lambda run: run.load):
+        own, free_from = list(own), 0
+        if not lifts_all:
+            peaks, month_wh = lift(own)
         for _, in_month in groupby(own, key=lambda run: TIMES[run.start].month):
             for second in list(in_month)[1:2]:
                 peaks |= peaks_of(with_run(usage, readings, second, cheapest(second, 0)))
@@ -163,11 +183,9 @@ def annual_cents(plan, readings):
 
 def advise(plan, readings, loads):
     """Returns the name, runs and readings of the first of the cheapest schedules."""
-    runs, _ = find_runs(readings, loads)
-    options = [("unmoved", [(run, run.start) for run in runs], readings)]
-    options.append(("own peaks", *schedule(plan, readings, loads, shares_peaks=False)))
-    if plan["peak_charges"]:
-        options.append(("shared peaks", *schedule(plan, readings, loads, shares_peaks=True)))
+    options = [("unmoved", [(run, run.start) for run in find_runs(readings, loads)], readings)]
+    for name, shares_peaks, lifts_all in METHODS if plan["peak_charges"] else METHODS[:1]:
+        options.append((name, *schedule(plan, readings, loads, shares_peaks, lifts_all)))
     return min(options, key=lambda option: annual_cents(plan, option[2]))
 
 
