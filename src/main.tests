@@ -245,6 +245,25 @@ test "households that upload at once each get their own bill" with scenarios {
   })
 }
 
+// ## Reading late
+
+// Sends a line, and returns only what had already arrived.
+fn send_without_waiting(connection: Str, line: Str) -> Text {
+  write_bytes(connection, "{line}\n", 0s).bytes().utf8_lossy()
+}
+
+// One month's bills for these are more than the network holds.
+fn many_plans() -> List<Text> { List.filled_by(1000, n => flat.replace("flat", "plan {n}")) }
+
+test "an app may upload for minutes before it reads a month's bills" with scenarios {
+  with_server(() => {
+    _ = send("a", [begin, compare_call(4, many_plans())])
+    _ = send_without_waiting("a", readings_call("2026-01-31T23:30:00Z", "[1000]"))
+    wait(5m)
+    expect send("a", [finish]).any(reply => reply.starts_with(`{"reply":"ranking"`))
+  })
+}
+
 // ## Shifting
 
 fn shift_call(id: Int, plans: [Text]) -> Text {
