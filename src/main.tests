@@ -264,6 +264,26 @@ test "an app may upload for minutes before it reads a month's bills" with scenar
   })
 }
 
+test "an app that stalls for under an hour, after any request, loses no reply" with scenarios {
+  requests = [
+    begin,
+    each(compare_call(4, many_plans()[..200]), shift_call(4, many_plans()[..120])),
+    readings_call("2026-12-01T00:00:00Z", "[1000]"),
+    finish,
+  ]
+  stalls_after = each(0..requests.size)
+  with_server(() => {
+    var received = ""
+    for at, request in requests {
+      received += send_without_waiting("slow", request)
+      if at == stalls_after { wait(59m) }
+    }
+
+    received += write_bytes("slow", "", 1s).bytes().utf8_lossy()
+    expect received.lines().map(line => Text(line)).sorted() == send("prompt", requests).sorted()
+  })
+}
+
 // ## Shifting
 
 fn shift_call(id: Int, plans: [Text]) -> Text {
