@@ -35,4 +35,4 @@ SPEC.md is a short brief. Each of these was decided without the owner.
 - Times in replies have the household's offset, or are in UTC if that offset isn't in whole minutes.
 - `id_in_use` refuses only the new request. The open call with that id goes on.
 - An app that closes its sending side still gets every reply that its readings allow.
-- A connection may be silent for an hour, and a line has two minutes to arrive. At a shutdown, calls that have their readings get up to ten seconds to finish.
+- A connection may be silent, or leave its replies unread, for an hour, and a line has two minutes to arrive. At a shutdown, calls that have their readings get up to ten seconds to finish.

@@ -15,7 +15,8 @@ const max_read_ahead = 8 << 20
 const never_woken = tasks.Notify.new()
 
 pub const options: listener.Options = listener.Options {
-  idle_timeout: 1h,  // The adviser may talk with the household between calls.
+  idle_timeout: 1h,   // The adviser may talk with the household between calls.
+  write_timeout: 1h,  // An app may not read until its upload is over.
   request_read_timeout: 2m,
   shutdown_timeout: 10s,
   files_per_connection: 0,
