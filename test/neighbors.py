@@ -1,0 +1,42 @@
+#!/usr/bin/env python3
+"""Checks that one connection's long computation doesn't hold up another's replies."""
+import os
+from concurrent.futures import ThreadPoolExecutor
+
+from client import Client, server
+
+FLAT = {"name": "flat", "cents_per_kwh": 25}
+
+
+def with_whole_year():
+    client = Client()
+    client.upload(client.year["from"], [1000] * client.year["half_hours"])
+    client.until("accepted")
+    return client
+
+
+def long_trial(client):
+    plan = {**FLAT, "peak_charges": [{"name": "peak", "cents_per_kw": 1}] * 12}
+    load = {"name": "load", "profile_wh": [10] * 24, "usual_start": "19:00", "allowed": [{}]}
+    client.send(1, "shift", plans=[plan], loads=[load] * 16)
+
+
+def check_neighbor_is_answered(open_long_call):
+    busy, neighbor = with_whole_year(), with_whole_year()
+    open_long_call(busy)
+    busy.until("opened")
+    with ThreadPoolExecutor() as threads:
+        ranking, answers = threads.submit(busy.until, "ranking"), 0
+        while not ranking.done():
+            neighbor.send(1, "finish")
+            neighbor.until("finished")
+            answers += 1
+        ranking.result()
+
+    # These calls have 13 turns at most, so answering only between turns isn't enough.
+    assert answers > 50, f"the neighbor got {answers} answers during {open_long_call.__name__}"
+
+
+os.environ["STET_CORES"] = "1"
+with server():
+    check_neighbor_is_answered(long_trial)
