@@ -21,6 +21,12 @@ def long_trial(client):
     client.send(1, "shift", plans=[plan], loads=[load] * 16)
 
 
+def long_comparison(client):
+    band = {"name": "band", "hours": {"to": "00:30"}, "cents_per_kwh": 1}
+    plan = {**FLAT, "bands": [band] * 100, "export_bands": [band] * 100}
+    client.send(1, "compare", plans=[{**plan, "name": str(n)} for n in range(90)])
+
+
 def check_neighbor_is_answered(open_long_call):
     busy, neighbor = with_whole_year(), with_whole_year()
     open_long_call(busy)
@@ -37,6 +43,8 @@ def check_neighbor_is_answered(open_long_call):
     assert answers > 50, f"the neighbor got {answers} answers during {open_long_call.__name__}"
 
 
-os.environ["STET_CORES"] = "1"
-with server():
-    check_neighbor_is_answered(long_trial)
+for cores in ["1", "2", "4"]:
+    os.environ["STET_CORES"] = cores
+    with server():
+        for open_long_call in [long_comparison, long_trial]:
+            check_neighbor_is_answered(open_long_call)
