@@ -63,10 +63,21 @@ pub fn Trial.step(edit self, year: Year) -> List<Reply> {
   next_plans = @plans[@costs.size..].first_items(plans_per_step)
   if next_plans.is_empty() { return [:ranking(Ranking(year, @costs))] }
 
-  outcomes = cores.map(next_plans, plan => Outcome(plan, year, @loads))
+  outcomes = try_plans(next_plans, year, @loads)
   @costs += outcomes.map(outcome => cost_of(outcome))
   @sent = proof_only(@sent + outcomes)
   outcomes.map(outcome => Reply.outcome(outcome))
+}
+
+fn try_plans(plans: [Plan], year: Year, loads: [Load]) -> List<Outcome> {
+  // With one core, `map` has no helper thread, and other connections would wait for each plan.
+  // `compute` always has one. It gives up if the connection is canceled, where `map` carries on.
+  if cores.count() == 1 {
+    computed = cores.compute(() => plans.map(plan => Outcome(plan, year, loads)))
+    if take computed is some(outcomes) { return outcomes }
+  }
+
+  cores.map(plans, plan => Outcome(plan, year, loads))
 }
 
 fn cost_of(outcome: Outcome) -> Cost {
