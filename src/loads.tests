@@ -36,3 +36,8 @@ test "an appliance runs once a day, even if the clocks go back over midnight" {
   load = load_with(`"profile_wh":[1],"allowed":[{}],"usual_start":"` + each("00:00", "23:30") + `"`)
   expect load.usual_starts(dates.periods).size == 365
 }
+
+test "a year that begins with that midnight has no run for the day before" {
+  load = load_with(`"profile_wh":[1],"allowed":[{}],"usual_start":"23:30"`)
+  expect load.usual_starts(calendar_from("2009-11", "America/St_Johns").periods).size == 365
+}
