@@ -43,6 +43,13 @@ pub fn Load.usual_starts(self, periods: [Period]) -> List<Size> {
     result[at - 1] < result[at] and periods[result[at - 1]].date < periods[result[at]].date
   }
 
+  // Each run is on one of the appliance's days within the year, and not before its usual time.
+  claim every start in result {
+    periods[start].date >= periods[0].date
+      and falls_on(periods[start], @days, @months)
+      and periods[start].half_hour >= @usual_start.half_hour
+  }
+
   var starts = List<Size>()
   for at, period in periods {
     if period.half_hour < @usual_start.half_hour or not falls_on(period, @days, @months) {
