@@ -35,7 +35,7 @@ pub fn Load.may_start(self, periods: [Period], start: Size) -> Bool {
 }
 
 // On each of its days, the appliance starts as the clock first reaches its usual time. So it runs
-// once even if a clock change repeats that time, or jumps over it.
+// once even if a clock change repeats that time, or jumps over it to later that day.
 pub fn Load.usual_starts(self, periods: [Period]) -> List<Size> {
   // No day has two runs.
   claim every start in result { start < periods.size }
@@ -56,9 +56,10 @@ pub fn Load.usual_starts(self, periods: [Period]) -> List<Size> {
       continue
     }
 
-    // Clocks that go back over midnight return to a date that's earlier than the last run's.
+    // Clocks that go back over midnight return to a date before the last run's, or the year's
+    // first.
     has_run_today = starts.last() is some(last) and periods[last].date >= period.date
-    if not has_run_today { starts.push(at) }
+    if not has_run_today and period.date >= periods[0].date { starts.push(at) }
   }
 
   starts
