@@ -6,7 +6,14 @@ SPEC.md is a short brief. Each of these was decided without the owner.
 - **May a year begin in the middle of a month?** No. It's twelve calendar months on the household's clock, since tiers and peak charges go by the month.
 - **Should a year outlive its connection?** It doesn't. Nothing is saved or shared, so there's no sign-in, and an app that reconnects uploads again.
 - **How do tiers combine with time bands?** A tier adds to the band's rate, or takes from it, for the part of the month's imports that falls in that tier.
-- **Must an appliance move if its usual time is outside the allowed hours?** No. The allowed hours say where it may be moved to, and it stays unless a move saves money.
+- **Must an appliance move if its usual time is outside the allowed hours?** No. The allowed hours say where it may be moved to, and nothing is moved unless the year gets cheaper.
+- **Must a trial find the cheapest schedule?** No. It prices up to four good ones, and a wider search would be slower. Of 300 made-up households on a peak charge, 14 were quoted over 1% more than a trial of only some of their appliances gave, and one 8% more. That can change a close ranking.
+- **Must each move pay by itself?** No, only the year's moves together. A run that has to stay, as on the year's last night or beside a gap, can keep up its month's peak, and that month's other moves are still advised. The alternative is to drop those, or to assume that the run could have moved.
+- **Do "Friday, 22:00 to 07:00" hours reach into Saturday?** No. A half hour goes by its own date, so they're Friday's early morning and late evening. A household that means Friday night has to give two sets of hours.
+- **Should a run be moved if solar power already covers part of it?** It isn't, since the meter doesn't show it, so savings are understated for such runs. The alternative is to trust the stated profile.
+- **Should a `null` export lose that half hour's import too?** It does, and the half hour is stated as missing. The alternative is to bill the import with no credit.
+- **If a clock change skips a usual start and the rest of its day, is there a run?** No, so in Greenland a 23:30 appliance has one run fewer each year. Its energy is still billed. The alternative is to start it at midnight.
+- **Should the limits be lower?** They're far above a household's needs. At all of them, a turn of a trial takes half a minute on four cores, and that connection's cancels and other calls wait for it. Its open plans can hold 95 MB, though the server admits connections as if each held 4 MB, and resets a large one when memory runs out.
 
 ## Rules that must always hold
 1. Every plan is priced on the same readings, and a month that I've been shown never changes.
@@ -22,17 +29,16 @@ SPEC.md is a short brief. Each of these was decided without the owner.
 ## Other rules that a user would notice
 - Each part of a bill is rounded once a month to the nearest cent, with halves going away from zero. A part whose quantity is zero is left out.
 - A bill may be negative. Credit isn't capped or carried over, and imports and exports aren't netted. Rates are taken to include any tax.
-- A half hour goes by its own date, so Friday from 22:00 to 07:00 is Friday's early morning and late evening, and none of Saturday.
 - Plans that cost the same share a rank, and stay in the order given. Plans in one call need different names.
 - Appliances are placed in order of their highest half hour's draw, largest first, and then by name. Their order in the request only decides the order of their reports.
 - A run is found only if every half hour of it has a reading whose imports cover its draw, after the loads that are placed before it have taken theirs. So a run that's already on solar power isn't moved.
 - A run is never moved into a missing period, out of the year, or on top of another run of the same appliance, whether at that run's usual time or its new one. Different appliances may run together, and a run may move into another month.
 - Of equally cheap times, a run takes the nearest to its usual one, and then the earlier.
 - `moved_to` lists the commonest start first, and then the earlier on the clock.
-- If a clock change skips an appliance's usual start, it starts at that day's next half hour, and has no run if the day has none left. If one repeats it, it starts the first time.
+- If a clock change skips an appliance's usual start, it starts at that day's next half hour. If one repeats it, it starts the first time.
 - If the clocks go back over a month's first midnight, the repeated half hours are billed in the new month, but add no standing charge to it.
 - A year whose clocks change by something other than whole half hours is refused.
 - Times in replies have the household's offset, or are in UTC if that offset isn't in whole minutes.
 - `id_in_use` refuses only the new request. The open call with that id goes on.
-- An app that closes its sending side still gets every reply that its readings allow.
-- A connection may be silent, or leave its replies unread, for an hour, and a line has two minutes to arrive. At a shutdown, calls that have their readings get up to ten seconds to finish.
+- An app that closes its sending side still gets every reply that its readings allow. A last line with no newline is ignored.
+- A connection may be silent, or leave its replies unread, for an hour, and a line has two minutes to arrive. At a shutdown, calls that have their readings get up to ten seconds to finish. A connection that's still busy then is reset, with no `shutting_down`.
