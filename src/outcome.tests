@@ -1,4 +1,4 @@
-import ./samples { daily_year, load_with, plan_with, reading, sparse_year }
+import ./samples { daily_year, load_with, plan_with, reading, sparse_year, year_running }
 
 test "nothing is moved if the moves together would cost more" {
   // With the second load left out, the first saves a cent by moving to 19:00. But the second is
@@ -146,6 +146,46 @@ test "two appliances together leave a peak that neither could lower alone" {
     start => load_with(`"profile_wh":[1000],"allowed":[{}],"usual_start":"` + start + `"`)
   )
   expect Outcome(plan, year, loads).saving_cents == 12 * 2000
+}
+
+// ## Each appliance's moves have to pay
+
+const demand = `"cents_per_kwh":20,"peak_charges":[{"name":"peak","cents_per_kw":500}],`
+  + `"bands":[{"name":"night","hours":{"from":"23:00","to":"07:00"},"cents_per_kwh":10}]`
+
+// An appliance that runs for half an hour every day.
+fn daily(wh: Int, usual_start: Str, allowed: Str = `{"from":"23:00","to":"23:30"}`) -> Load {
+  load_with("\"profile_wh\":[{wh}],\"usual_start\":\"{usual_start}\",\"allowed\":[{allowed}]")
+}
+
+fn LoadReport.summary(self) -> Text {
+  (["{@kept} kept"] + @moved_to.map(entry => "{entry.runs} to {entry.start}")).join(", ")
+}
+
+test "a car isn't moved at a loss, though the dryer's saving would cover it" {
+  (car, dryer, oven) = (daily(2000, "12:00"), daily(1500, "18:00"), daily(2000, "18:00"))
+  outcome = Outcome(plan_with(demand), year_running([car, dryer, oven]), [car, dryer])
+  expect (outcome.unshifted_cents, outcome.annual_cents) == (112_550, 89_075)
+  expect outcome.loads.map(LoadReport.summary) == ["365 kept", "0 kept, 365 to 23:00"]
+}
+
+test "a car isn't moved out of the way of a dryer that's leaving anyway" {
+  loads = [daily(3000, "12:00", allowed: `{"from":"12:00","to":"22:00"}`), daily(1000, "12:00")]
+  outcome = Outcome(plan_with(demand), year_running(loads), loads)
+  expect (outcome.unshifted_cents, outcome.annual_cents) == (107_600, 91_950)
+  expect outcome.loads.map(LoadReport.summary) == ["365 kept", "0 kept, 365 to 23:00"]
+  expect (outcome.loads[0].moved, outcome.loads[0].moved_wh) == (0, 0)
+}
+
+test "appliances that only save together are both moved" {
+  plan = plan_with(
+    `"cents_per_kwh":20,`
+      + `"peak_charges":[{"name":"peak","hours":{"from":"16:00","to":"21:00"},"cents_per_kw":500}]`
+  )
+  loads = [daily(2000, "18:00"), daily(2000, "19:00")]
+  outcome = Outcome(plan, year_running(loads), loads)
+  expect (outcome.unshifted_cents, outcome.annual_cents) == (89_440, 65_440)
+  expect outcome.loads.all(load => load.summary() == "0 kept, 365 to 23:00")
 }
 
 // ## Several appliances, in the six half hours from one midnight

@@ -44,3 +44,17 @@ pub fn daily_year(reading_at: fn(Int) -> Reading?) -> Year {
 pub fn plan_with(fields: Str) -> Plan { json.decode_strict<Plan>(`{"name":"plan",` + fields + `}`) }
 
 pub fn load_with(fields: Str) -> Load { json.decode_strict<Load>(`{"name":"load",` + fields + `}`) }
+
+// 2026 in UTC. Each half hour imports 100 Wh, and what these appliances draw at their usual times.
+pub fn year_running(appliances: [Load]) -> Year {
+  var year = Year(calendar_from("2026-01", "UTC"))
+  var imports = List<Size>.filled(year.calendar.periods.size, 100)
+  for appliance in appliances {
+    for start in appliance.usual_starts(year.calendar.periods) {
+      for offset, wh in appliance.profile_wh { imports[start + offset] += wh }
+    }
+  }
+
+  year.add(0, imports.map(wh => reading(wh)))
+  year
+}
