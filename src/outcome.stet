@@ -66,6 +66,17 @@ pub fn Outcome.new(plan: Plan, year: Year, loads: [Load]) -> Outcome {
     result.loads[index] == report(load, moves.filter(move => move.load == index), periods)
   }
 
+  // **Each appliance's moves pay.** With just that one back at its usual times, the year is dearer.
+  claim every index in 0..loads.size {
+    result.loads[index].moved == 0
+      or result.annual_cents
+        < pricing.price_year(
+          plan,
+          year.calendar,
+          shifting.apply(year.readings, periods, loads, shifting.put_back(moves, index)),
+        ).sum(bill => bill.total_cents)
+  }
+
   advice = advise(plan, year, loads)
   annual_cents = advice.bills.sum(bill => bill.total_cents)
   Outcome {

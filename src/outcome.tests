@@ -250,3 +250,31 @@ test "an appliance saves no less because others that can't move are listed with 
   expect Outcome(plan, year, appliances.map(appliance => appliance.load())).saving_cents
     >= Outcome(plan, year, [flexible.load()]).saving_cents
 }
+
+test "a household that ignores the advice for any one appliance pays more" (
+  appliances: [Appliance; 4],
+  background: [(Kwh, Kwh); 6],
+  cents_per_kw: u8,
+) {
+  year = year_with(appliances, background)
+  plan = plan_with_peak(cents_per_kw)
+  loads = appliances.map(appliance => appliance.load())
+  outcome = Outcome(plan, year, loads)
+  var advised = List<Move>()
+  for load, appliance in appliances {
+    for entry in outcome.loads[load].moved_to {
+      advised.push(Move { load, from: appliance.usual, to: entry.start.half_hour })
+    }
+  }
+
+  expect annual_cents_with(advised, plan, year, loads) == outcome.annual_cents
+  for ignored in advised {
+    followed = advised.filter(move => move != ignored)
+    expect annual_cents_with(followed, plan, year, loads) > outcome.annual_cents
+  }
+}
+
+fn annual_cents_with(moves: [Move], plan: Plan, year: Year, loads: [Load]) -> Int {
+  shifted = shifting.apply(year.readings, year.calendar.periods, loads, moves)
+  pricing.price_year(plan, year.calendar, shifted).sum(bill => bill.total_cents)
+}

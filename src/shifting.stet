@@ -6,6 +6,17 @@ import ./readings { Reading }
 // One run of the load with this index. It stays where it was if `to` equals `from`.
 pub data Move { load: Size, from: Size, to: Size }
 
+// The same runs, with all of one load's at their usual times.
+pub fn put_back(moves: [Move], load: Size) -> List<Move> {
+  claim result.size == moves.size and every at, move in moves {
+    result[at].load == move.load
+      and result[at].from == move.from
+      and result[at].to == if move.load == load { move.from } else { move.to }
+  }
+
+  moves.map(move => if move.load == load { Move { ..move, to: move.from } } else { move })
+}
+
 // What the household used, less what it generated. A move can't change what was generated.
 pub spec fn net_wh(reading: Reading?) -> Int {
   if reading is some(known) { known.import_wh - known.export_wh } else { 0 }
