@@ -8,7 +8,6 @@ SPEC.md is a short brief. Each of these was decided without the owner.
 - **How do tiers combine with time bands?** A tier adds to the band's rate, or takes from it, for the part of the month's imports that falls in that tier.
 - **Must an appliance move if its usual time is outside the allowed hours?** No. The allowed hours say where it may be moved to, and nothing is moved unless the year gets cheaper.
 - **Must a trial find the cheapest schedule?** No. It prices up to four good ones, and a wider search would be slower. Of 300 made-up households on a peak charge, 14 were quoted over 1% more than a trial of only some of their appliances gave, and one 8% more. That can change a close ranking.
-- **Must each move pay by itself?** No, only the year's moves together. A run that has to stay, as on the year's last night or beside a gap, can keep up its month's peak, and that month's other moves are still advised. The alternative is to drop those, or to assume that the run could have moved.
 - **Do "Friday, 22:00 to 07:00" hours reach into Saturday?** No. A half hour goes by its own date, so they're Friday's early morning and late evening. A household that means Friday night has to give two sets of hours.
 - **Should a run be moved if solar power already covers part of it?** It isn't, since the meter doesn't show it, so savings are understated for such runs. The alternative is to trust the stated profile.
 - **Should a `null` export lose that half hour's import too?** It does, and the half hour is stated as missing. The alternative is to bill the import with no credit.
@@ -22,7 +21,7 @@ SPEC.md is a short brief. Each of these was decided without the owner.
 4. Every plan that I ask about is ranked once, and never below a dearer one.
 5. Moving an appliance neither makes nor loses a watt-hour.
 6. An appliance that's moved runs wholly within the hours that I allow.
-7. I'm never advised to move appliances for a year that costs me more.
+7. I'm never advised to move appliances for a year that costs me more, or to move one that could have stayed where it was at no extra cost.
 8. The runs that I'm advised to move are the ones that were priced.
 9. No other connection can see my readings or disturb my calls.
 
@@ -33,6 +32,8 @@ SPEC.md is a short brief. Each of these was decided without the owner.
 - Appliances are placed in order of their highest half hour's draw, largest first, and then by name. Their order in the request only decides the order of their reports.
 - A run is found only if every half hour of it has a reading whose imports cover its draw, after the loads that are placed before it have taken theirs. So a run that's already on solar power isn't moved.
 - A run is never moved into a missing period, out of the year, or on top of another run of the same appliance, whether at that run's usual time or its new one. Different appliances may run together, and a run may move into another month.
+- An appliance's moves have to pay over the year, but a single run or month needn't. A run that has to stay, as on the year's last night or beside a gap, can keep up its month's peak, and that month's other moves are still advised.
+- Appliances whose moves don't pay are put back one at a time, starting with the one that loses the most, and then in the order in which they're placed. The others keep their new times.
 - Of equally cheap times, a run takes the nearest to its usual one, and then the earlier.
 - `moved_to` lists the commonest start first, and then the earlier on the clock.
 - If a clock change skips an appliance's usual start, it starts at that day's next half hour. If one repeats it, it starts the first time.

@@ -55,7 +55,7 @@ Each request and reply is one line of JSON. A connection has one year, which no 
 - A peak charge is on the month's highest half hour of imports within its hours, where 1 kWh counts as 2 kW.
 - Hours are on the household's clock, in whole half hours, from `from` up to `to`, and may run through midnight. A field that's left out doesn't narrow them, so `{}` is always.
 
-**A load** has a `name`, a `profile_wh` with what it draws in each half hour of a run, a `usual_start`, and a list of `allowed` hours. It runs daily, unless it has `days` or `months`. Under each plan, each run is moved whole to the cheapest allowed time within 12 hours of its usual one, or else stays. Where that raises a half hour's use above what was metered, the extra comes first from solar power that would have been exported. Runs are placed one at a time, so where they affect each other, as through a peak charge, a cheaper schedule may exist. The order in which loads are listed doesn't change the result.
+**A load** has a `name`, a `profile_wh` with what it draws in each half hour of a run, a `usual_start`, and a list of `allowed` hours. It runs daily, unless it has `days` or `months`. Under each plan, each run is moved whole to the cheapest allowed time within 12 hours of its usual one, or else stays. Where that raises a half hour's use above what was metered, the extra comes first from solar power that would have been exported. Runs are placed one at a time, so where they affect each other, as through a peak charge, a cheaper schedule may exist. An appliance is only moved if the year would cost at least a cent more with all of its runs back at their usual times, and the others moved as advised. The order in which loads are listed doesn't change the result.
 
 | Reply | Holds |
 |-|-|
@@ -96,10 +96,11 @@ The proofs are about calls that return, and don't rule out a panic, which would 
 - No run is counted twice, moved by more than 12 hours, or moved on top of another run of its appliance. Finding the runs is only tested.
 - Of the starts that are open to it, a run takes the one with the lowest estimated cost, then the nearest, and then the earlier. The estimate, and the room that the appliance's other runs leave, are only tested. The whole schedule isn't always the cheapest, and no proof says that a saving is found.
 - An outcome's annual cost is never above that of the same plan with nothing moved, and nothing is moved unless the year gets cheaper. That holds because each schedule is priced, and dropped unless it's cheaper.
+- If any run of an appliance is moved, the year would cost at least a cent more with that appliance back at its usual times and the others as advised. That holds because each such year is priced, and the appliance is put back unless it's dearer. Putting one back never raises the annual cost. Which goes back first is only tested.
 
 ## What's checked in other ways
 - **At run time:** that no shifted reading goes below zero, that no run is put in a missing half hour, and the limits on requests.
 - **By the compiler:** that a connection's code uses only tasks, the clock and network connections, so it has no state in common with another. A test also compares a household's replies with and without a neighbor. How long replies take isn't hidden.
 - **Against an independent model in Python,** on random years with gaps and clock changes: every part of every bill, the coverage and the rankings (test/reference.py), and each trial's counts, new start times and shifted bills (test/advice.py). The model places runs by the same method as the server, so it doesn't show that the method is a good one.
-- **On generated households:** that the order of the loads changes nothing, that an appliance saves no less when it's listed with others that can't move, and that where every day is alike, the advice for one appliance is as good as a timer (src/outcome.tests).
+- **On generated households:** that the order of the loads changes nothing, that ignoring the reported times for any one appliance costs more, that an appliance saves no less when it's listed with others that can't move, and that where every day is alike, the advice for one appliance is as good as a timer (src/outcome.tests).
 - **By other tests:** the calendar and odd clock changes, the protocol, timeouts and shutdown, the largest inputs over real sockets (test/connections.py), and that a long call doesn't hold up other connections (test/neighbors.py).

@@ -7,7 +7,7 @@ import ./loads { Load }
 import ./plan { Plan }
 import ./pricing { billed_wh, is_year_of_bills }
 import ./scheduling
-import ./shifting { Move, is_allowed, total_net_wh }
+import ./shifting { Move, is_allowed, put_back, total_net_wh }
 import ./upload { Year }
 
 pub data NewStart { start: ClockTime, runs: Int }
@@ -69,16 +69,16 @@ pub fn Outcome.new(plan: Plan, year: Year, loads: [Load]) -> Outcome {
   // **Each appliance's moves pay.** With just that one back at its usual times, the year is dearer.
   claim every index in 0..loads.size {
     result.loads[index].moved == 0
-      or result.annual_cents
-        < pricing.price_year(
-          plan,
-          year.calendar,
-          shifting.apply(year.readings, periods, loads, shifting.put_back(moves, index)),
-        ).sum(bill => bill.total_cents)
+      or result.annual_cents < cents_if_put_back(index, plan, year, loads, moves)
   }
 
   advice = advise(plan, year, loads)
   annual_cents = advice.bills.sum(bill => bill.total_cents)
+  prove every index in 0..loads.size {
+    has_moves(advice.moves, index)
+      or advice.moves.filter(move => move.load == index).count(move => move.to != move.from) == 0
+  }
+
   Outcome {
     plan: plan.name,
     unshifted_cents: advice.unshifted_cents,
@@ -103,7 +103,8 @@ spec fn billed_net_wh(bills: [Bill]) -> Int {
 
 type Advice { moves: List<Move>, bills: List<Bill>, unshifted_cents: Int }
 
-// Returns the cheapest of the proposed schedules, or one that moves nothing.
+// Returns the cheapest of the proposed schedules, or one that moves nothing. An appliance whose
+// moves in it don't pay is left at its usual times.
 fn advise(plan: Plan, year: Year, loads: [Load]) -> Advice {
   require year.is_finished()
   claim every move in result.moves { is_allowed(move, loads, year.calendar.periods) }
@@ -119,13 +120,30 @@ fn advise(plan: Plan, year: Year, loads: [Load]) -> Advice {
       and result.bills.sum(bill => bill.total_cents) < result.unshifted_cents
   }
 
+  claim every index in 0..loads.size {
+    not has_moves(result.moves, index)
+      or result.bills.sum(bill => bill.total_cents)
+        < cents_if_put_back(index, plan, year, loads, result.moves)
+  }
+
+  // Putting appliances back never makes the year dearer than it was with any of the schedules.
+  claim every proposal in scheduling.proposals(plan, year, loads) {
+    result.bills.sum(bill => bill.total_cents)
+      <= shifted_bills(plan, year, loads, proposal).sum(bill => bill.total_cents)
+  }
+
   proposals = scheduling.proposals(plan, year, loads)
   var moves = proposals[0].map(move => Move { ..move, to: move.from })
   var bills = pricing.price_year(plan, year.calendar, year.readings)
   unshifted_cents = bills.sum(bill => bill.total_cents)
 
   // A schedule is made one run at a time and before any rounding, so it may save nothing.
-  for proposal in proposals {
+  for done, proposal in proposals {
+    invariant every tried in proposals[..done] {
+      bills.sum(bill => bill.total_cents)
+        <= shifted_bills(plan, year, loads, tried).sum(bill => bill.total_cents)
+    }
+
     new_bills = shifted_bills(plan, year, loads, proposal)
     if new_bills.sum(bill => bill.total_cents) < bills.sum(bill => bill.total_cents) {
       bills = new_bills
@@ -133,7 +151,79 @@ fn advise(plan: Plan, year: Year, loads: [Load]) -> Advice {
     }
   }
 
+  spec scheduled_cents = bills.sum(bill => bill.total_cents)
+
+  // Once one appliance is back, another that made way for it may have no reason to move.
+  while worst_to_move(plan, year, loads, moves, bills.sum(bill => bill.total_cents)) is some(load) {
+    invariant bills.sum(bill => bill.total_cents) <= scheduled_cents
+    invariant moves.all(move => move.to == move.from)
+      or bills.sum(bill => bill.total_cents) < unshifted_cents
+
+    moves = put_back(moves, load)
+    bills = shifted_bills(plan, year, loads, moves)
+  }
+
   Advice { moves, bills, unshifted_cents }
+}
+
+// Of the appliances whose moves don't pay, returns the one that loses the most. It goes back first,
+// since a peak that it sets can hide what others save. `annual_cents` is the cost with `moves`.
+fn worst_to_move(plan: Plan, year: Year, loads: [Load], moves: [Move], annual_cents: Int) -> Size? {
+  require year.is_finished()
+  proved require every move in moves { is_allowed(move, loads, year.calendar.periods) }
+  claim if result is some(index) {
+    has_moves(moves, index)
+      and cents_if_put_back(index, plan, year, loads, moves) returns _
+      and cents_if_put_back(index, plan, year, loads, moves) <= annual_cents
+  } else {
+    every index in 0..loads.size {
+      not has_moves(moves, index)
+        or annual_cents < cents_if_put_back(index, plan, year, loads, moves)
+    }
+  }
+
+  // Ties go by this order, and not the request's.
+  order = scheduling.placing_order(loads)
+  var worst: Size? = none, worst_cents = annual_cents + 1
+  for done, index in order {
+    invariant if worst is some(load) {
+      has_moves(moves, load)
+        and cents_if_put_back(load, plan, year, loads, moves) returns _
+        and cents_if_put_back(load, plan, year, loads, moves) == worst_cents <= annual_cents
+    } else {
+      worst_cents == annual_cents + 1 and every load in order[..done] {
+        not has_moves(moves, load)
+          or annual_cents < cents_if_put_back(load, plan, year, loads, moves)
+      }
+    }
+
+    if not has_moves(moves, index) { continue }
+    cents = cents_if_put_back(index, plan, year, loads, moves)
+    if cents < worst_cents {
+      worst = index
+      worst_cents = cents
+    }
+  }
+
+  worst
+}
+
+// What the year costs with one load put back.
+fn cents_if_put_back(load: Size, plan: Plan, year: Year, loads: [Load], moves: [Move]) -> Int {
+  require year.is_finished()
+  proved require every move in moves { is_allowed(move, loads, year.calendar.periods) }
+  claim result
+    == pricing.price_year(
+      plan,
+      year.calendar,
+      shifting.apply(year.readings, year.calendar.periods, loads, put_back(moves, load)),
+    ).sum(bill => bill.total_cents)
+
+  shifted_bills(plan, year, loads, put_back(moves, load)).sum(bill => bill.total_cents)
+}
+
+fn has_moves(moves: [Move], load: Size) -> Bool {
+  moves.any(move => move.load == load and move.to != move.from)
 }
 
 fn shifted_bills(plan: Plan, year: Year, loads: [Load], moves: [Move]) -> List<Bill> {

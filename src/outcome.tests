@@ -278,3 +278,33 @@ fn annual_cents_with(moves: [Move], plan: Plan, year: Year, loads: [Load]) -> In
   shifted = shifting.apply(year.readings, year.calendar.periods, loads, moves)
   pricing.price_year(plan, year.calendar, shifted).sum(bill => bill.total_cents)
 }
+
+test "where either of two would do, one is moved, and the same one in any order" {
+  // Both of the larger ones are scheduled for 02:00, which has solar power for only one.
+  appliances = [
+    Appliance { draw: 2, usual: 2, allowed: none },
+    Appliance { draw: 2, usual: 2, allowed: 4 },
+    Appliance { draw: 1, usual: 2, allowed: none },
+  ]
+  year = year_with(appliances, [(0, 0), (0, 0), (0, 0), (0, 0), (0, 2), (0, 0)])
+  plan = plan_with_peak(1)
+  loads = appliances.map(appliance => appliance.load())
+  expect scheduling.proposals(plan, year, loads)[0].count(move => move.to == 4) == 2
+
+  reports = Outcome(plan, year, loads).loads
+  expect reports[0].moved + reports[1].moved == 1
+  expect Outcome(plan, year, loads.reversed()).loads == reports.reversed()
+}
+
+test "the appliance that loses the most is put back first" {
+  // Neither of the first two pays as scheduled. But once the first is back, the second does.
+  appliances = [
+    Appliance { draw: 1, usual: 1, allowed: none },
+    Appliance { draw: 1, usual: 0, allowed: none },
+    Appliance { draw: 1, usual: 3, allowed: 1 },
+  ]
+  year = year_with(appliances, [(0, 1), (1, 1), (0, 1), (0, 0), (0, 0), (0, 0)])
+  outcome = Outcome(plan_with_peak(1), year, appliances.map(appliance => appliance.load()))
+  expect outcome.loads.map(load => load.moved) == [0, 1, 1]
+  expect outcome.annual_cents == 19
+}

@@ -145,7 +145,7 @@ spec fn leaves_room(earlier: Run, later: Run) -> Bool {
 
 // The appliance with the highest draw goes first, since it's the hardest to fit under a peak. Ties
 // go by the appliances' own fields, so that their order in the request can't matter.
-fn placing_order(loads: [Load]) -> List<Size> {
+pub fn placing_order(loads: [Load]) -> List<Size> {
   claim is_permutation(result, range_list(0, loads.size))
 
   keys = loads.map(

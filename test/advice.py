@@ -70,6 +70,12 @@ def trial_with_one_way_out():
     return [dear_at_noon("a low peak charge", 40, 10, [peak])], [load("12:00", [900], [only_start])]
 
 
+def trial_with_a_move_for_nothing():
+    """The smaller load is cheaper after noon, but by too little to change a bill."""
+    clock_radio = load("13:00", [1], [ALWAYS], days=["mon"], months=[1])
+    return [dear_at_noon("dear at noon", 11, 10)], [load("12:00", [900], [ALWAYS]), clock_radio]
+
+
 def check_trial(make_trial):
     """Returns the names of the schedules that won."""
     client = Client("2023-07", "Australia/Adelaide")
@@ -104,4 +110,5 @@ with server():
         random.seed(seed)
         winners |= check_trial(random_trial)
     winners |= check_trial(trial_with_one_way_out)
+    winners |= check_trial(trial_with_a_move_for_nothing)
     assert winners == {"unmoved", *(name for name, _, _ in METHODS)}, winners

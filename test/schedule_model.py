@@ -181,12 +181,34 @@ def annual_cents(plan, readings):
     return sum(cents for parts in months for _, _, cents in parts.values())
 
 
+def as_advised(readings, placed):
+    """Returns the readings with each run at its new start."""
+    usage = list(readings)
+    for run, _ in placed:
+        for at, wh in enumerate(run.profile, run.start):
+            usage[at] = (usage[at][0] - wh, usage[at][1])
+    for run, to in placed:
+        for at, reading in with_run(usage, readings, run, to).items():
+            usage[at] = reading
+    return usage
+
+
+def without_unpaid_moves(plan, readings, placed):
+    """Puts appliances back, one at a time, until the year is dearer with any other put back."""
+    moved = dict.fromkeys(run.load for run, to in placed if to != run.start)
+    options = [[(run, run.start if run.load == load else to) for run, to in placed] for load in moved]
+    best = min([*options, placed], key=lambda runs: annual_cents(plan, as_advised(readings, runs)))
+    return placed if best is placed else without_unpaid_moves(plan, readings, best)
+
+
 def advise(plan, readings, loads):
-    """Returns the name, runs and readings of the first of the cheapest schedules."""
+    """Returns the name of the first of the cheapest schedules, and the advised runs and readings."""
     options = [("unmoved", [(run, run.start) for run in find_runs(readings, loads)], readings)]
     for name, shares_peaks, lifts_all in METHODS if plan["peak_charges"] else METHODS[:1]:
         options.append((name, *schedule(plan, readings, loads, shares_peaks, lifts_all)))
-    return min(options, key=lambda option: annual_cents(plan, option[2]))
+    name, placed, _ = min(options, key=lambda option: annual_cents(plan, option[2]))
+    placed = without_unpaid_moves(plan, readings, placed)
+    return name, placed, as_advised(readings, placed)
 
 
 def expected_report(index, load, placed):
