@@ -284,6 +284,23 @@ test "an app that stalls for under an hour, after any request, loses no reply" w
   })
 }
 
+test "a plan's hours go by each half hour's own date, even through midnight" with scenarios {
+  with_server(() => {
+    plan = `{"name":"fridays","cents_per_kwh":30,"bands":[`
+      + `{"name":"night","hours":{"from":"22:00","to":"07:00","days":["fri"]},"cents_per_kwh":10}]}`
+    friday = readings_call("2026-01-02T03:00:00Z", "[1000]")
+    saturday = readings_call("2026-01-03T03:00:00Z", "[2000]")
+    replies = send("a", [
+      begin.replace("Europe/London", "UTC"),
+      friday,
+      saturday,
+      finish,
+      compare_call(4, [plan]),
+    ])
+    expect replies[17].contains(`"annual_cents":70,`)
+  })
+}
+
 // ## Shifting
 
 fn shift_call(id: Int, plans: [Text]) -> Text {

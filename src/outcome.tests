@@ -188,6 +188,50 @@ test "appliances that only save together are both moved" {
   expect outcome.loads.all(load => load.summary() == "0 kept, 365 to 23:00")
 }
 
+// ## A night belongs to the day on which it begins
+
+const cheap_nights = `"cents_per_kwh":30,`
+  + `"bands":[{"name":"night","hours":{"from":"00:00","to":"07:00"},"cents_per_kwh":10}]`
+
+const weekdays = `"days":["mon","tue","wed","thu","fri"]`
+
+fn outcome_with_cheap_nights(load_fields: Str) -> Outcome {
+  loads = [load_with(load_fields)]
+  Outcome(plan_with(cheap_nights), year_running(loads), loads)
+}
+
+test "Friday's allowed night reaches Saturday morning" {
+  outcome = outcome_with_cheap_nights(
+    `"profile_wh":[3500,3500],"usual_start":"19:30",`
+      + weekdays
+      + `,"allowed":[{"from":"18:00","to":"07:00",`
+      + weekdays
+      + `}]`
+  )
+  expect (outcome.unshifted_cents, outcome.annual_cents) == (97_150, 60_750)
+  expect outcome.loads[0].summary() == "1 kept, 260 to 00:00"  // December 31 has no night left.
+}
+
+test "Monday's allowed night doesn't include Monday morning" {
+  outcome = outcome_with_cheap_nights(
+    `"profile_wh":[3500,3500],"usual_start":"19:30","days":["sun"],`
+      + `"allowed":[{"from":"22:00","to":"07:00",`
+      + weekdays
+      + `}]`
+  )
+  expect (outcome.unshifted_cents, outcome.annual_cents) == (53_260, 53_260)
+  expect outcome.loads[0].summary() == "52 kept"
+}
+
+test "the year's first morning ends a night of the month before" {
+  outcome = outcome_with_cheap_nights(
+    `"profile_wh":[2000],"usual_start":"08:00","months":[1],`
+      + `"allowed":[{"from":"22:00","to":"07:00","months":[12]}]`
+  )
+  expect (outcome.unshifted_cents, outcome.annual_cents) == (44_200, 44_160)
+  expect outcome.loads[0].summary() == "30 kept, 1 to 06:30"
+}
+
 // ## Several appliances, in the six half hours from one midnight
 
 type Slot = Int where 0 <= it < 6
