@@ -41,3 +41,41 @@ test "a year that begins with that midnight has no run for the day before" {
   load = load_with(`"profile_wh":[1],"allowed":[{}],"usual_start":"23:30"`)
   expect load.usual_starts(calendar_from("2009-11", "America/St_Johns").periods).size == 365
 }
+
+// Samoa skipped December 30, 2011, and Kiritimati the day before the year from January 1995.
+table Place  | zone_name: Str       | year: Int {
+  london     | "Europe/London"      | 2026
+  st_johns   | "America/St_Johns"   | 2009
+  samoa      | "Pacific/Apia"       | 2011
+  kiritimati | "Pacific/Kiritimati" | 1995
+}
+
+test "allowed hours hold from their start on a listed day until their end, and at no other time" (
+  place: Place,
+  allowed: Hours,
+) {
+  load = Load {
+    ..load_with(`"profile_wh":[1],"usual_start":"00:00","allowed":[{}]`),
+    allowed: [allowed],
+  }
+
+  (from, to) = (allowed.from.half_hour, allowed.to.half_hour)
+  year_before = calendar_from("{place.year - 1}-01", place.zone_name).periods
+  var today = year_before[year_before.size - 1], yesterday = today
+  for period in calendar_from("{place.year}-01", place.zone_name).periods {
+    if period.date > today.date {
+      yesterday = today
+      today = period
+    }
+
+    began_today = from <= period.half_hour and (period.half_hour < to or to < from)
+    began_yesterday = period.half_hour < to < from
+    expect load.is_allowed_in(period)
+      == (began_today and allowed.lists(period) or began_yesterday and allowed.lists(yesterday))
+  }
+}
+
+fn Hours.lists(self, day: Period) -> Bool {
+  (@days else [day.weekday]).has(day.weekday)
+    and (@months else [day.date.month]).has(day.date.month)
+}
