@@ -8,7 +8,6 @@ SPEC.md is a short brief. Each of these was decided without the owner.
 - **How do tiers combine with time bands?** A tier adds to the band's rate, or takes from it, for the part of the month's imports that falls in that tier.
 - **Must an appliance move if its usual time is outside the allowed hours?** No. The allowed hours say where it may be moved to, and nothing is moved unless the year gets cheaper.
 - **Must a trial find the cheapest schedule?** No. It prices up to four good ones, and a wider search would be slower. Of 300 made-up households on a peak charge, 14 were quoted over 1% more than a trial of only some of their appliances gave, and one 8% more. That can change a close ranking.
-- **Do "Friday, 22:00 to 07:00" hours reach into Saturday?** No. A half hour goes by its own date, so they're Friday's early morning and late evening. A household that means Friday night has to give two sets of hours.
 - **Should a run be moved if solar power already covers part of it?** It isn't, since the meter doesn't show it, so savings are understated for such runs. The alternative is to trust the stated profile.
 - **Should a `null` export lose that half hour's import too?** It does, and the half hour is stated as missing. The alternative is to bill the import with no credit.
 - **If a clock change skips a usual start and the rest of its day, is there a run?** No, so in Greenland a 23:30 appliance has one run fewer each year. Its energy is still billed. The alternative is to start it at midnight.
@@ -20,7 +19,7 @@ SPEC.md is a short brief. Each of these was decided without the owner.
 3. Each bill's parts add up to its total to the cent, and my bills add up to the annual cost.
 4. Every plan that I ask about is ranked once, and never below a dearer one.
 5. Moving an appliance neither makes nor loses a watt-hour.
-6. An appliance that's moved runs wholly within the hours that I allow.
+6. An appliance that's moved runs wholly within the hours that I allow, and a night belongs to the day on which it begins.
 7. I'm never advised to move appliances for a year that costs me more, or to move one that could have stayed where it was at no extra cost.
 8. The runs that I'm advised to move are the ones that were priced.
 9. No other connection can see my readings or disturb my calls.
@@ -37,6 +36,7 @@ SPEC.md is a short brief. Each of these was decided without the owner.
 - Of equally cheap times, a run takes the nearest to its usual one, and then the earlier.
 - `moved_to` lists the commonest start first, and then the earlier on the clock.
 - If a clock change skips an appliance's usual start, it starts at that day's next half hour. If one repeats it, it starts the first time.
+- If a clock change skips a whole date, the next morning belongs to the night that really led into it. So in Samoa, the small hours of Saturday, December 31, 2011 go by Thursday the 29th.
 - If the clocks go back over a month's first midnight, the repeated half hours are billed in the new month, but add no standing charge to it.
 - A year whose clocks change by something other than whole half hours is refused.
 - Times in replies have the household's offset, or are in UTC if that offset isn't in whole minutes.

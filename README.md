@@ -55,7 +55,12 @@ Each request and reply is one line of JSON. A connection has one year, which no 
 - A peak charge is on the month's highest half hour of imports within its hours, where 1 kWh counts as 2 kW.
 - Hours are on the household's clock, in whole half hours, from `from` up to `to`, and may run through midnight. A field that's left out doesn't narrow them, so `{}` is always.
 
-**A load** has a `name`, a `profile_wh` with what it draws in each half hour of a run, a `usual_start`, and a list of `allowed` hours. It runs daily, unless it has `days` or `months`. Under each plan, each run is moved whole to the cheapest allowed time within 12 hours of its usual one, or else stays. Where that raises a half hour's use above what was metered, the extra comes first from solar power that would have been exported. Runs are placed one at a time, so where they affect each other, as through a peak charge, a cheaper schedule may exist. An appliance is only moved if the year would cost at least a cent more with all of its runs back at their usual times, and the others moved as advised. The order in which loads are listed doesn't change the result.
+**A load** has a `name`, a `profile_wh` with what it draws in each half hour of a run, a `usual_start`, and a list of `allowed` hours. It runs daily, unless it has `days` or `months`, which name the dates of its usual starts. Under each plan, each run is moved whole to the cheapest allowed time within 12 hours of its usual one, or else stays. Where that raises a half hour's use above what was metered, the extra comes first from solar power that would have been exported. Runs are placed one at a time, so where they affect each other, as through a peak charge, a cheaper schedule may exist. An appliance is only moved if the year would cost at least a cent more with all of its runs back at their usual times, and the others moved as advised. The order in which loads are listed doesn't change the result.
+
+**A plan's hours and a load's differ after midnight.** They're written alike, but take `{"from": "22:00", "to": "07:00", "days": ["fri"]}`:
+
+- In a load's `allowed`, that's Friday night, from 22:00 until 07:00 on Saturday. A night belongs to the day on which it begins, so its half hours after midnight go by the previous date, for both `days` and `months`. The year's first morning goes by the day before the year.
+- In a plan's bands, export bands and peak charges, it's Friday until 07:00 and Friday from 22:00, and none of Saturday. Each half hour goes by its own date, as on a tariff sheet.
 
 | Reply | Holds |
 |-|-|
@@ -92,7 +97,7 @@ The proofs are about calls that return, and don't rule out a panic, which would 
 - An outcome's bills are for the year's own imports less its exports, to the watt-hour.
 - Its bills and its `loads` come from one schedule. The bills price the readings with just those runs moved, and `moved`, `kept`, `moved_wh` and `moved_to` count those same runs.
 - A half hour's exports fall only if its use rises, and by that much until they run out. So moves that leave its use as it was leave its reading as it was.
-- Every half hour of a moved run is within that appliance's allowed hours, use never rises at a time when no appliance is allowed, and the same half hours stay missing. Which date and time of day each half hour has is only tested.
+- Every half hour of a moved run is within that appliance's allowed hours, with a night going by the day on which it begins. Use never rises at a time when no appliance is allowed, and the same half hours stay missing. Which date, previous date and time of day each half hour has is only tested.
 - No run is counted twice, moved by more than 12 hours, or moved on top of another run of its appliance. Finding the runs is only tested.
 - Of the starts that are open to it, a run takes the one with the lowest estimated cost, then the nearest, and then the earlier. The estimate, and the room that the appliance's other runs leave, are only tested. The whole schedule isn't always the cheapest, and no proof says that a saving is found.
 - An outcome's annual cost is never above that of the same plan with nothing moved, and nothing is moved unless the year gets cheaper. That holds because each schedule is priced, and dropped unless it's cheaper.
@@ -103,4 +108,4 @@ The proofs are about calls that return, and don't rule out a panic, which would 
 - **By the compiler:** that a connection's code uses only tasks, the clock and network connections, so it has no state in common with another. A test also compares a household's replies with and without a neighbor. How long replies take isn't hidden.
 - **Against an independent model in Python,** on random years with gaps and clock changes: every part of every bill, the coverage and the rankings (test/reference.py), and each trial's counts, new start times and shifted bills (test/advice.py). The model places runs by the same method as the server, so it doesn't show that the method is a good one.
 - **On generated households:** that the order of the loads changes nothing, that ignoring the reported times for any one appliance costs more, that an appliance saves no less when it's listed with others that can't move, and that where every day is alike, the advice for one appliance is as good as a timer (src/outcome.tests).
-- **By other tests:** the calendar and odd clock changes, the protocol, timeouts and shutdown, the largest inputs over real sockets (test/connections.py), and that a long call doesn't hold up other connections (test/neighbors.py).
+- **By other tests:** the calendar and odd clock changes, generated allowed hours across those changes, the protocol, timeouts and shutdown, the largest inputs over real sockets (test/connections.py), and that a long call doesn't hold up other connections (test/neighbors.py).

@@ -11,8 +11,14 @@ const period_length = 30m
 
 pub type Weekday = mon | tue | wed | thu | fri | sat | sun
 
+// What recurring hours and appliances can ask of a date.
+pub data Day { weekday: Weekday, month: time.Month }
+
 // What the household's clock shows as a period starts. `half_hour` is 0 at 00:00 and 47 at 23:30.
-pub data Period { date: time.Date, weekday: Weekday, half_hour: Int } where 0 <= half_hour < 48
+pub data Period { date: time.Date, weekday: Weekday, half_hour: Int, day_before: Day }
+  where 0 <= half_hour < 48
+
+pub fn Period.day(self) -> Day { Day { weekday: @weekday, month: @date.month } }
 
 // The periods from `start` up to, but not including, `end`.
 pub data Span { start: Size, end: Size } where start <= end
@@ -51,7 +57,7 @@ pub fn Calendar.new(first_month: time.YearMonth, zone_name: Str) -> Calendar {
     end = time_zone.start_of_day(next.first_day())
     first_period = periods.size
     while start + period_length * periods.size < end {
-      periods.push(period_at(time_zone.to_local(start + period_length * periods.size)))
+      periods.push(period_at(time_zone, start + period_length * periods.size, periods.last()))
     }
 
     months.push(Month { name, span: Span { start: first_period, end: periods.size } })
@@ -60,11 +66,26 @@ pub fn Calendar.new(first_month: time.YearMonth, zone_name: Str) -> Calendar {
   Calendar { time_zone, start, periods, months }
 }
 
-fn period_at(local: zone.LocalTime) -> Period {
+fn period_at(time_zone: zone.Zone, moment: Moment, previous: Period?) -> Period {
+  local = time_zone.to_local(moment)
   half_hour = half_hour_starting(local.time)
     else fail Refusal(:invalid, "that year has a clock change that isn't in whole half hours")
-  Period { date: local.date, weekday: Weekday.all[local.date.weekday() - 1], half_hour }
+  day_before = if previous is some(last) and last.date == local.date {
+    last.day_before
+  } else {
+    find_day_before(time_zone, local.date)
+  }
+
+  Period { date: local.date, weekday: weekday_of(local.date), half_hour, day_before }
 }
+
+// This goes by the clock, since some places have skipped a whole date.
+fn find_day_before(time_zone: zone.Zone, date: time.Date) -> Day {
+  before = time_zone.to_local(time_zone.start_of_day(date) - period_length).date
+  Day { weekday: weekday_of(before), month: before.month }
+}
+
+fn weekday_of(date: time.Date) -> Weekday { Weekday.all[date.weekday() - 1] }
 
 // Returns none unless the time is on the hour or the half hour.
 pub fn half_hour_starting(clock: time.TimeOfDay) -> Int? {

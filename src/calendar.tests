@@ -25,6 +25,15 @@ test "a clock change skips or repeats half hours" {
   expect calendar_from("2011-01", "Pacific/Apia").half_hours_on("2011-12-30").is_empty()
 }
 
+test "a period knows the day before it on the household's calendar, even before the year" {
+  expect calendar_from("0001-01", each("UTC", "Etc/GMT-14", "Etc/GMT+12")).periods[0].day_before
+    == Day { weekday: :sun, month: 12 }
+
+  // Samoa's Thursday, December 29, ran into its Saturday.
+  saturday = calendar_from("2011-01", "Pacific/Apia").periods.last()
+  expect saturday?.day_before == Day { weekday: :thu, month: 12 }
+}
+
 test "periods follow the household's clock, and not UTC" {
   expect calendar_from("2026-01", "Asia/Kathmandu").timestamp(1) == "2026-01-01T00:30:00+05:45"
 }

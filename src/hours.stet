@@ -1,7 +1,7 @@
 // Recurring hours on the household's clock, such as "weekdays in winter, from 16:00 to 19:00".
 import json { Json }
 import time
-import ./calendar { Period, Weekday, periods_per_hour }
+import ./calendar { Day, Period, Weekday, periods_per_hour }
 
 pub const end_of_day = 24 * periods_per_hour
 
@@ -36,23 +36,50 @@ pub data Hours {
 
 pub Hours is Json
 
-// A period goes by its own date, so Friday's hours don't reach into Saturday morning.
+// How a plan's hours are read. A period goes by its own date, as on a tariff sheet, so Friday's
+// hours don't reach into Saturday morning.
 pub fn Hours.covers(self, period: Period) -> Bool {
-  // Going round the clock from `from`, the period comes before `to` does.
-  spec elapsed = (period.half_hour - @from.half_hour).floor_mod(48)
-  spec length = (@to.half_hour - @from.half_hour - 1).floor_mod(48) + 1
-  spec is_on_day = if @days is some(days) { days.has(period.weekday) } else { true }
-  spec is_in_month = if @months is some(months) { months.has(period.date.month) } else { true }
-  claim result == (elapsed < length and is_on_day and is_in_month)
+  claim result == (@elapsed(period) < @length() and @is_for(period.weekday, period.date.month))
 
+  @has_time_of(period) and falls_on(period.day(), @days, @months)
+}
+
+// How a load's hours are read. A night belongs to the day on which it begins.
+pub fn Hours.allows(self, period: Period) -> Bool {
+  spec has_passed_midnight = @from.half_hour + @elapsed(period) >= 48
+  claim result
+    == (@elapsed(period) < @length()
+      and if has_passed_midnight {
+        @is_for(period.day_before.weekday, period.day_before.month)
+      } else {
+        @is_for(period.weekday, period.date.month)
+      })
+
+  first_day = if period.half_hour < @from.half_hour { period.day_before } else { period.day() }
+  @has_time_of(period) and falls_on(first_day, @days, @months)
+}
+
+// The half hours from `from` to the period, and from `from` to `to`, going round the clock.
+spec fn Hours.elapsed(self, period: Period) -> Int {
+  (period.half_hour - @from.half_hour).floor_mod(48)
+}
+
+spec fn Hours.length(self) -> Int { (@to.half_hour - @from.half_hour - 1).floor_mod(48) + 1 }
+
+spec fn Hours.is_for(self, weekday: Weekday, month: time.Month) -> Bool {
+  is_on_day = if @days is some(days) { days.has(weekday) } else { true }
+  is_in_month = if @months is some(months) { months.has(month) } else { true }
+  is_on_day and is_in_month
+}
+
+fn Hours.has_time_of(self, period: Period) -> Bool {
   has_begun = period.half_hour >= @from.half_hour
   has_ended = period.half_hour >= @to.half_hour
   is_overnight = @to.half_hour < @from.half_hour
-  is_in_time = if is_overnight { has_begun or not has_ended } else { has_begun and not has_ended }
-  is_in_time and falls_on(period, @days, @months)
+  if is_overnight { has_begun or not has_ended } else { has_begun and not has_ended }
 }
 
-pub fn falls_on(period: Period, days: Weekdays?, months: Months?) -> Bool {
-  if days is some(listed) and not listed.has(period.weekday) { return false }
-  if months is some(listed) { listed.has(period.date.month) } else { true }
+pub fn falls_on(day: Day, days: Weekdays?, months: Months?) -> Bool {
+  if days is some(listed) and not listed.has(day.weekday) { return false }
+  if months is some(listed) { listed.has(day.month) } else { true }
 }

@@ -21,13 +21,13 @@ pub data Load {
 pub Load is Json
 
 pub fn Load.is_allowed_in(self, period: Period) -> Bool {
-  @allowed.any(hours => hours.covers(period))
+  @allowed.any(hours => hours.allows(period))
 }
 
 // Whether a run that starts here would be within the allowed hours, and the year, until it ends.
 pub fn Load.may_start(self, periods: [Period], start: Size) -> Bool {
   claim result == every at in start..start + @profile_wh.size {
-    at < periods.size and any hours in @allowed { hours.covers(periods[at]) }
+    at < periods.size and any hours in @allowed { hours.allows(periods[at]) }
   }
 
   end = start + @profile_wh.size
@@ -46,13 +46,13 @@ pub fn Load.usual_starts(self, periods: [Period]) -> List<Size> {
   // Each run is on one of the appliance's days within the year, and not before its usual time.
   claim every start in result {
     periods[start].date >= periods[0].date
-      and falls_on(periods[start], @days, @months)
+      and falls_on(periods[start].day(), @days, @months)
       and periods[start].half_hour >= @usual_start.half_hour
   }
 
   var starts = List<Size>()
   for at, period in periods {
-    if period.half_hour < @usual_start.half_hour or not falls_on(period, @days, @months) {
+    if period.half_hour < @usual_start.half_hour or not falls_on(period.day(), @days, @months) {
       continue
     }
 

@@ -70,6 +70,14 @@ def trial_with_one_way_out():
     return [dear_at_noon("a low peak charge", 40, 10, [peak])], [load("12:00", [900], [only_start])]
 
 
+def trial_with_one_way_out_that_is_taken():
+    """The only time to go to is another load's, which has to be lifted out first."""
+    peak = {"name": "peak", "hours": ALWAYS, "cents_per_kw": 100}
+    only_start = {**ALWAYS, "from": "20:00", "to": "20:30"}
+    loads = [load("12:00", [900], [only_start]), load("20:00", [600], [ALWAYS])]
+    return [dear_at_noon("a peak charge", 40, 10, [peak])], loads
+
+
 def trial_with_a_move_for_nothing():
     """The smaller load is cheaper after noon, but by too little to change a bill."""
     clock_radio = load("13:00", [1], [ALWAYS], days=["mon"], months=[1])
@@ -111,4 +119,6 @@ with server():
         winners |= check_trial(random_trial)
     winners |= check_trial(trial_with_one_way_out)
     winners |= check_trial(trial_with_a_move_for_nothing)
+    random.seed(0)  # In this year, it takes the last of the methods.
+    winners |= check_trial(trial_with_one_way_out_that_is_taken)
     assert winners == {"unmoved", *(name for name, _, _ in METHODS)}, winners

@@ -25,6 +25,15 @@ def covers(hours, time):
     return in_time and DAYS[time.weekday()] in hours["days"] and time.month in hours["months"]
 
 
+def allows(hours, time):
+    """A load's hours that run through midnight belong to the day on which they begin."""
+    clock = f"{time.hour:02}:{time.minute:02}"
+    if not clock < hours["to"] < hours["from"]:
+        return covers(hours, time)
+    day = time.date() - timedelta(days=1)
+    return DAYS[day.weekday()] in hours["days"] and day.month in hours["months"]
+
+
 def expected_parts(plan, rows):
     """Prices one month's rows, each of which is a time, an import and an export."""
     parts = {}

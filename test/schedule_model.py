@@ -7,7 +7,7 @@ from decimal import Decimal
 from functools import cache
 from itertools import groupby
 
-from model import DAYS, MONTHS, TIMES, covers, expected_parts, rows_in
+from model import DAYS, MONTHS, TIMES, allows, covers, expected_parts, rows_in
 
 REACH = 24  # half hours
 
@@ -92,7 +92,7 @@ def schedule(plan, readings, loads, shares_peaks, lifts_all):
     sell = rate_at_each_time(plan["export_bands"], plan["export_cents_per_kwh"])
     allowed = [
         [
-            reading is not None and any(covers(hours, time) for hours in load["allowed"])
+            reading is not None and any(allows(hours, time) for hours in load["allowed"])
             for time, reading in zip(TIMES, readings)
         ]
         for load in loads
