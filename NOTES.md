@@ -1,17 +1,7 @@
 # Notes
 
 ## Open questions
-SPEC.md is a short brief. Each of these was decided without the owner.
-- **Should missing periods be estimated?** They aren't. A missing half hour costs nothing under any plan, and a day with no reading has no standing charge, so that a gap doesn't favor plans with a low one. The annual cost of a year with gaps is therefore only the cost of what was read.
-- **May a year begin in the middle of a month?** No. It's twelve calendar months on the household's clock, since tiers and peak charges go by the month.
-- **Should a year outlive its connection?** It doesn't. Nothing is saved or shared, so there's no sign-in, and an app that reconnects uploads again.
-- **How do tiers combine with time bands?** A tier adds to the band's rate, or takes from it, for the part of the month's imports that falls in that tier.
-- **Must an appliance move if its usual time is outside the allowed hours?** No. The allowed hours say where it may be moved to, and nothing is moved unless the year gets cheaper.
-- **Must a trial find the cheapest schedule?** No. It prices up to four good ones, and a wider search would be slower. Of 300 made-up households on a peak charge, 14 were quoted over 1% more than a trial of only some of their appliances gave, and one 8% more. That can change a close ranking.
-- **Should a run be moved if solar power already covers part of it?** It isn't, since the meter doesn't show it, so savings are understated for such runs. The alternative is to trust the stated profile.
-- **Should a `null` export lose that half hour's import too?** It does, and the half hour is stated as missing. The alternative is to bill the import with no credit.
-- **If a clock change skips a usual start and the rest of its day, is there a run?** No, so in Greenland a 23:30 appliance has one run fewer each year. Its energy is still billed. The alternative is to start it at midnight.
-- **Should the limits be lower?** They're far above a household's needs. At all of them, a turn of a trial takes half a minute on four cores, and that connection's cancels and other calls wait for it. Its open plans can hold 95 MB, though the server admits connections as if each held 4 MB, and resets a large one when memory runs out.
+- **Which is "the previous date" where a clock change skipped one?** It's taken to be the date on which that night really began. So in Samoa, which had no Friday, December 30, 2011, the small hours of Saturday go by Thursday. The alternative is the skipped date.
 
 ## Rules that must always hold
 1. Every plan is priced on the same readings, and a month that I've been shown never changes.
@@ -25,21 +15,26 @@ SPEC.md is a short brief. Each of these was decided without the owner.
 9. No other connection can see my readings or disturb my calls.
 
 ## Other rules that a user would notice
+- A year is twelve calendar months on the household's clock, and can't begin in the middle of one. It ends with its connection, so an app that reconnects uploads again.
+- Missing periods aren't estimated. A missing half hour costs nothing under any plan, and a day with no reading has no standing charge, so the annual cost of a year with gaps is only the cost of what was read. A half hour with a `null` export is missing, so its import isn't billed.
+- A tier adds to the band's rate, or takes from it, for the part of the month's imports that falls in that tier.
 - Each part of a bill is rounded once a month to the nearest cent, with halves going away from zero. A part whose quantity is zero is left out.
 - A bill may be negative. Credit isn't capped or carried over, and imports and exports aren't netted. Rates are taken to include any tax.
 - Plans that cost the same share a rank, and stay in the order given. Plans in one call need different names.
+- A trial needn't find the cheapest schedule, though that can change a close ranking. It prices up to four good ones, and starts from the cheapest.
+- Allowed hours only say where a run may be moved to. One whose usual time is outside them needn't move.
 - Appliances are placed in order of their highest half hour's draw, largest first, and then by name. Their order in the request only decides the order of their reports.
-- A run is found only if every half hour of it has a reading whose imports cover its draw, after the loads that are placed before it have taken theirs. So a run that's already on solar power isn't moved.
+- A run is found only if every half hour of it has a reading whose imports cover its draw, after the loads that are placed before it have taken theirs. So a run that's already on solar power, even in part, isn't moved, and any saving from it is left out.
 - A run is never moved into a missing period, out of the year, or on top of another run of the same appliance, whether at that run's usual time or its new one. Different appliances may run together, and a run may move into another month.
 - An appliance's moves have to pay over the year, but a single run or month needn't. A run that has to stay, as on the year's last night or beside a gap, can keep up its month's peak, and that month's other moves are still advised.
 - Appliances whose moves don't pay are put back one at a time, starting with the one that loses the most, and then in the order in which they're placed. The others keep their new times.
 - Of equally cheap times, a run takes the nearest to its usual one, and then the earlier.
 - `moved_to` lists the commonest start first, and then the earlier on the clock.
-- If a clock change skips an appliance's usual start, it starts at that day's next half hour. If one repeats it, it starts the first time.
-- If a clock change skips a whole date, the next morning belongs to the night that really led into it. So in Samoa, the small hours of Saturday, December 31, 2011 go by Thursday the 29th.
+- If a clock change skips an appliance's usual start, it starts at that day's next half hour. If the day has none left, as for 23:30 in Greenland, there's no run, though the energy is still billed. If a change repeats the start, it starts the first time.
 - If the clocks go back over a month's first midnight, the repeated half hours are billed in the new month, but add no standing charge to it.
 - A year whose clocks change by something other than whole half hours is refused.
 - Times in replies have the household's offset, or are in UTC if that offset isn't in whole minutes.
+- The limits are far above a household's needs, and a request within them is carried out however long it takes. README.md gives what they can cost.
 - `id_in_use` refuses only the new request. The open call with that id goes on.
 - An app that closes its sending side still gets every reply that its readings allow. A last line with no newline is ignored.
 - A connection may be silent, or leave its replies unread, for an hour, and a line has two minutes to arrive. At a shutdown, calls that have their readings get up to ten seconds to finish. A connection that's still busy then is reset, with no `shutting_down`.

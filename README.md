@@ -75,6 +75,10 @@ A request is refused, and changes nothing, with `invalid` (which covers unknown 
 
 **Limits.** A line has up to 1 MiB, and a connection's open calls up to 1,000 plans in all. A plan has up to 100 bands of each kind, 20 tiers and 12 peak charges. A trial has up to 16 loads, each up to a day long and with up to 16 sets of allowed hours. A name has up to 100 bytes. A half hour has up to 1,000,000 Wh, and a rate is within 100,000 cents of zero.
 
+**What the limits cost.** These are the most that were measured, with inputs made for the purpose.
+- **A cancel can wait about a minute** behind the largest trial on four cores, or two and a half on one. A trial works on eight plans in a turn, and its connection reads one request between turns. So that connection's other calls wait as long, and each request that's ahead of a cancel adds another turn. With four ordinary appliances, a turn takes about 25 ms.
+- **A connection can hold about 150 MB:** 140 MB with 1,000 of the largest trials open, and up to 8 MiB of requests that it has read ahead. The server admits connections as if each held 4 MB, and resets a large one when memory runs out.
+
 ## What's proved
 The proofs are about calls that return, and don't rule out a panic, which would end that one connection. They stop at replies as values, so reading and writing JSON and sending it are only tested.
 
