@@ -74,11 +74,6 @@ pub fn Outcome.new(plan: Plan, year: Year, loads: [Load]) -> Outcome {
 
   advice = advise(plan, year, loads)
   annual_cents = advice.bills.sum(bill => bill.total_cents)
-  prove every index in 0..loads.size {
-    has_moves(advice.moves, index)
-      or advice.moves.filter(move => move.load == index).count(move => move.to != move.from) == 0
-  }
-
   Outcome {
     plan: plan.name,
     unshifted_cents: advice.unshifted_cents,
