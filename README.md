@@ -76,7 +76,7 @@ A request is refused, and changes nothing, with `invalid` (which covers unknown 
 **Limits.** A line has up to 1 MiB, and a connection's open calls up to 1,000 plans in all. A plan has up to 100 bands of each kind, 20 tiers and 12 peak charges. A trial has up to 16 loads, each up to a day long and with up to 16 sets of allowed hours. A name has up to 100 bytes. A half hour has up to 1,000,000 Wh, and a rate is within 100,000 cents of zero.
 
 **What the limits cost.** These are the most that were measured, with inputs made for the purpose.
-- **A cancel can wait about a minute** behind the largest trial on four cores, or two and a half on one. A trial works on eight plans in a turn, and its connection reads one request between turns. So that connection's other calls wait as long, and each request that's ahead of a cancel adds another turn. With four ordinary appliances, a turn takes about 25 ms.
+- **A cancel can wait about a minute** behind the largest trial on four cores, or two and a half on one. A trial works on eight plans in a turn, and its connection reads one request between turns. So that connection's other calls wait as long, and each request that's ahead of a cancel adds another turn. With four ordinary appliances, a turn takes under 50 ms.
 - **A connection can hold about 150 MB:** 140 MB with 1,000 of the largest trials open, and up to 8 MiB of requests that it has read ahead. The server admits connections as if each held 4 MB, and resets a large one when memory runs out.
 
 ## What's proved
@@ -103,7 +103,7 @@ The proofs are about calls that return, and don't rule out a panic, which would 
 - A half hour's exports fall only if its use rises, and by that much until they run out. So moves that leave its use as it was leave its reading as it was.
 - Every half hour of a moved run is within that appliance's allowed hours, with a night going by the day on which it begins. Use never rises at a time when no appliance is allowed, and the same half hours stay missing. Which date, previous date and time of day each half hour has is only tested.
 - No run is counted twice, moved by more than 12 hours, or moved on top of another run of its appliance. Finding the runs is only tested.
-- Of the starts that are open to it, a run takes the one with the lowest estimated cost, then the nearest, and then the earlier. The estimate, and the room that the appliance's other runs leave, are only tested. The whole schedule isn't always the cheapest, and no proof says that a saving is found.
+- Of the starts that are open to it, a run is scheduled for the one with the lowest estimated cost, then the nearest, and then the earlier, though its appliance may then be put back. The estimate, and the room that the appliance's other runs leave, are only tested. The whole schedule isn't always the cheapest, and no proof says that a saving is found.
 - An outcome's annual cost is never above that of the same plan with nothing moved, and nothing is moved unless the year gets cheaper. That holds because each schedule is priced, and dropped unless it's cheaper.
 - If any run of an appliance is moved, the year would cost at least a cent more with that appliance back at its usual times and the others as advised. That holds because each such year is priced, and the appliance is put back unless it's dearer. Putting one back never raises the annual cost. Which goes back first is only tested.
 
