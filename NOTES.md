@@ -1,7 +1,7 @@
 # Notes
 
 ## Open questions
-- **Which is "the previous date" where a clock change skipped one?** It's taken to be the date on which that night really began. So in Samoa, which had no Friday, December 30, 2011, the small hours of Saturday go by Thursday. The alternative is the skipped date.
+- **Where a clock change repeats a time and only the second is missing, may it copy the first, from an hour before?** It's taken to look only in other weeks, like any other half hour. The alternative is to count its own week as the nearest.
 
 ## Rules that must always hold
 1. Every plan is priced on the same readings, and a month that I've been shown never changes.
@@ -13,22 +13,30 @@
 7. I'm never advised to move appliances for a year that costs me more, or to move one that could have stayed where it was at no extra cost.
 8. The runs that I'm advised to move are the ones that were priced.
 9. No other connection can see my readings or disturb my calls.
+10. An estimate never replaces a reading or passes for one: I'm told of every half hour that was estimated, and of no other.
+11. A call's bills are the same however the upload was batched, whenever the call was opened, and whatever other calls asked for.
+12. A month whose total was used is billed, with nothing moved, for exactly that many watt-hours under every plan.
 
 ## Other rules that a user would notice
 - A year is twelve calendar months on the household's clock, and can't begin in the middle of one. It ends with its connection, so an app that reconnects uploads again.
-- Missing periods aren't estimated. A missing half hour costs nothing under any plan, and a day with no reading has no standing charge, so the annual cost of a year with gaps is only the cost of what was read. A half hour with a `null` export is missing, so its import isn't billed.
+- Missing periods are estimated only for a call that asks. A half hour with neither a reading nor an estimate costs nothing under any plan, and a day with neither has no standing charge. A half hour with a `null` export is missing, so the import that was sent for it isn't billed or copied.
+- The weeks that a month with a gap waits for are on the household's clock, so a clock change can make them an hour longer or shorter. It waits for all of them, even if nearer readings have already settled its estimates.
+- An `estimate` of `null` is the same as none. Its `totals` may be empty and in any order, but not `null`.
+- A scaled estimate may be above the limit on a half hour's reading.
 - A tier adds to the band's rate, or takes from it, for the part of the month's imports that falls in that tier.
 - Each part of a bill is rounded once a month to the nearest cent, with halves going away from zero. A part whose quantity is zero is left out.
 - A bill may be negative. Credit isn't capped or carried over, and imports and exports aren't netted. Rates are taken to include any tax.
 - Plans that cost the same share a rank, and stay in the order given. Plans in one call need different names.
 - A trial needn't find the cheapest schedule, though that can change a close ranking. It prices up to four good ones, and starts from the cheapest.
+- Where a clock change skipped a whole date, a night's "previous date" is the one on which that night really began. So in Samoa, which had no Friday, December 30, 2011, the small hours of Saturday go by Thursday.
 - Allowed hours only say where a run may be moved to. One whose usual time is outside them needn't move.
 - Appliances are placed in order of their highest half hour's draw, largest first, and then by name. Their order in the request only decides the order of their reports.
-- A run is found only if every half hour of it has a reading whose imports cover its draw, after the loads that are placed before it have taken theirs. So a run that's already on solar power, even in part, isn't moved, and any saving from it is left out.
-- A run is never moved into a missing period, out of the year, or on top of another run of the same appliance, whether at that run's usual time or its new one. Different appliances may run together, and a run may move into another month.
+- A run is found only if every half hour of it has a reading or an estimate whose imports cover its draw, after the loads that are placed before it have taken theirs. So a run that's already on solar power, even in part, isn't moved, and any saving from it is left out.
+- A run is never moved into a half hour that's unpriced, out of the year, or on top of another run of the same appliance, whether at that run's usual time or its new one. Different appliances may run together, and a run may move into another month.
 - An appliance's moves have to pay over the year, but a single run or month needn't. A run that has to stay, as on the year's last night or beside a gap, can keep up its month's peak, and that month's other moves are still advised.
 - Appliances whose moves don't pay are put back one at a time, starting with the one that loses the most, and then in the order in which they're placed. The others keep their new times.
 - Of equally cheap times, a run takes the nearest to its usual one, and then the earlier.
+- A run touches an estimate even in a half hour where its profile draws nothing.
 - `moved_to` lists the commonest start first, and then the earlier on the clock.
 - If a clock change skips an appliance's usual start, it starts at that day's next half hour. If the day has none left, as for 23:30 in Greenland, there's no run, though the energy is still billed. If a change repeats the start, it starts the first time.
 - If the clocks go back over a month's first midnight, the repeated half hours are billed in the new month, but add no standing charge to it.
