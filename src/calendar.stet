@@ -7,6 +7,8 @@ import ./refusal { Refusal }
 
 pub const months_per_year = 12
 pub const periods_per_hour = 2
+const half_hours_per_day = 24 * periods_per_hour
+pub const half_hours_per_week = 7 * half_hours_per_day
 const period_length = 30m
 
 pub type Weekday = mon | tue | wed | thu | fri | sat | sun
@@ -19,6 +21,10 @@ pub data Period { date: time.Date, weekday: Weekday, half_hour: Int, day_before:
   where 0 <= half_hour < 48
 
 pub fn Period.day(self) -> Day { Day { weekday: @weekday, month: @date.month } }
+
+// The date and time that the clock shows, as a count of half hours. A week later on the clock is
+// always `half_hours_per_week` more, even across a clock change.
+pub fn Period.clock(self) -> Int { @date.day_number() * half_hours_per_day + @half_hour }
 
 // The periods from `start` up to, but not including, `end`.
 pub data Span { start: Size, end: Size } where start <= end
@@ -37,7 +43,10 @@ pub type Calendar {
   start: Moment,
   pub readonly periods: List<Period>,
   pub readonly months: List<Month>,
+  by_clock: ClockIndex,
 }
+  claim @by_clock.is_for(@periods)
+
   // The months are in order and end to end, so each period is in just one of them.
   claim @months.size == months_per_year
   claim @months[0].span.start == 0 and @months[months_per_year - 1].span.end == @periods.size
@@ -63,7 +72,7 @@ pub fn Calendar.new(first_month: time.YearMonth, zone_name: Str) -> Calendar {
     months.push(Month { name, span: Span { start: first_period, end: periods.size } })
   }
 
-  Calendar { time_zone, start, periods, months }
+  Calendar { time_zone, start, by_clock: ClockIndex(periods), periods, months }
 }
 
 fn period_at(time_zone: zone.Zone, moment: Moment, previous: Period?) -> Period {
@@ -108,3 +117,65 @@ pub fn Calendar.period_starting(self, moment: Moment) -> Size? {
 }
 
 pub fn Calendar.span(self) -> Span { Span { start: 0, end: @periods.size } }
+
+// ## Finding periods by the clock
+
+// For each time on the clock from `first_clock` on, the first period that shows it or a later one.
+type ClockIndex { first_clock: Int, reached_at: List<Size> }
+
+spec fn ClockIndex.is_for(self, periods: [Period]) -> Bool {
+  periods.size > 0
+    and periods[0].clock() == @first_clock
+    and periods.all(period => period.clock() < @first_clock + @reached_at.size)
+    and every offset, at in @reached_at { is_first_to_reach(periods, at, @first_clock + offset) }
+}
+
+pub spec fn is_first_to_reach(periods: [Period], at: Int, clock: Int) -> Bool {
+  0 <= at < periods.size
+    and periods[at].clock() >= clock
+    and every earlier in 0..at { periods[earlier].clock() < clock }
+}
+
+fn ClockIndex.new(periods: [Period]) -> ClockIndex {
+  claim result.is_for(periods)
+
+  first_clock = periods[0].clock()
+  var reached_at = List<Size>()
+  for at, period in periods {
+    while first_clock + reached_at.size <= period.clock() { reached_at.push(at) }
+  }
+
+  ClockIndex { first_clock, reached_at }
+}
+
+// How many of the year's periods pass before the clock first shows this time or a later one.
+fn Calendar.periods_before(self, clock: Int) -> Size {
+  claim result <= @periods.size and every at in 0..result { @periods[at].clock() < clock }
+  claim result == @periods.size or @periods[result].clock() >= clock
+
+  if clock < @by_clock.first_clock { return 0 }
+  @by_clock.reached_at.get(clock - @by_clock.first_clock) else @periods.size
+}
+
+// The period in which the clock first shows this time. There's none if a clock change skips that
+// time, or if it first comes outside the year.
+pub fn Calendar.first_showing(self, clock: Int) -> Size? {
+  claim if result is some(at) {
+    is_first_to_reach(@periods, at, clock) and @periods[at].clock() == clock
+  } else {
+    every at in 0..@periods.size {
+      @periods[at].clock() != clock or not is_first_to_reach(@periods, at, clock)
+    }
+  }
+
+  at = @periods_before(clock)
+  if at < @periods_before(clock + 1) { at } else { none }
+}
+
+// The period that's some weeks on the clock past a month's end, or the year's end if that's sooner.
+pub fn Calendar.weeks_past(self, month: Month, weeks: Int) -> Size {
+  claim result <= @periods.size
+
+  month_end = (month.name.last_day().day_number() + 1) * half_hours_per_day
+  @periods_before(month_end + weeks * half_hours_per_week)
+}

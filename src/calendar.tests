@@ -57,3 +57,41 @@ test "a period's timestamp names that very period" {
     expect samples.period_at(dates, dates.timestamp(period)) == period
   }
 }
+
+// ## Finding periods by the clock
+
+fn Calendar.week_after(self, timestamp: Str) -> Text? {
+  clock = @periods[samples.period_at(self, timestamp)].clock()
+  @timestamp(try @first_showing(clock + half_hours_per_week))
+}
+
+test "a week later is at the same time on the clock, and the first if that's repeated" {
+  london = samples.london()
+  expect london.week_after("2026-03-22T18:00:00Z") == "2026-03-29T18:00:00+01:00"
+  expect london.week_after("2026-03-22T01:30:00Z") is none
+  expect london.week_after("2026-10-18T01:30:00+01:00") == "2026-10-25T01:30:00+01:00"
+  expect london.week_after("2026-10-25T01:30:00Z") == "2026-11-01T01:30:00+00:00"
+  expect london.week_after("2026-12-24T23:30:00Z") == "2026-12-31T23:30:00+00:00"
+  expect london.week_after("2026-12-25T00:00:00Z") is none
+
+  samoa = calendar_from("2011-06", "Pacific/Apia")
+  expect samoa.week_after("2011-12-23T12:00:00-10:00") is none
+  expect samoa.week_after("2011-12-24T12:00:00-10:00") == "2011-12-31T12:00:00+14:00"
+}
+
+test "a time that the year only repeats isn't found in it" {
+  // A minute into this year, the clocks went back to October.
+  dates = calendar_from("2009-11", "America/St_Johns")
+  expect dates.timestamp(1) == "2009-10-31T23:30:00-03:30"
+  expect dates.first_showing(dates.periods[1].clock()) is none
+  expect dates.first_showing(dates.periods[2].clock()) == 0
+}
+
+test "the weeks past a month's end are on the clock, and stop with the year" {
+  london = samples.london()
+  ends = [0, 1, 8, 11].map(at => london.timestamp(london.weeks_past(london.months[at], 5)))
+  expect ends == [
+    "2026-03-08T00:00:00+00:00", "2026-04-05T00:00:00+01:00", "2026-11-05T00:00:00+00:00",
+    "2027-01-01T00:00:00+00:00",
+  ]
+}
