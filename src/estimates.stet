@@ -1,20 +1,33 @@
 // Estimates missing periods from the readings of other weeks. The estimates are kept apart from the
 // readings, and belong to the one call that asked for them.
 import json { Json }
+import time
 import ./calendar { Month, Span, half_hours_per_week }
-import ./readings { Reading }
+import ./readings { Reading, total_import_wh }
 import ./upload { Year }
 
 pub type Weeks = Int where 1 <= it <= 52
 
+// What a paper bill says that a month imported.
+pub data Total { month: time.YearMonth, import_wh: TotalWh }
+pub type TotalWh = Int where 0 <= it <= 1_000_000_000
+
+pub type Totals = List<Total>
+  where Set.of(it.map(total => total.month)).size == it.size, "must each be for a different month"
+
 // How a call wants its estimates made.
-pub data Estimator { within_weeks: Weeks }
+pub data Estimator { within_weeks: Weeks, totals: Totals = [] }
 pub Estimator is Json
+
+pub fn Estimator.total_wh(self, month: time.YearMonth) -> TotalWh? {
+  @totals.first_where(total => total.month == month)?.import_wh
+}
 
 // The estimates for a month or for the year.
 pub type Estimates {
   pub readonly span: Span,
   // one for each period of the span, and none if not estimated
+  pub readonly scaled_months: List<time.YearMonth>,
   pub readonly values: List<Reading?>,
 }
   claim @values.size == @span.end - @span.start
@@ -35,7 +48,34 @@ pub fn Estimates.added_to(self, metered: [Reading?]) -> List<Reading?> {
 pub fn Estimator.for_month(self, year: Year, month: Month) -> Estimates {
   claim result.span == month.span
 
-  Estimates { span: month.span, values: copies(year, month.span, @within_weeks) }
+  // **Totals.** One is used just if nothing stays unpriced, and the copies can be scaled by a tenth
+  // to ten. The month then imports exactly its total.
+  spec given = year.readings[month.span.start..month.span.end]
+  spec unscaled = copies(year, month.span, @within_weeks)
+  spec unscaled_wh = sum_wh(unscaled)
+  spec read_wh = sum_wh(given)
+  claim if @total_wh(month.name) is some(total_wh)
+      and (every at, value in unscaled { value is not none or given[at] is not none })
+      and 0 < unscaled_wh <= 10 * (total_wh - read_wh) <= 100 * unscaled_wh {
+    result.scaled_months == [month.name]
+      and result.values == scaled(unscaled, total_wh - read_wh)
+      and read_wh + sum_wh(result.values) == total_wh
+  } else {
+    result.scaled_months.is_empty() and result.values == unscaled
+  }
+
+  metered = year.readings[month.span.start..month.span.end]
+  copied = copies(year, month.span, @within_weeks)
+  if @total_wh(month.name) is some(total_wh) {
+    unread_wh = total_wh - total_import_wh(metered)
+    is_all_priced = every at, value in copied { value is not none or metered[at] is not none }
+    if is_all_priced and can_scale(total_import_wh(copied), unread_wh) {
+      values = scaled(copied, unread_wh)
+      return Estimates { span: month.span, values, scaled_months: [month.name] }
+    }
+  }
+
+  Estimates { span: month.span, values: copied, scaled_months: [] }
 }
 
 pub fn Estimator.for_year(self, year: Year) -> Estimates {
@@ -47,9 +87,17 @@ pub fn Estimator.for_year(self, year: Year) -> Estimates {
     result.values[month.span.start..month.span.end] == @for_month(year, month).values
   }
 
-  var values = List<Reading?>()
-  for month in year.calendar.months { values += @for_month(year, month).values }
-  Estimates { span: year.calendar.span(), values }
+  claim result.scaled_months
+    == year.calendar.months.flat_map(month => @for_month(year, month).scaled_months)
+
+  var values = List<Reading?>(), scaled_months = List<time.YearMonth>()
+  for month in year.calendar.months {
+    estimates = @for_month(year, month)
+    values += estimates.values
+    scaled_months += estimates.scaled_months
+  }
+
+  Estimates { span: year.calendar.span(), values, scaled_months }
 }
 
 // ## Copying
@@ -117,3 +165,39 @@ fn reading_at(year: Year, clock: Int) -> Reading? {
 
   year.readings[try year.calendar.first_showing(clock)]
 }
+
+// ## Scaling
+
+const max_scale = 10
+
+fn can_scale(copied_wh: Int, target_wh: Int) -> Bool {
+  copied_wh > 0 and copied_wh <= target_wh * max_scale and target_wh <= copied_wh * max_scale
+}
+
+// Scales the imports in proportion, so that they add up to `target_wh`.
+fn scaled(copied: [Reading?], target_wh: Size) -> List<Reading?> {
+  require total_import_wh(copied) > 0
+  claim result.size == copied.size and every at, value in result {
+    (value is none) == (copied[at] is none) and value?.export_wh == copied[at]?.export_wh
+  }
+
+  // Each running sum is the exact one rounded down, so the last is the target.
+  claim every count in 0..=copied.size {
+    sum_wh(result[..count]) == sum_wh(copied[..count]) * target_wh / sum_wh(copied)
+  }
+
+  claim sum_wh(result) == target_wh
+
+  whole_wh = total_import_wh(copied)
+  var values = List<Reading?>(), copied_wh = 0, scaled_wh = 0
+  for value in copied {
+    copied_wh += value?.import_wh else 0
+    share_wh = copied_wh * target_wh / whole_wh - scaled_wh
+    values.push(value.map(known => Reading { ..known, import_wh: share_wh }))
+    scaled_wh += share_wh
+  }
+
+  values
+}
+
+spec fn sum_wh(values: [Reading?]) -> Int { values.sum(value => value?.import_wh else 0) }

@@ -51,3 +51,51 @@ test "a month's estimates fill its own gaps, and leave the readings as they are"
   expect february.added_to(year.readings).filter(priced => priced is not none)
     == [reading(5), reading(0, 9), reading(0, 9), reading(0, 9), reading(0, 9)]
 }
+
+// ## Totals
+
+// January's estimates, where every half hour reads 100 Wh in and 7 out, but for the last few. The
+// week before has `sources` at those times.
+fn january_with(sources: [Reading?], total_wh: TotalWh) -> Estimates {
+  var year = Year(samples.london())
+  january = year.calendar.months[0]
+  first = january.span.end - sources.size
+  var usage = List.filled(first, reading(100, 7))
+  for at, source in sources { usage[first - half_hours_per_week + at] = source }
+  year.add(0, usage)
+  year.finish()
+  totals: Totals = [Total { month: january.name, import_wh: total_wh }]
+  Estimator { within_weeks: 1, totals }.for_month(year, january)
+}
+
+// January's readings add up to 148,700 Wh here, and its one copy to 100.
+test "a total is used if it scales the copies by a tenth to ten, and exports stay as copied" {
+  (total_wh, scaled_wh) = each(
+    (0, none),
+    (148_700, none),
+    (148_709, none),
+    (148_710, some(10)),
+    (148_800, some(100)),
+    (149_700, some(1000)),
+    (149_701, none),
+    (1_000_000_000, none),
+  )
+  estimates = january_with([reading(100, 3)], total_wh)
+  expect estimates.values.last_items(2) == [none, reading(scaled_wh else 100, 3)]
+  expect estimates.scaled_months.is_empty() == (scaled_wh is none)
+}
+
+test "a total is ignored if the copies import nothing" {
+  estimates = january_with([reading(0, 3)], each(148_600, 148_700))
+  expect estimates.values.last_items(1) == [reading(0, 3)] and estimates.scaled_months.is_empty()
+}
+
+test "the running sum of scaled imports is rounded down" {
+  expect scaled([reading(1, 5), none, reading(0), reading(1), reading(1)], 5)
+    == [reading(1, 5), none, reading(0), reading(2), reading(2)]
+}
+
+test "the largest copies can be scaled to the largest total" {
+  values = scaled(List.filled(31 * 48 + 2, reading(1_000_000)), 1_000_000_000)
+  expect total_import_wh(values) == 1_000_000_000
+}
