@@ -44,7 +44,24 @@ pub fn Estimates.added_to(self, metered: [Reading?]) -> List<Reading?> {
   List.filled_by(@span.end, at => metered[at] else @at(at))
 }
 
-// The upload has to have passed every period that this month may copy.
+// Whether the upload has passed all that the month with this index may copy.
+pub fn Estimator.is_ready(self, year: Year, index: Size) -> Bool {
+  require index < year.calendar.months.size
+
+  // **Streaming.** A month waits for later readings only if it has a gap, and never past the year.
+  spec month = year.calendar.months[index]
+  claim result
+    == (year.has_finished(month)
+      and (year.calendar.weeks_past(month, @within_weeks) <= year.readings.size
+        or every at in month.span.start..month.span.end { year.readings[at] is not none }))
+  claim if year.is_finished() { result }
+
+  has_gap = year.has_gap.get(index) else return false
+  not has_gap
+    or year.calendar.weeks_past(year.calendar.months[index], @within_weeks) <= year.readings.size
+}
+
+// Call this only once the month is ready.
 pub fn Estimator.for_month(self, year: Year, month: Month) -> Estimates {
   claim result.span == month.span
 

@@ -99,3 +99,41 @@ test "the largest copies can be scaled to the largest total" {
   values = scaled(List.filled(31 * 48 + 2, reading(1_000_000)), 1_000_000_000)
   expect total_import_wh(values) == 1_000_000_000
 }
+
+// ## Waiting
+
+// A year in which no two readings are alike, as far as `end`.
+fn upload_until(dates: calendar.Calendar, end: Size, gap: Span) -> Year {
+  Year(dates, List.filled_by(end, at => if gap.start <= at < gap.end { none } else { reading(at) }))
+}
+
+test "a month is ready just so many weeks past its end, and its estimates are then final" {
+  (first_month, zone_name) = each(
+    ("2026-01", "Europe/London"),
+    ("2026-01", "Australia/Lord_Howe"),
+    ("2026-01", "America/Santiago"),
+    ("2026-01", "America/Nuuk"),
+    ("2009-06", "America/St_Johns"),
+    ("2011-06", "Pacific/Apia"),
+    ("1994-06", "Pacific/Kiritimati"),
+  )
+  dates = samples.calendar_from(first_month, zone_name)
+  estimator = Estimator { within_weeks: each(1, 4, 5) }
+  for index, month in dates.months {
+    // With nothing read until its last week's wait, the month has to look as far as it may.
+    end = dates.weeks_past(month, estimator.within_weeks)
+    gap = Span { start: 0, end: max(month.span.end, end - half_hours_per_week) }
+    year = upload_until(dates, end, gap)
+    expect estimator.is_ready(year, index)
+    expect not estimator.is_ready(upload_until(dates, end - 1, gap), index)
+    expect estimator.for_month(year, month).values
+      == estimator.for_month(upload_until(dates, dates.periods.size, gap), month).values
+  }
+}
+
+test "a month with nothing missing is ready at its end, whatever the month before it lacks" {
+  dates = samples.london()
+  year = upload_until(dates, dates.months[1].span.end, dates.months[0].span)
+  expect [0, 1, 2].map(index => Estimator { within_weeks: 52 }.is_ready(year, index))
+    == [false, true, false]
+}

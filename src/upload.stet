@@ -7,15 +7,44 @@ import ./refusal { Refusal }
 pub type Year {
   pub readonly calendar: Calendar,
   pub readonly readings: List<Reading?> = [],  // one for each period so far
+  // One for each finished month. Waiting calls ask at every request, which is too often to search.
+  pub readonly has_gap: List<Bool> = [],
 }
   claim @readings.size <= @calendar.periods.size
+  claim @has_gap.size <= @calendar.months.size and every index, month in @calendar.months {
+    (index < @has_gap.size) == (month.span.end <= @readings.size)
+  }
+
+  claim marks_gaps(@has_gap, @calendar.months, @readings)
 
   // **Same readings.** Nothing changes a period that the upload has passed, even a missing one.
   claim every method {
     old @readings.size <= @readings.size and @readings[..old @readings.size] == old @readings
   }
 
-pub fn Year.new(take calendar: Calendar) -> Year { Year { calendar } }
+spec fn marks_gaps(has_gap: [Bool], months: [Month], usage: [Reading?]) -> Bool {
+  has_gap.size <= months.size and every index, is_marked in has_gap {
+    months[index].span.end <= usage.size
+      and is_marked
+        == any at in months[index].span.start..months[index].span.end { usage[at] is none }
+  }
+}
+
+pub fn Year.new(take calendar: Calendar, take readings: List<Reading?> = []) -> Year {
+  require readings.size <= calendar.periods.size
+  claim identical(result.calendar, calendar) and result.readings == readings
+
+  var has_gap = List<Bool>()
+  mark_gaps(edit has_gap, calendar.months, readings)
+  Year { calendar, readings, has_gap }
+}
+
+// Adds an entry for each month that has been finished since the last call.
+fn mark_gaps(edit has_gap: List<Bool>, months: [Month], usage: [Reading?]) {
+  while months.get(has_gap.size) is some(month) and month.span.end <= usage.size {
+    has_gap.push(usage[month.span.start..month.span.end].any(reading => reading is none))
+  }
+}
 
 // Adds the readings of consecutive periods. Any periods that were skipped to get there are missing.
 pub fn Year.add(edit self, first_period: Size, batch: [Reading?]) {
@@ -37,6 +66,7 @@ pub fn Year.add(edit self, first_period: Size, batch: [Reading?]) {
 
   @readings.grow_to(first_period, none)
   @readings.extend(batch)
+  mark_gaps(edit @has_gap, @calendar.months, @readings)
 }
 
 // Ends the upload, which leaves the rest of the year missing.
@@ -45,6 +75,7 @@ pub fn Year.finish(edit self) {
   claim every at in (old @readings.size)..@readings.size { @readings[at] is none }
 
   @readings.grow_to(@calendar.periods.size, none)
+  mark_gaps(edit @has_gap, @calendar.months, @readings)
 }
 
 pub fn Year.is_finished(self) -> Bool { @readings.size == @calendar.periods.size }
