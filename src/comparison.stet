@@ -1,14 +1,18 @@
 // A call that prices several plans a month at a time, as the upload finishes each month.
 import cores
-import ./calendar { months_per_year }
+import ./bill { Bill }
+import ./calendar { Calendar, Month, months_per_year }
+import ./estimates { Estimator }
 import ./plan { Plan }
 import ./pricing
-import ./protocol { Coverage, MonthReport, Ranking, Reply }
+import ./protocol { Coverage, Estimated, MonthReport, Ranking, Reply }
 import ./ranking { Cost }
+import ./readings { Reading }
 import ./upload { Year }
 
 pub type Comparison {
   pub readonly plans: List<Plan>,
+  pub readonly estimator: Estimator?,
   costs: List<Cost>,  // one for each plan
   months_sent: Size = 0,
   pub readonly sent: ProofOnly<List<MonthReport>> = proof_only([]),
@@ -22,20 +26,22 @@ pub type Comparison {
       and every month, report in @sent { cost.monthly_cents[month] == report.bills[at].total_cents }
   }
 
-pub fn Comparison.new(take plans: List<Plan>) -> Comparison {
-  claim result.plans == plans and result.sent.is_empty()
+pub fn Comparison.new(take plans: List<Plan>, take estimator: Estimator?) -> Comparison {
+  claim result.plans == plans and result.estimator == estimator and result.sent.is_empty()
 
-  Comparison { costs: plans.map(plan => Cost(plan.name)), plans }
+  Comparison { costs: plans.map(plan => Cost(plan.name)), plans, estimator }
 }
 
 pub fn Comparison.is_ready(self, year: Year) -> Bool {
-  year.has_finished(year.calendar.months.get(@months_sent) else return true)
+  month = year.calendar.months.get(@months_sent) else return true
+  estimator = @estimator else return year.has_finished(month)
+  estimator.is_ready(year, @months_sent)
 }
 
 // Returns the next month's bills, or the ranking once every month has been sent.
 pub fn Comparison.step(edit self, year: Year) -> Reply {
   require @is_ready(year)
-  claim @plans == old @plans
+  claim @plans == old @plans and @estimator == old @estimator
 
   // **Each month once.** Months are sent in order, each with every plan's bill for the same
   // readings.
@@ -45,21 +51,60 @@ pub fn Comparison.step(edit self, year: Year) -> Reply {
       and report.month == month.name
       and report.readings == Coverage(year, month.span)
       and report.bills.size == @plans.size
-      and every at, plan in @plans {
-        report.bills[at] == pricing.price_month(plan, year.calendar, year.readings, month)
+      and if @estimator is some(asked) {
+        // The estimates that are reported are the ones that were priced.
+        estimates = asked.for_month(year, month)
+        report.estimated == Estimated(year.calendar, estimates) and every at, plan in @plans {
+          report.bills[at]
+            == pricing.price_month(plan, year.calendar, estimates.added_to(year.readings), month)
+        }
+      } else {
+        report.estimated is none and every at, plan in @plans {
+          report.bills[at] == pricing.price_month(plan, year.calendar, year.readings, month)
+        }
       }
+  }
+
+  // **Totals.** Every plan bills a month whose total was used for exactly that total.
+  claim if result is :month(report)
+      and report.estimated?.scaled_months is some(scaled)
+      and not scaled.is_empty() {
+    @estimator is some(asked)
+      and asked.total_wh(report.month) is some(total_wh)
+      and every bill in report.bills { pricing.billed_wh(bill.parts, :energy) == total_wh }
   }
 
   // **Ranking.** After the last month, it's of those same costs.
   claim if old @sent.size == months_per_year {
-    result is :ranking(ranking) and ranking == Ranking(year, @costs) and @sent == old @sent
+    result is :ranking(ranking)
+      and ranking == Ranking(year, @estimator, @costs)
+      and @sent == old @sent
   }
 
-  month = year.calendar.months.get(@months_sent) else return :ranking(Ranking(year, @costs))
-  bills = cores.map(@plans, plan => pricing.price_month(plan, year.calendar, year.readings, month))
+  month =
+    year.calendar.months.get(@months_sent) else return :ranking(Ranking(year, @estimator, @costs))
+
+  // These aren't kept for the ranking, since a thousand open calls would each hold a year of them.
+  estimates = @estimator.map(asked => asked.for_month(year, month))
+  bills = if estimates is some(made) {
+    price_all(@plans, year.calendar, made.added_to(year.readings), month)
+  } else {
+    price_all(@plans, year.calendar, year.readings, month)
+  }
+
   for at, bill in bills { @costs[at].add(bill) }
-  report = MonthReport { month: month.name, readings: Coverage(year, month.span), bills }
+  report = MonthReport {
+    month: month.name,
+    readings: Coverage(year, month.span),
+    estimated: estimates.map(made => Estimated(year.calendar, made)),
+    bills,
+  }
+
   @months_sent += 1
   @sent = proof_only(@sent + [report])
   :month(report)
+}
+
+fn price_all(plans: [Plan], dates: Calendar, so_far: [Reading?], month: Month) -> List<Bill> {
+  cores.map(plans, plan => pricing.price_month(plan, dates, so_far, month))
 }

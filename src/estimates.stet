@@ -2,8 +2,9 @@
 // readings, and belong to the one call that asked for them.
 import json { Json }
 import time
-import ./calendar { Month, Span, half_hours_per_week }
+import ./calendar { Calendar, Month, Span, half_hours_per_week }
 import ./readings { Reading, total_import_wh }
+import ./refusal { Refusal }
 import ./upload { Year }
 
 pub type Weeks = Int where 1 <= it <= 52
@@ -19,6 +20,14 @@ pub type Totals = List<Total>
 pub data Estimator { within_weeks: Weeks, totals: Totals = [] }
 pub Estimator is Json
 
+pub fn Estimator.check(self, dates: Calendar) {
+  for total in @totals {
+    if not dates.months.any(month => month.name == total.month) {
+      fail Refusal(:invalid, "there's a total for {total.month}, which isn't in the year")
+    }
+  }
+}
+
 pub fn Estimator.total_wh(self, month: time.YearMonth) -> TotalWh? {
   @totals.first_where(total => total.month == month)?.import_wh
 }
@@ -33,6 +42,17 @@ pub type Estimates {
   claim @values.size == @span.end - @span.start
 
 pub fn Estimates.at(self, period: Size) -> Reading? { try @values.get(period - @span.start) }
+
+pub fn Estimates.spans(self) -> List<Span> {
+  // **Estimates.** Every period that was estimated is in one of these, and no other is.
+  claim every period: Size {
+    (@at(period) is not none) == result.any(span => span.start <= period < span.end)
+  }
+
+  claim every at in 1..result.size { result[at - 1].end < result[at].start }
+
+  readings.spans_where(@span, period => @at(period) is not none)
+}
 
 // What's priced, from the year's first period up to the end of these estimates.
 pub fn Estimates.added_to(self, metered: [Reading?]) -> List<Reading?> {

@@ -2,6 +2,7 @@
 import json
 import tasks
 import server/scenarios { checkpoint, send_sigterm, wait, write_bytes }
+import ./samples
 
 const begin = `{"id":1,"call":"begin","first_month":"2026-01","time_zone":"Europe/London"}`
 const finish = `{"id":3,"call":"finish"}`
@@ -365,6 +366,210 @@ test "advice counts each load's own runs, and gives their new times, commonest f
         + `{"name":"dryer","moved":1,"kept":1,"not_found":102,"moved_wh":300,"moved_to":[`
         + `{"start":"21:00","runs":1}]}],`
     )
+  })
+}
+
+// ## Estimating
+
+const begin_in_utc = begin.replace("Europe/London", "UTC")
+const daily = `{"name":"flat","cents_per_kwh":20,"cents_per_day":50}`
+const until_seven = night.replace("05:00", "07:00")
+
+fn with_estimate(call: Str, within_weeks: Int, totals: [(Str, Int)] = []) -> Text {
+  listed = totals.map(((month, wh)) => "\{\"month\":\"{month}\",\"import_wh\":{wh}}").join(",")
+  with_field(call, "\"estimate\":\{\"within_weeks\":{within_weeks},\"totals\":[{listed}]}")
+}
+
+fn with_field(call: Str, member: Str) -> Text { "{call.trim_suffix("}")},{member}}" }
+
+// Uploads a year in UTC. `import_at` is given the day of the year, from 1, and the half hour.
+fn year_call(import_at: fn(Int, Int) -> Int?) -> Text {
+  imports = List.filled_by(365 * 48, at => import_at(at / 48 + 1, at % 48))
+  readings_call("2026-01-01T00:00:00Z", json.encode(imports))
+}
+
+fn without_three_weeks() -> Text {
+  year_call((day, _) => if day <= 31 { 100 } else if day <= 31 + 21 { none } else { 200 })
+}
+
+// One call's replies, after `opened`.
+fn replies_to(id: Int, replies: [Text]) -> List<Text> {
+  copy replies.filter(reply => json.parse(reply).at("id").int() == id)[1..]
+}
+
+fn first_bill_cents(month: Str) -> Int {
+  json.parse(month).at("bills").item(0).at("total_cents").int()
+}
+
+test "a gap is estimated for the call that asks, and is still stated as missing" with scenarios {
+  with_server(() => {
+    replies = send("a", [
+      begin_in_utc,
+      with_estimate(compare_call(4, [daily]), 4),
+      compare_call(5, [daily]),
+      without_three_weeks(),
+    ])
+    gap =
+      `[{"from":"2026-02-01T00:00:00+00:00","to":"2026-02-22T00:00:00+00:00","half_hours":1008}]`
+    told = `"missing_half_hours":1008,"missing":`
+      + gap
+      + `},"estimated":{"half_hours":1008,`
+      + `"import_wh":134400,"export_wh":0,"stretches":`
+      + gap
+      + `,"scaled_months":[]},`
+
+    asked = replies_to(4, replies)
+    expect asked[0].contains(
+      `"estimated":{"half_hours":0,"import_wh":0,"export_wh":0,"stretches":[],"scaled_months":[]}`
+    )
+    expect asked[1].contains(`"readings":{"import_wh":67200,"export_wh":0,` + told)
+    expect first_bill_cents(asked[1]) == 5432
+    expect asked[12].contains(told) and asked[12].contains(`"annual_cents":84010,`)
+
+    plain = replies_to(5, replies)
+    expect first_bill_cents(plain[1]) == 1694 and plain[12].contains(`"annual_cents":80272,`)
+    expect not plain.any(reply => reply.contains("estimated"))
+  })
+}
+
+test "a half hour with nothing to copy stays unpriced, and its month's total is ignored"
+    with scenarios {
+  totals: List<(Str, Int)> = each([], [("2026-02", 336_000)])
+  with_server(() => {
+    call = with_estimate(compare_call(4, [daily]), 1, totals)
+    february = replies_to(4, send("a", [begin_in_utc, without_three_weeks(), call]))[1]
+    expect february.contains(
+      `"estimated":{"half_hours":672,"import_wh":100800,"export_wh":0,"stretches":[`
+        + `{"from":"2026-02-01T00:00:00+00:00","to":"2026-02-08T00:00:00+00:00","half_hours":336},`
+        + `{"from":"2026-02-15T00:00:00+00:00","to":"2026-02-22T00:00:00+00:00","half_hours":336}],`
+        + `"scaled_months":[]}`
+    )
+    expect february.contains(`{"kind":"standing","quantity":21,`)
+    expect first_bill_cents(february) == 4410
+  })
+}
+
+test "each call's totals scale its own copies, and never a reading" with scenarios {
+  cases = [(336_000, 8120, `["2026-02"]`), (80_640, 3013, `["2026-02"]`), (80_639, 5432, `[]`)]
+  with_server(() => {
+    calls = List.filled_by(cases.size, at => {
+      with_estimate(compare_call(4 + at, [daily]), 4, [
+        ("2026-02", cases[at].0),
+        ("2026-01", 150_000),
+      ])
+    })
+
+    replies = send("a", [begin_in_utc] + calls + [without_three_weeks()])
+    for at, (_, cents, scaled_months) in cases {
+      own = replies_to(4 + at, replies)
+      expect own[0].contains(`{"kind":"energy","quantity":148800,`)
+      expect first_bill_cents(own[1]) == cents
+      expect own[12].contains(`"scaled_months":` + scaled_months)
+    }
+  })
+}
+
+test "the watt-hours that rounding leaves go to the later half hours" with scenarios {
+  with_server(() => {
+    upload =
+      year_call((day, half_hour) => if day == 69 and 12 <= half_hour <= 14 { none } else { 100 })
+    call = with_estimate(compare_call(4, [until_seven]), 1, [("2026-03", 148_900)])
+    march = replies_to(4, send("a", [begin_in_utc, upload, call]))[2]
+    expect march.contains(`"quantity":43466,`) and march.contains(`"quantity":105434,`)
+    expect first_bill_cents(march) == 3598
+  })
+}
+
+test "a month with a gap waits for the weeks after it, and holds up no other call" with scenarios {
+  with_server(() => {
+    open = with_estimate(compare_call(4, [daily]), 2)
+    _ = send("a", [begin_in_utc, open, compare_call(5, [daily])])
+    var months = List<(Int, Text)>()
+    for day in 1..=31 + 28 {
+      if 18 <= day <= 31 { continue }
+      date = if day <= 31 { "01-{day.zero_pad(2)}" } else { "02-{(day - 31).zero_pad(2)}" }
+      imports = List.filled(48, if day <= 31 { 100 } else { 300 })
+      replies = send("a", [readings_call("2026-{date}T00:00:00Z", "{imports}")])
+      months += replies[1..].map(reply => (day, reply))
+    }
+
+    // February has nothing missing, so both calls get it on its last day.
+    expect months.map(((day, reply)) => (day, json.parse(reply).at("id").int())).sorted()
+      == [(31 + 1, 5), (31 + 14, 4), (31 + 28, 4), (31 + 28, 5)]
+    january = months[1].1
+    expect january.contains(`"estimated":{"half_hours":672,"import_wh":134400,`)
+    expect first_bill_cents(january) == 5870
+
+    rest = readings_call("2026-03-01T00:00:00Z", "{List.filled((365 - 59) * 48, 300)}")
+    _ = send("a", [rest])
+    expect replies_to(4, send("a", [open]))[0] == january
+  })
+}
+
+test "a waiting call holds back its later months, until it's canceled or the upload is finished"
+    with scenarios {
+  with_server(() => {
+    calls = [4, 5].map(id => with_estimate(compare_call(id, [daily]), 52))
+    february = readings_call("2026-02-01T00:00:00Z", "{List.filled(28 * 48, 100)}")
+    cancel = `{"id":9,"call":"cancel","target":4}`
+    expect outline(send("a", [begin_in_utc] + calls + [february, cancel]))[3..]
+      == ["2 accepted", "4 canceled", "9 ok"]
+    expect field(send("a", [finish]), "month")[1..]
+      == List.filled_by(12, at => "2026-{(at + 1).zero_pad(2)}") + ["-"]
+  })
+}
+
+test "copies keep to the household's clock when it goes forward in the gap" with scenarios {
+  plan = `{"name":"peaky","cents_per_kwh":20,"export_cents_per_kwh":10,"peak_charges":[`
+    + `{"name":"six","hours":{"from":"18:00","to":"18:30"},"cents_per_kw":500}]}`
+  probe = `{"name":"probe","cents_per_kwh":0,"bands":[`
+    + `{"name":"six","hours":{"from":"18:00","to":"18:30"},"cents_per_kwh":1}]}`
+  periods = samples.london().periods
+  imports: List<Int?> = periods.map(period => {
+    if "2026-03-29" <= "{period.date}" and period.date.month <= 4 { return none }
+    if period.half_hour == 36 { 1000 } else { 100 }
+  })
+
+  exports = periods.map(period => if period.half_hour == 24 { 400 } else { 0 })
+  with_server(() => {
+    upload = readings_call("2026-01-01T00:00:00Z", json.encode(imports), "{exports}")
+    call = with_estimate(compare_call(4, [plan, probe]), 3)
+    april = replies_to(4, send("a", [begin, call, upload]))[3]
+    expect april.contains(`"estimated":{"half_hours":1440,"import_wh":171000,"export_wh":12000,`)
+    expect first_bill_cents(april) == 4300
+    expect april.contains(`{"kind":"energy","name":"six","quantity":30000,`)
+  })
+}
+
+test "an estimate that's invalid opens no call" with scenarios {
+  open = compare_call(4, [daily])
+  with_server(() => {
+    _ = send("a", [begin_in_utc, finish])
+    for bad in [
+      with_field(open, `"estimate":{}`),
+      with_field(open, `"estimate":{"within_weeks":1.5}`),
+      with_field(open, `"estimate":{"within_weeks":1,"totals":null}`),
+      with_field(open, `"estimate":{"within_weeks":1,"totals":[{"month":"2026-02"}]}`),
+      with_field(open, `"estimate":{"within_weeks":1,"total":[]}`),
+      with_estimate(open, 0),
+      with_estimate(open, 53),
+      with_estimate(open, 4, [("2027-01", 1)]),
+      with_estimate(open, 4, [("2026-01", 1), ("2025-12", 1)]),
+      with_estimate(open, 4, [("2026-02", 1), ("2026-02", 1)]),
+      with_estimate(open, 4, [("2026-02", -1)]),
+      with_estimate(open, 4, [("2026-02", 1_000_000_001)]),
+    ] {
+      expect outline(send("a", [bad])) == ["4 invalid"]
+    }
+
+    for good in [
+      with_field(open, `"estimate":{"within_weeks":1}`),
+      with_estimate(open, 52, [("2026-12", 1_000_000_000), ("2026-01", 0)]),
+    ] {
+      expect outline(send("a", [good])).last() == "4 ranking"
+    }
+
+    expect send("a", [with_field(open, `"estimate":null`)]) == send("a", [open])
   })
 }
 

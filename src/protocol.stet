@@ -4,6 +4,7 @@ import json { Json }
 import time
 import ./bill { Bill }
 import ./calendar { Calendar, Span }
+import ./estimates { Estimates, Estimator }
 import ./loads { Load }
 import ./outcome { Outcome }
 import ./plan { Plan }
@@ -72,7 +73,7 @@ pub type Plans = List<Plan>
 
 pub type Loads = List<Load> where 1 <= it.size <= 16
 
-pub data Compare { plans: Plans }
+pub data Compare { plans: Plans, estimate: Estimator? }
 pub data Shift { plans: Plans, loads: Loads }
 pub data Cancel { target: CallId }
 
@@ -157,15 +158,60 @@ pub fn Coverage.new(year: Year, span: Span) -> Coverage {
   }
 }
 
-pub data MonthReport { month: time.YearMonth, readings: Coverage, bills: List<Bill> }
+// What a call estimated for a month or for the year.
+pub data Estimated {
+  half_hours: Int,
+  import_wh: Int,
+  export_wh: Int,
+  stretches: List<Stretch>,
+  scaled_months: List<time.YearMonth>,
+}
 
-pub data Ranking { readings: Coverage, plans: List<Placing> }
+pub fn Estimated.new(dates: Calendar, estimates: Estimates) -> Estimated {
+  claim result.import_wh == estimates.values.sum(value => value?.import_wh else 0)
+  claim result.export_wh == estimates.values.sum(value => value?.export_wh else 0)
+  claim result.half_hours == estimates.values.count(value => value is not none)
+  claim result.scaled_months == estimates.scaled_months
+  spec spans = estimates.spans()
+  claim result.stretches.size == spans.size and every at, span in spans {
+    result.stretches[at].from == dates.timestamp(span.start)
+      and result.stretches[at].to == dates.timestamp(span.end)
+      and result.stretches[at].half_hours == span.end - span.start
+  }
 
-pub fn Ranking.new(year: Year, costs: [Cost]) -> Ranking {
+  Estimated {
+    half_hours: estimates.values.count(value => value is not none),
+    import_wh: readings.total_import_wh(estimates.values),
+    export_wh: readings.total_export_wh(estimates.values),
+    stretches: estimates.spans().map(span => Stretch(dates, span)),
+    scaled_months: estimates.scaled_months,
+  }
+}
+
+// `estimated` is only there if the call asked for estimates.
+pub data MonthReport {
+  month: time.YearMonth,
+  readings: Coverage,
+  estimated: Estimated?,
+  bills: List<Bill>,
+}
+
+pub data Ranking { readings: Coverage, estimated: Estimated?, plans: List<Placing> }
+
+pub fn Ranking.new(year: Year, estimator: Estimator?, costs: [Cost]) -> Ranking {
   claim result.plans == ranking.rank(costs)
   claim result.readings == Coverage(year, Span { start: 0, end: year.calendar.periods.size })
+  claim if estimator is some(asked) {
+    result.estimated == Estimated(year.calendar, asked.for_year(year))
+  } else {
+    result.estimated is none
+  }
 
-  Ranking { readings: Coverage(year, year.calendar.span()), plans: ranking.rank(costs) }
+  Ranking {
+    readings: Coverage(year, year.calendar.span()),
+    estimated: estimator.map(asked => Estimated(year.calendar, asked.for_year(year))),
+    plans: ranking.rank(costs),
+  }
 }
 
 data ReplyLine is Json { id: CallId?, reply: Flat<Reply> }

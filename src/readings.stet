@@ -31,9 +31,23 @@ pub fn gaps(readings: [Reading?], span: Span) -> List<Span> {
   claim result.sum(gap => gap.end - gap.start)
     == readings[span.start..span.end].count(reading => reading is none)
 
+  spans_where(span, at => readings[at] is none)
+}
+
+// Lists the stretches of `span` whose periods pass a test, each as long as it can be, in order.
+pub fn spans_where(span: Span, is_in: fn(Size) -> Bool) -> List<Span> {
+  claim every at in span.start..span.end {
+    is_in(at) == result.any(each => each.start <= at < each.end)
+  }
+
+  claim every each in result { span.start <= each.start < each.end <= span.end }
+  claim every at in 1..result.size { result[at - 1].end < result[at].start }
+  claim result.sum(each => each.end - each.start)
+    == range_list(span.start, span.end).count(at => is_in(at))
+
   var found = List<Span>()
   for at in span.start..span.end {
-    if readings[at] is not none { continue }
+    if not is_in(at) { continue }
     if found.last() is some(last) and last.end == at {
       found[found.size - 1] = Span { start: last.start, end: at + 1 }
     } else {

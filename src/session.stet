@@ -1,6 +1,7 @@
 // All that one connection knows. Connections share nothing, so none can see another's readings.
 import ./calendar { Calendar }
 import ./comparison { Comparison }
+import ./estimates { Estimator }
 import ./protocol { CallId, Coverage, Progress, Reply, Request, Stretch }
 import ./refusal { Refusal }
 import ./trial { Trial }
@@ -51,6 +52,7 @@ fn Session.run(edit self, id: CallId, request: Request) -> Text {
       :compare(compare) => has_opened(old self, self, id)
         and @calls.last()?.work is some(:comparison(comparison))
         and comparison.plans == compare.plans
+        and comparison.estimator == compare.estimate
         and comparison.sent.is_empty()
       :shift(shift) => has_opened(old self, self, id)
         and @calls.last()?.work is some(:trial(trial))
@@ -66,7 +68,7 @@ fn Session.run(edit self, id: CallId, request: Request) -> Text {
     :begin(begin) => protocol.encode(id, :begun(@begin(begin)))
     :readings(batch) => protocol.encode(id, :accepted(@add_readings(batch)))
     :finish => protocol.encode(id, :finished(@finish()))
-    :compare(compare) => @open(id, :comparison(Comparison(compare.plans)))
+    :compare(compare) => @open(id, :comparison(Comparison(compare.plans, compare.estimate)))
     :shift(shift) => @open(id, :trial(Trial(shift.plans, shift.loads)))
     :cancel(cancel) => @cancel(cancel.target) + protocol.encode(id, :ok)
   }
@@ -103,7 +105,8 @@ fn Session.finish(edit self) -> Coverage {
 fn Session.open(edit self, id: CallId, take work: Work) -> Text {
   proved require @calls.all(call => call.id != id)
 
-  if @year is none { fail not_begun() }
+  year = @year else fail not_begun()
+  if work.estimator() is some(estimator) { estimator.check(year.calendar) }
   if @calls.sum(call => call.work.plan_count()) + work.plan_count() > max_open_plans {
     fail Refusal(:too_many_plans, "open calls may have at most {max_open_plans} plans in all")
   }
@@ -127,6 +130,13 @@ fn Work.plan_count(self) -> Size {
   match self {
     :comparison(comparison) => comparison.plans.size
     :trial(trial) => trial.plans.size
+  }
+}
+
+fn Work.estimator(self) -> Estimator? {
+  match self {
+    :comparison(comparison) => comparison.estimator
+    :trial(_) => none
   }
 }
 

@@ -56,12 +56,12 @@ pub fn Trial.step(edit self, year: Year) -> List<Reply> {
   claim if done == @plans.size {
     result.size == 1
       and result[0] is :ranking(ranking)
-      and ranking == Ranking(year, @costs)
+      and ranking == Ranking(year, none, @costs)
       and @sent == old @sent
   }
 
   next_plans = @plans[@costs.size..].first_items(plans_per_step)
-  if next_plans.is_empty() { return [:ranking(Ranking(year, @costs))] }
+  if next_plans.is_empty() { return [:ranking(Ranking(year, none, @costs))] }
 
   outcomes = try_plans(next_plans, year, @loads)
   @costs += outcomes.map(outcome => cost_of(outcome))
