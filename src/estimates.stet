@@ -43,15 +43,17 @@ pub type Estimates {
 
 pub fn Estimates.at(self, period: Size) -> Reading? { try @values.get(period - @span.start) }
 
+pub fn Estimates.has(self, period: Size) -> Bool { @at(period) is not none }
+
 pub fn Estimates.spans(self) -> List<Span> {
   // **Estimates.** Every period that was estimated is in one of these, and no other is.
   claim every period: Size {
-    (@at(period) is not none) == result.any(span => span.start <= period < span.end)
+    @has(period) == result.any(span => span.start <= period < span.end)
   }
 
   claim every at in 1..result.size { result[at - 1].end < result[at].start }
 
-  readings.spans_where(@span, period => @at(period) is not none)
+  readings.spans_where(@span, period => @has(period))
 }
 
 // What's priced, from the year's first period up to the end of these estimates.

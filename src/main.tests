@@ -541,8 +541,56 @@ test "copies keep to the household's clock when it goes forward in the gap" with
   })
 }
 
+test "a trial finds runs in estimates and moves runs into them, and says how many" with scenarios {
+  car = `"loads":[{"name":"car","profile_wh":[3500,3500],"usual_start":"19:30",`
+    + `"allowed":[{"from":"18:00","to":"07:00"}]}]`
+  trials =
+    [4, 5].map(id => with_field(compare_call(id, [until_seven]), car).replace("compare", "shift"))
+  upload = year_call((day, half_hour) => {
+    if 31 < day <= 31 + 21 { none } else if half_hour is 39 | 40 { 3600 } else { 100 }
+  })
+
+  with_server(() => {
+    replies = send("a", [begin_in_utc, with_estimate(trials[0], 4), trials[1], upload])
+    asked = replies_to(4, replies)
+    expect asked[0].contains(`"unshifted_cents":118990,"annual_cents":68030,`)
+    expect asked[0].contains(`"moved":364,"kept":1,"not_found":0,`)
+
+    // January 31's run moves into the gap.
+    expect asked[0].contains(`"moved_on_estimates":22}`)
+    expect asked[1].contains(`"missing_half_hours":1008,`)
+    expect asked[1].contains(`"estimated":{"half_hours":1008,"import_wh":247800,`)
+
+    plain = replies_to(5, replies)
+    expect plain[0].contains(`"unshifted_cents":112144,"annual_cents":64264,`)
+    expect plain[0].contains(`"moved":342,"kept":2,"not_found":21,`)
+    expect not plain.any(reply => reply.contains("estimate"))
+  })
+}
+
+test "a trial looks for runs in the estimates as they were scaled" with scenarios {
+  // The dishwasher's 2,000 Wh on February 1 is all that's missing.
+  upload = year_call((day, half_hour) => match half_hour {
+    46 | 47 if day == 32 => none
+    46 => 1500
+    47 => 500
+    else => 0
+  })
+
+  (total_wh, counts, on_estimates) = each(
+    (28 * 2000, `"moved":364,"kept":1,"not_found":0,`, 1),
+    (28 * 2000 - 1, `"moved":363,"kept":1,"not_found":1,`, 0),
+  )
+  with_server(() => {
+    call = with_estimate(shift_call(4, [night]), 1, [("2026-02", total_wh)])
+    own = replies_to(4, send("a", [begin_in_utc, upload, call]))
+    expect own[0].contains(counts) and own[0].contains("\"moved_on_estimates\":{on_estimates}}")
+    expect own[1].contains(`"scaled_months":["2026-02"]`)
+  })
+}
+
 test "an estimate that's invalid opens no call" with scenarios {
-  open = compare_call(4, [daily])
+  open = each(compare_call(4, [daily]), shift_call(4, [daily]))
   with_server(() => {
     _ = send("a", [begin_in_utc, finish])
     for bad in [

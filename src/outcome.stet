@@ -2,6 +2,7 @@
 import json { Json }
 import ./bill { Bill }
 import ./calendar { Period }
+import ./estimates { Estimates }
 import ./hours { ClockTime, end_of_day }
 import ./loads { Load }
 import ./plan { Plan }
@@ -20,6 +21,7 @@ pub data LoadReport {
   not_found: Int,
   moved_wh: Int,
   moved_to: List<NewStart>,
+  moved_on_estimates: Int?,  // only if the call asked for estimates
 }
 
 pub data Outcome {
@@ -33,7 +35,8 @@ pub data Outcome {
 
 pub Outcome is Json
 
-pub fn Outcome.new(plan: Plan, year: Year, loads: [Load]) -> Outcome {
+// If there are `estimates`, the year already includes them.
+pub fn Outcome.new(plan: Plan, year: Year, loads: [Load], estimates: Estimates? = none) -> Outcome {
   require year.is_finished()
   claim result.plan == plan.name and is_year_of_bills(result.bills, plan.name, year.calendar)
 
@@ -63,7 +66,8 @@ pub fn Outcome.new(plan: Plan, year: Year, loads: [Load]) -> Outcome {
   }
 
   claim result.loads.size == loads.size and every index, load in loads {
-    result.loads[index] == report(load, moves.filter(move => move.load == index), periods)
+    result.loads[index]
+      == report(load, moves.filter(move => move.load == index), periods, estimates)
   }
 
   // **Each appliance's moves pay.** With just that one back at its usual times, the year is dearer.
@@ -85,6 +89,7 @@ pub fn Outcome.new(plan: Plan, year: Year, loads: [Load]) -> Outcome {
         loads[index],
         advice.moves.filter(move => move.load == index),
         year.calendar.periods,
+        estimates,
       ),
     ),
     bills: advice.bills,
@@ -234,13 +239,18 @@ fn shifted_bills(plan: Plan, year: Year, loads: [Load], moves: [Move]) -> List<B
   pricing.price_year(plan, year.calendar, shifted)
 }
 
-fn report(load: Load, moves: [Move], periods: [Period]) -> LoadReport {
+fn report(load: Load, moves: [Move], periods: [Period], estimates: Estimates?) -> LoadReport {
   claim result.name == load.name
   claim result.moved == moves.count(move => move.to != move.from)
   claim result.kept == moves.count(move => move.to == move.from)
   claim result.moved + result.kept + result.not_found == load.usual_starts(periods).size
   claim result.moved_wh == result.moved * load.profile_wh.sum()
   claim result.moved_to == new_starts(moves, periods)
+  claim if estimates is some(made) {
+    result.moved_on_estimates == moves.count(move => is_moved_on(made, load, move))
+  } else {
+    result.moved_on_estimates is none
+  }
 
   moved = moves.count(move => move.to != move.from)
   LoadReport {
@@ -250,6 +260,13 @@ fn report(load: Load, moves: [Move], periods: [Period]) -> LoadReport {
     not_found: load.usual_starts(periods).size - moves.size,
     moved_wh: moved * load.profile_wh.sum(),
     moved_to: new_starts(moves, periods),
+    moved_on_estimates: estimates.map(made => moves.count(move => is_moved_on(made, load, move))),
+  }
+}
+
+fn is_moved_on(estimates: Estimates, load: Load, move: Move) -> Bool {
+  move.to != move.from and any offset in 0..load.profile_wh.size {
+    estimates.has(move.from + offset) or estimates.has(move.to + offset)
   }
 }
 

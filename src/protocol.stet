@@ -74,7 +74,7 @@ pub type Plans = List<Plan>
 pub type Loads = List<Load> where 1 <= it.size <= 16
 
 pub data Compare { plans: Plans, estimate: Estimator? }
-pub data Shift { plans: Plans, loads: Loads }
+pub data Shift { plans: Plans, loads: Loads, estimate: Estimator? }
 pub data Cancel { target: CallId }
 
 data Header is Json { id: CallId }

@@ -58,6 +58,7 @@ fn Session.run(edit self, id: CallId, request: Request) -> Text {
         and @calls.last()?.work is some(:trial(trial))
         and trial.plans == shift.plans
         and trial.loads == shift.loads
+        and trial.estimator == shift.estimate
         and trial.sent.is_empty()
       :cancel(cancel) => identical(@calls, (old @calls).filter(call => call.id != cancel.target))
       :begin(_) | :readings(_) | :finish => identical(@calls, old @calls)
@@ -69,7 +70,7 @@ fn Session.run(edit self, id: CallId, request: Request) -> Text {
     :readings(batch) => protocol.encode(id, :accepted(@add_readings(batch)))
     :finish => protocol.encode(id, :finished(@finish()))
     :compare(compare) => @open(id, :comparison(Comparison(compare.plans, compare.estimate)))
-    :shift(shift) => @open(id, :trial(Trial(shift.plans, shift.loads)))
+    :shift(shift) => @open(id, :trial(Trial(shift.plans, shift.loads, shift.estimate)))
     :cancel(cancel) => @cancel(cancel.target) + protocol.encode(id, :ok)
   }
 }
@@ -136,7 +137,7 @@ fn Work.plan_count(self) -> Size {
 fn Work.estimator(self) -> Estimator? {
   match self {
     :comparison(comparison) => comparison.estimator
-    :trial(_) => none
+    :trial(trial) => trial.estimator
   }
 }
 

@@ -1,6 +1,7 @@
 // A call that tries moving appliances under each of several plans. It waits for the whole year,
 // since a run may move from one month into another.
 import cores
+import ./estimates { Estimates, Estimator }
 import ./loads { Load }
 import ./outcome { Outcome }
 import ./plan { Plan }
@@ -14,6 +15,7 @@ const plans_per_step = 8
 pub type Trial {
   pub readonly plans: List<Plan>,
   pub readonly loads: List<Load>,
+  pub readonly estimator: Estimator?,
   costs: List<Cost> = [],  // one for each plan that has been tried
   pub readonly sent: ProofOnly<List<Outcome>> = proof_only([]),
 }
@@ -27,19 +29,24 @@ spec fn is_cost_of(cost: Cost, outcome: Outcome) -> Bool {
     and cost.monthly_cents == outcome.bills.map(bill => bill.total_cents)
 }
 
-pub fn Trial.new(take plans: List<Plan>, take loads: List<Load>) -> Trial {
-  claim result.plans == plans and result.loads == loads and result.sent.is_empty()
+pub fn Trial.new(
+  take plans: List<Plan>,
+  take loads: List<Load>,
+  take estimator: Estimator?,
+) -> Trial {
+  claim result.plans == plans and result.loads == loads and result.estimator == estimator
+  claim result.sent.is_empty()
 
-  Trial { plans, loads }
+  Trial { plans, loads, estimator }
 }
 
 // Returns the next few plans' outcomes, or the ranking once every plan has been tried.
 pub fn Trial.step(edit self, year: Year) -> List<Reply> {
   require year.is_finished()
-  claim @plans == old @plans and @loads == old @loads
+  claim @plans == old @plans and @loads == old @loads and @estimator == old @estimator
 
-  // **Each plan once.** Outcomes are sent in the plans' order, each for the same readings and
-  // loads.
+  // **Each plan once.** Outcomes are sent in the plans' order, each for the same readings,
+  // estimates and loads.
   spec done = old @sent.size
   claim if done < @plans.size {
     result.size >= 1
@@ -48,7 +55,13 @@ pub fn Trial.step(edit self, year: Year) -> List<Reply> {
       and every at, reply in result {
         reply is :outcome(outcome)
           and outcome == @sent[done + at]
-          and outcome == Outcome(@plans[done + at], year, @loads)
+          and if @estimator is some(asked) {
+            estimates = asked.for_year(year)
+            outcome
+              == Outcome(@plans[done + at], with_estimates(year, estimates), @loads, estimates)
+          } else {
+            outcome == Outcome(@plans[done + at], year, @loads)
+          }
       }
   }
 
@@ -56,28 +69,44 @@ pub fn Trial.step(edit self, year: Year) -> List<Reply> {
   claim if done == @plans.size {
     result.size == 1
       and result[0] is :ranking(ranking)
-      and ranking == Ranking(year, none, @costs)
+      and ranking == Ranking(year, @estimator, @costs)
       and @sent == old @sent
   }
 
   next_plans = @plans[@costs.size..].first_items(plans_per_step)
-  if next_plans.is_empty() { return [:ranking(Ranking(year, none, @costs))] }
+  if next_plans.is_empty() { return [:ranking(Ranking(year, @estimator, @costs))] }
 
-  outcomes = try_plans(next_plans, year, @loads)
+  // Each step makes the estimates again, so that an open call doesn't hold a year of them.
+  outcomes = if @estimator is some(asked) {
+    estimates = asked.for_year(year)
+    try_plans(next_plans, with_estimates(year, estimates), @loads, estimates)
+  } else {
+    try_plans(next_plans, year, @loads, none)
+  }
+
   @costs += outcomes.map(outcome => cost_of(outcome))
   @sent = proof_only(@sent + outcomes)
   outcomes.map(outcome => Reply.outcome(outcome))
 }
 
-fn try_plans(plans: [Plan], year: Year, loads: [Load]) -> List<Outcome> {
+// Runs are found in estimates and moved into them as with readings, so this year has both. It's
+// only for pricing, since its coverage would pass the estimates off as readings.
+fn with_estimates(year: Year, estimates: Estimates) -> Year {
+  claim identical(result.calendar, year.calendar)
+  claim result.readings == estimates.added_to(year.readings)
+
+  Year(year.calendar, estimates.added_to(year.readings))
+}
+
+fn try_plans(plans: [Plan], year: Year, loads: [Load], estimates: Estimates?) -> List<Outcome> {
   // With one core, `map` has no helper thread, and other connections would wait for each plan.
   // `compute` always has one. It gives up if the connection is canceled, where `map` carries on.
   if cores.count() == 1 {
-    computed = cores.compute(() => plans.map(plan => Outcome(plan, year, loads)))
+    computed = cores.compute(() => plans.map(plan => Outcome(plan, year, loads, estimates)))
     if take computed is some(outcomes) { return outcomes }
   }
 
-  cores.map(plans, plan => Outcome(plan, year, loads))
+  cores.map(plans, plan => Outcome(plan, year, loads, estimates))
 }
 
 fn cost_of(outcome: Outcome) -> Cost {
