@@ -43,11 +43,13 @@ def a_thousand_calls_may_be_open(_):
     assert annual == {id: id * 17520 for id in range(1, 1001)}
 
 
-def the_largest_plans_loads_and_numbers_are_priced(_):
+NARROW_HOURS = {"from": "03:00", "to": "03:30"}
+
+
+def largest_plan():
     top = 100_000
-    hours = {"from": "03:00", "to": "03:30"}
-    bands = [{"name": "band", "hours": hours, "cents_per_kwh": -top}] * 100
-    plan = {
+    bands = [{"name": "band", "hours": NARROW_HOURS, "cents_per_kwh": -top}] * 100
+    return {
         "cents_per_day": top,
         "cents_per_kwh": top,
         "bands": bands,
@@ -56,11 +58,47 @@ def the_largest_plans_loads_and_numbers_are_priced(_):
         "export_cents_per_kwh": -top,
         "export_bands": bands,
     }
-    load = {**DISHWASHER, "profile_wh": [62_500] * 24, "allowed": [hours] * 15 + [{}]}
+
+
+def the_largest_plans_loads_and_numbers_are_priced(_):
+    load = {**DISHWASHER, "profile_wh": [62_500] * 24, "allowed": [NARROW_HOURS] * 15 + [{}]}
     client = with_whole_year(1_000_000)
     for loads in [[load] * 16, [{**load, "profile_wh": [1_000_000] * 48}]]:
-        client.send(1, "shift", plans=copies(plan, 8), loads=loads)
+        client.send(1, "shift", plans=copies(largest_plan(), 8), loads=loads)
         assert len(client.until("ranking")[-1]["plans"]) == 8
+
+
+def the_largest_totals_and_estimates_are_priced(_):
+    """Only the first week is read. Most months scale its largest readings by ten."""
+    client = Client()
+    client.upload(client.year["from"], [1_000_000] * 25 + [0] * 311, [1_000_000] * 336)
+    client.send(0, "finish")
+    totals = [{"month": f"2026-{month:02}", "import_wh": 10**9} for month in range(1, 13)]
+    call = {"plans": copies(largest_plan(), 8), "estimate": {"within_weeks": 52, "totals": totals}}
+    client.send(1, "compare", **call)
+    compared = client.until("ranking")[-1]
+    assert compared["estimated"]["scaled_months"] == [total["month"] for total in totals]
+
+    load = {**DISHWASHER, "usual_start": "00:00", "profile_wh": [1_000_000] * 24}
+    client.send(1, "shift", loads=[load] * 16, **call)
+    _, *outcomes, ranking = client.until("ranking")
+    assert ranking["estimated"] == compared["estimated"]
+    unshifted = [outcome["unshifted_cents"] for outcome in outcomes]
+    assert unshifted == [plan["annual_cents"] for plan in compared["plans"]]
+
+
+def a_thousand_calls_may_wait_to_estimate_a_year_from_its_last_week(_):
+    client = Client()
+    for id in range(1, 1001):
+        client.send(id, "compare", plans=[FLAT], estimate={"within_weeks": 52})
+    start = datetime.fromisoformat(client.year["from"])
+    for at in range(365 * 48):
+        wh = 1000 if at >= (365 - 7) * 48 else None
+        client.upload((start + timedelta(minutes=30 * at)).isoformat(), [wh])
+    for _ in range(1000):
+        ranking = client.until("ranking")[-1]
+        assert ranking["estimated"]["half_hours"] == (365 - 7) * 48
+        assert ranking["plans"][0]["annual_cents"] == 17520 * 25
 
 
 def a_line_over_the_limit_is_refused(_):
@@ -109,6 +147,8 @@ with server() as process:
         an_app_may_write_everything_before_it_reads,
         a_thousand_calls_may_be_open,
         the_largest_plans_loads_and_numbers_are_priced,
+        the_largest_totals_and_estimates_are_priced,
+        a_thousand_calls_may_wait_to_estimate_a_year_from_its_last_week,
         a_line_over_the_limit_is_refused,
         a_long_trial_can_be_overtaken_and_canceled,
         an_app_that_closes_its_sending_side_gets_its_replies,
