@@ -142,7 +142,8 @@ fn ClockIndex.new(periods: [Period]) -> ClockIndex {
   first_clock = periods[0].clock()
   var reached_at = List<Size>()
   for at, period in periods {
-    while first_clock + reached_at.size <= period.clock() { reached_at.push(at) }
+    offset = period.clock() - first_clock
+    while reached_at.size <= offset { reached_at.push(at) }
   }
 
   ClockIndex { first_clock, reached_at }

@@ -2,7 +2,7 @@
 import cores
 import ./bill { Bill }
 import ./calendar { Calendar, Month, months_per_year }
-import ./estimates { Estimator }
+import ./estimates { Estimator, imports_add_up }
 import ./plan { Plan }
 import ./pricing
 import ./protocol { Coverage, Estimated, MonthReport, Ranking, Reply }
@@ -90,6 +90,15 @@ pub fn Comparison.step(edit self, year: Year) -> Reply {
     price_all(@plans, year.calendar, made.added_to(year.readings), month)
   } else {
     price_all(@plans, year.calendar, year.readings, month)
+  }
+
+  if estimates is some(made) {
+    spec span = month.span
+    proof imports_add_up(
+      made.added_to(year.readings)[span.start..span.end],
+      year.readings[span.start..span.end],
+      made.values,
+    )
   }
 
   for at, bill in bills { @costs[at].add(bill) }

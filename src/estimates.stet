@@ -21,6 +21,10 @@ pub data Estimator { within_weeks: Weeks, totals: Totals = [] }
 pub Estimator is Json
 
 pub fn Estimator.check(self, dates: Calendar) {
+  claim succeeds == every total in @totals {
+    any month in dates.months { month.name == total.month }
+  }
+
   for total in @totals {
     if not dates.months.any(month => month.name == total.month) {
       fail Refusal(:invalid, "there's a total for {total.month}, which isn't in the year")
@@ -29,15 +33,20 @@ pub fn Estimator.check(self, dates: Calendar) {
 }
 
 pub fn Estimator.total_wh(self, month: time.YearMonth) -> TotalWh? {
+  claim if result is some(wh) {
+    @totals.any(total => total.month == month and total.import_wh == wh)
+  } else {
+    @totals.all(total => total.month != month)
+  }
+
   @totals.first_where(total => total.month == month)?.import_wh
 }
 
 // The estimates for a month or for the year.
 pub type Estimates {
   pub readonly span: Span,
-  // one for each period of the span, and none if not estimated
+  pub readonly values: List<Reading?>,  // one for each of the span's periods, or none
   pub readonly scaled_months: List<time.YearMonth>,
-  pub readonly values: List<Reading?>,
 }
   claim @values.size == @span.end - @span.start
 
@@ -66,6 +75,20 @@ pub fn Estimates.added_to(self, metered: [Reading?]) -> List<Reading?> {
   List.filled_by(@span.end, at => metered[at] else @at(at))
 }
 
+// The imports that are priced are those that were read and those that were estimated.
+pub proof fn imports_add_up(priced: [Reading?], metered: [Reading?], values: [Reading?]) {
+  require priced.size == metered.size == values.size
+  require every at, each in priced {
+    if metered[at] is none {
+      each == values[at]
+    } else {
+      each == metered[at] and values[at] is none
+    }
+  }
+
+  claim sum_wh(priced) == sum_wh(metered) + sum_wh(values)
+}
+
 // Whether the upload has passed all that the month with this index may copy.
 pub fn Estimator.is_ready(self, year: Year, index: Size) -> Bool {
   require index < year.calendar.months.size
@@ -85,7 +108,13 @@ pub fn Estimator.is_ready(self, year: Year, index: Size) -> Bool {
 
 // Call this only once the month is ready.
 pub fn Estimator.for_month(self, year: Year, month: Month) -> Estimates {
-  claim result.span == month.span
+  claim result.span == month.span and year.has_finished(month)
+  claim copies(year, month.span, @within_weeks) returns _
+
+  // **Estimates.** There's one only where the meter gave nothing.
+  claim every at in month.span.start..month.span.end {
+    not result.has(at) or year.readings[at] is none
+  }
 
   // **Totals.** One is used just if nothing stays unpriced, and the copies can be scaled by a tenth
   // to ten. The month then imports exactly its total.
@@ -120,17 +149,36 @@ pub fn Estimator.for_month(self, year: Year, month: Month) -> Estimates {
 pub fn Estimator.for_year(self, year: Year) -> Estimates {
   require year.is_finished()
   claim result.span == year.calendar.span()
+  claim every month in year.calendar.months { @for_month(year, month) returns _ }
 
   // A month has the same estimates in the year as it has by itself.
   claim every month in year.calendar.months {
     result.values[month.span.start..month.span.end] == @for_month(year, month).values
   }
 
-  claim result.scaled_months
-    == year.calendar.months.flat_map(month => @for_month(year, month).scaled_months)
+  claim every month in year.calendar.months {
+    result.scaled_months.has(month.name) == not @for_month(year, month).scaled_months.is_empty()
+  }
+
+  prove every later in 0..12 {
+    every earlier in 0..later {
+      year.calendar.months[earlier].name < year.calendar.months[later].name
+    }
+  }
 
   var values = List<Reading?>(), scaled_months = List<time.YearMonth>()
-  for month in year.calendar.months {
+  for done, month in year.calendar.months {
+    invariant values.size == if done == 0 { 0 } else { year.calendar.months[done - 1].span.end }
+    invariant every earlier in year.calendar.months[..done] {
+      earlier.span.end <= values.size
+        and values[earlier.span.start..earlier.span.end] == @for_month(year, earlier).values
+    }
+
+    invariant every index, each in year.calendar.months {
+      scaled_months.has(each.name)
+        == (index < done and not @for_month(year, each).scaled_months.is_empty())
+    }
+
     estimates = @for_month(year, month)
     values += estimates.values
     scaled_months += estimates.scaled_months
@@ -139,13 +187,65 @@ pub fn Estimator.for_year(self, year: Year) -> Estimates {
   Estimates { span: year.calendar.span(), values, scaled_months }
 }
 
+// **Same bills.** A month's estimates are final, however much more is uploaded after they're made.
+pub proof fn later_readings_change_no_estimate(
+  estimator: Estimator,
+  before: Year,
+  after: Year,
+  month: Month,
+) {
+  require is_extended(before, after)
+
+  claim if estimator.for_month(before, month) returns early
+      and estimator.for_month(after, month) returns late {
+    early.values == late.values and early.scaled_months == late.scaled_months
+  }
+
+  Span { start, end } = month.span
+  if end <= before.readings.size {
+    prove before.readings[start..end] == after.readings[start..end]
+    same_copies(before, after, month.span, estimator.within_weeks)
+  }
+}
+
+proof fn same_copies(before: Year, after: Year, span: Span, weeks: Weeks) {
+  require is_extended(before, after) and span.end <= before.readings.size
+
+  claim if copies(before, span, weeks) returns early and copies(after, span, weeks) returns late {
+    early == late
+  }
+
+  prove every clock: Int {
+    if nearest_reading(before, clock, weeks) returns first
+        and nearest_reading(after, clock, weeks) returns second {
+      first == second
+    }
+  } by {
+    same_nearest(before, after, clock, weeks)
+  }
+}
+
+proof fn same_nearest(before: Year, after: Year, clock: Int, weeks: Weeks) {
+  require is_extended(before, after)
+
+  claim if nearest_reading(before, clock, weeks) returns early
+      and nearest_reading(after, clock, weeks) returns late {
+    early == late
+  }
+}
+
+spec fn is_extended(before: Year, after: Year) -> Bool {
+  identical(before.calendar, after.calendar) and before.readings.is_prefix_of(after.readings)
+}
+
 // ## Copying
 
 fn copies(year: Year, span: Span, within_weeks: Weeks) -> List<Reading?> {
   claim result.size == span.end - span.start and every offset, copied in result {
     if year.readings[span.start + offset] is none {
-      copied
-        == nearest_reading(year, year.calendar.periods[span.start + offset].clock(), within_weeks)
+      clock = year.calendar.periods[span.start + offset].clock()
+      nearest_reading(year, clock, within_weeks) returns _
+        and copied == nearest_reading(year, clock, within_weeks)
     } else {
       copied is none
     }
@@ -229,7 +329,14 @@ fn scaled(copied: [Reading?], target_wh: Size) -> List<Reading?> {
 
   whole_wh = total_import_wh(copied)
   var values = List<Reading?>(), copied_wh = 0, scaled_wh = 0
-  for value in copied {
+  for done, value in copied {
+    invariant values.size == done
+      and copied_wh == sum_wh(copied[..done])
+      and scaled_wh == sum_wh(values)
+    invariant every count in 0..=done {
+      sum_wh(values[..count]) == sum_wh(copied[..count]) * target_wh / whole_wh
+    }
+
     copied_wh += value?.import_wh else 0
     share_wh = copied_wh * target_wh / whole_wh - scaled_wh
     values.push(value.map(known => Reading { ..known, import_wh: share_wh }))
@@ -239,4 +346,4 @@ fn scaled(copied: [Reading?], target_wh: Size) -> List<Reading?> {
   values
 }
 
-spec fn sum_wh(values: [Reading?]) -> Int { values.sum(value => value?.import_wh else 0) }
+pub spec fn sum_wh(values: [Reading?]) -> Int { values.sum(value => value?.import_wh else 0) }

@@ -10,6 +10,11 @@ pub fn price_year(plan: Plan, dates: Calendar, usage: [Reading?]) -> List<Bill> 
 
   // **Same readings.** There's a bill for each month, and together they cover the year's energy.
   claim is_year_of_bills(result, plan.name, dates)
+  claim every at, month in dates.months {
+    billed_wh(result[at].parts, :energy)
+      == usage[month.span.start..month.span.end].sum(reading => reading?.import_wh else 0)
+  }
+
   claim result.sum(bill => billed_wh(bill.parts, :energy))
     == usage.sum(reading => reading?.import_wh else 0)
   claim result.sum(bill => billed_wh(bill.parts, :export))

@@ -1,10 +1,12 @@
 // A call that tries moving appliances under each of several plans. It waits for the whole year,
 // since a run may move from one month into another.
 import cores
-import ./estimates { Estimates, Estimator }
+import ./calendar { Span }
+import ./estimates { Estimates, Estimator, imports_add_up }
 import ./loads { Load }
 import ./outcome { Outcome }
 import ./plan { Plan }
+import ./pricing
 import ./protocol { Ranking, Reply }
 import ./ranking { Cost }
 import ./upload { Year }
@@ -117,4 +119,29 @@ fn cost_of(outcome: Outcome) -> Cost {
   var cost = Cost(outcome.plan)
   for bill in outcome.bills { cost.add(bill) }
   cost
+}
+
+// **Totals.** With nothing moved, a trial bills a month whose total was used for exactly that
+// total.
+pub proof fn totals_are_billed(plan: Plan, year: Year, estimator: Estimator, index: Size) {
+  require year.is_finished() and index < year.calendar.months.size
+
+  spec month = year.calendar.months[index]
+  claim if estimator.for_year(year) returns estimates
+      and estimates.scaled_months.has(month.name)
+      and with_estimates(year, estimates) returns priced
+      and pricing.price_year(plan, year.calendar, priced.readings) returns unshifted {
+    estimator.total_wh(month.name) is some(total_wh)
+      and pricing.billed_wh(unshifted[index].parts, :energy) == total_wh
+  }
+
+  if estimator.for_year(year) returns estimates and with_estimates(year, estimates) returns priced {
+    Span { start, end } = month.span
+    prove estimator.for_month(year, month) returns _
+    own = estimator.for_month(year, month)
+    prove own.values == estimates.values[start..end]
+    prove every at in start..end { own.at(at) == estimates.at(at) }
+    imports_add_up(priced.readings[start..end], year.readings[start..end], own.values)
+    prove if estimates.scaled_months.has(month.name) { not own.scaled_months.is_empty() }
+  }
 }
