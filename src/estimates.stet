@@ -61,6 +61,7 @@ pub fn Estimates.spans(self) -> List<Span> {
   }
 
   claim every at in 1..result.size { result[at - 1].end < result[at].start }
+  claim result.sum(span => span.end - span.start) == @values.count(value => value is not none)
 
   readings.spans_where(@span, period => @has(period))
 }

@@ -171,6 +171,7 @@ pub fn Estimated.new(dates: Calendar, estimates: Estimates) -> Estimated {
   claim result.import_wh == estimates.values.sum(value => value?.import_wh else 0)
   claim result.export_wh == estimates.values.sum(value => value?.export_wh else 0)
   claim result.half_hours == estimates.values.count(value => value is not none)
+  claim result.half_hours == result.stretches.sum(stretch => stretch.half_hours)
   claim result.scaled_months == estimates.scaled_months
   spec spans = estimates.spans()
   claim result.stretches.size == spans.size and every at, span in spans {
