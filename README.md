@@ -1,6 +1,6 @@
 # One Year Many Tariffs
 
-A TCP server that prices a year of a household's half-hourly electricity readings under many plans at once. It streams each month's bills while the upload is still arriving, ranks the plans by annual cost, and tries moving appliances to cheaper hours.
+A TCP server that prices a year of a household's half-hourly electricity readings under many plans at once. It streams each month's bills while the upload is still arriving, ranks the plans by annual cost, and tries moving appliances to cheaper hours. If asked, it estimates the half hours that are missing.
 
     stet build
     tmp/main --listen 127.0.0.1:9000
@@ -33,8 +33,8 @@ Each request and reply is one line of JSON. A connection has one year, which no 
 | `begin` | `first_month`, and an IANA `time_zone` | `begun`, with the year's `from`, `to` and `half_hours` |
 | `readings` | `from` (RFC 3339), `import_wh`, and optionally `export_wh` | `accepted`, with the `next` half hour and the number of `finished_months` |
 | `finish` | | `finished`, with the year's coverage |
-| `compare` | `plans` | `opened`, a `month` as each is finished, and a `ranking` |
-| `shift` | `plans`, `loads` | `opened`, and once the year is finished, an `outcome` for each plan and a `ranking` |
+| `compare` | `plans`, and optionally `estimate` | `opened`, a `month` as each is finished, and a `ranking` |
+| `shift` | `plans`, `loads`, and optionally `estimate` | `opened`, and once the year is finished, an `outcome` for each plan and a `ranking` |
 | `cancel` | `target`, an open call's id | `ok`, after that call's error `canceled` |
 
 **Readings** are whole watt-hours for consecutive half hours, and batches come in order of time. A half hour is missing if it's skipped, or is `null` in either list. A month is finished when the upload reaches its end. `finish` leaves the rest of the year missing, and isn't needed after the last half hour.
@@ -69,6 +69,8 @@ Each request and reply is one line of JSON. A connection has one year, which no 
 | `ranking` | The coverage of the uploaded `readings`, and `plans`, each with `rank`, `plan`, `annual_cents` and `monthly_cents` |
 | `error` | A `code` and a `message`. With no `id`, it ends the connection |
 
+With `estimate`, a `month` and a `ranking` also have `estimated`, and each load has `moved_on_estimates` (see [Estimates](#estimates)).
+
 Coverage is `import_wh`, `export_wh`, `missing_half_hours` and a list of the `missing` stretches. A bill has a `plan`, a `month`, `parts` and `total_cents`. A part has a `kind`, a `quantity`, a `rate`, whole `cents`, and the `name` of its band, tier or charge. The quantity is in days for `standing`, watts for `peak`, and watt-hours for `energy`, `tier` and `export`.
 
 A request is refused, and changes nothing, with `invalid` (which covers unknown fields), `not_begun`, `already_begun`, `out_of_order`, `id_in_use`, `too_many_plans` or `no_such_call`. An open call ends early with `canceled` or `unfinished_upload`. A connection ends with `malformed`, `too_long`, `idle`, `full` or `shutting_down`.
@@ -78,6 +80,38 @@ A request is refused, and changes nothing, with `invalid` (which covers unknown 
 **What the limits cost.** These are the most that were measured, with inputs made for the purpose.
 - **A cancel can wait about a minute** behind the largest trial on four cores, or two and a half on one. A trial works on eight plans in a turn, and its connection reads one request between turns. So that connection's other calls wait as long, and each request that's ahead of a cancel adds another turn. With four ordinary appliances, a turn takes under 50 ms.
 - **A connection can hold about 150 MB:** 140 MB with 1,000 of the largest trials open, and up to 8 MiB of requests that it has read ahead. The server admits connections as if each held 4 MB, and resets a large one when memory runs out.
+- **Estimates add up to about 6 ms to a call,** for a year that's all missing and `within_weeks` 52. A trial makes them again in each turn, so an open call holds none.
+
+## Estimates
+A gap costs nothing, unless a `compare` or a `shift` has an `estimate`, which is for that call alone. Here January's last week is missing, and the paper bill says that the month imported 182.4 kWh:
+
+```bash
+exec 3<>/dev/tcp/127.0.0.1/9000
+cat >&3 <<END
+{"id":1,"call":"begin","first_month":"2026-01","time_zone":"Europe/London"}
+{"id":2,"call":"readings","from":"2026-01-01T00:00:00Z","import_wh":[$(yes 100 | head -1152 | paste -sd, -)]}
+{"id":3,"call":"finish"}
+{"id":4,"call":"compare","plans":[{"name":"flat","cents_per_kwh":25}],"estimate":{"within_weeks":1,"totals":[{"month":"2026-01","import_wh":182400}]}}
+END
+grep -m1 estimated <&3
+```
+
+The week copies 100 Wh a half hour from the week before, and the total doubles that. January costs 4,560 cents, where its readings alone cost 2,880. Its `readings` still lists the week as missing, and beside that is:
+
+```json
+"estimated": {"half_hours": 336, "import_wh": 67200, "export_wh": 0, "scaled_months": ["2026-01"],
+ "stretches": [{"from": "2026-01-25T00:00:00+00:00", "to": "2026-02-01T00:00:00+00:00", "half_hours": 336}]}
+```
+
+**A copy knows nothing of the seasons, so a long gap needs totals, and exports are never scaled.** A winter that's copied from autumn has autumn's heating until a total corrects it, and has autumn's solar exports even then.
+
+`within_weeks` is required, from 1 to 52. `totals` is optional. Each is a whole number from 0 to 1,000,000,000, for a different month of the year.
+
+- **Copying.** A missing half hour copies the import and export that were read on the same weekday, at the same time on the household's clock, in the nearest week that has that reading. It looks up to `within_weeks` weeks each way, within the year, and the earlier wins a tie. Estimates are never copied, and nor is the second of a time that a clock change repeats. With nothing to copy, the half hour stays unpriced.
+- **Totals.** A month's copied imports are scaled in proportion, so that with its readings they make exactly its total. In order of time, their running sum is the exact one rounded down. A total is ignored if the month has a half hour that stays unpriced, if its copied imports add up to zero, or if they'd be scaled by less than a tenth or more than ten. `scaled_months` lists, in order, the months whose totals were used.
+- **Bills.** An estimate is priced just like a reading, and gives its day a standing charge.
+- **Streaming.** A month with a gap waits until the upload is `within_weeks` weeks past its end, or is finished. The call's later months wait behind it, and other calls don't.
+- **Trials.** Estimates are made before anything is moved, and a trial treats them as readings, for `unshifted_cents` too. A load's `moved_on_estimates` counts its moved runs that touch an estimated half hour, at the usual time or the new one.
 
 ## What's proved
 The proofs are about calls that return, and don't rule out a panic, which would end that one connection. They stop at replies as values, so reading and writing JSON and sending it are only tested.
@@ -86,9 +120,17 @@ The proofs are about calls that return, and don't rule out a panic, which would 
 - Once the upload has passed a half hour, no request changes its reading. A comparison or a trial leaves the readings exactly as they were for the next call.
 - The gaps cover every half hour that has no reading, and no other. They're in order and apart, and their lengths add up to `missing_half_hours`. The dates and times that name them are only tested, as is finding the half hour at which a batch starts.
 
+**Estimates**
+- An estimate is made only for a half hour that has no reading, and never replaces one. A call's `readings` is the same with or without them.
+- The estimates that a call reports are the ones that every plan is priced on, and a month has the same ones in the year as by itself. The `stretches` cover every estimated half hour and no other, and their lengths add up to `half_hours`.
+- A copy is of the nearest week's reading for that time, and the earlier on a tie. A missing half hour gets none only if no week in reach has one. Working out each half hour's date and time on the clock is only tested.
+- A total is used in just the cases given above. Scaling rounds each running sum down, and changes no export. A comparison, and a trial with nothing moved, then bills that month for exactly its total under every plan. The order of `scaled_months` is only tested.
+- Once a month's estimates have been made, more readings wouldn't change them. A month with nothing missing needs no later readings, and none needs more than a finished upload. That a month with a gap waits just long enough is only tested, and it's checked on every call that it doesn't look past the upload.
+- `moved_on_estimates` counts from the schedule that was priced. Which runs touch an estimate is only tested.
+
 **Bills**
 - A year's twelve months are in order, and each half hour is in just one. That they begin and end where the household's clock says is only tested.
-- Under any plan, a bill's energy and export parts are for exactly the month's watt-hours.
+- Under any plan, a bill's energy and export parts are for exactly the month's watt-hours, with any estimates.
 - A bill's total is the sum of its parts, and an annual cost is the sum of its monthly totals.
 - The function that prices a part gives its quantity at its rate, to the nearest cent. Which quantity and rate each band, tier, peak charge and standing charge gets is only tested.
 
@@ -97,7 +139,7 @@ The proofs are about calls that return, and don't rule out a panic, which would 
 - The ranking comes after those, and lists each of those plans once, with the totals of the very bills that the call gave. A cheaper plan is always listed and ranked ahead of a dearer one, equal costs share a rank, and rank 1 goes to just the cheapest. The other ranks' numbers and the order of ties are only tested.
 - A call's replies go out under its own id, and no request or turn drops it until it's ranked or canceled. A valid request that's refused changes nothing. When a call is ready, handing its turn to the comparison or trial, and ending it with its connection are only tested.
 
-**Trials**
+**Trials,** where the year and its readings include any estimates
 - An outcome's bills are for the year's own imports less its exports, to the watt-hour.
 - Its bills and its `loads` come from one schedule. The bills price the readings with just those runs moved, and `moved`, `kept`, `moved_wh` and `moved_to` count those same runs.
 - A half hour's exports fall only if its use rises, and by that much until they run out. So moves that leave its use as it was leave its reading as it was.
@@ -110,6 +152,6 @@ The proofs are about calls that return, and don't rule out a panic, which would 
 ## What's checked in other ways
 - **At run time:** that no shifted reading goes below zero, that no run is put in a missing half hour, and the limits on requests.
 - **By the compiler:** that a connection's code uses only tasks, the clock and network connections, so it has no state in common with another. A test also compares a household's replies with and without a neighbor. How long replies take isn't hidden.
-- **Against an independent model in Python,** on random years with gaps and clock changes: every part of every bill, the coverage and the rankings (test/reference.py), and each trial's counts, new start times and shifted bills (test/advice.py). The model places runs by the same method as the server, so it doesn't show that the method is a good one.
+- **Against an independent model in Python,** on random years with gaps and clock changes: every part of every bill, the coverage and the rankings (test/reference.py), each trial's counts, new start times and shifted bills (test/advice.py), and estimates in both kinds of call, with different batches, opening times and other calls (test/estimates.py). The model places runs by the same method as the server, so it doesn't show that the method is a good one.
 - **On generated households:** that the order of the loads changes nothing, that ignoring the reported times for any one appliance costs more, that an appliance saves no less when it's listed with others that can't move, and that where every day is alike, the advice for one appliance is as good as a timer (src/outcome.tests).
 - **By other tests:** the calendar and odd clock changes, generated allowed hours across those changes, the protocol, timeouts and shutdown, the largest inputs over real sockets (test/connections.py), and that a long call doesn't hold up other connections (test/neighbors.py).
