@@ -123,7 +123,7 @@ The proofs are about calls that return, and don't rule out a panic, which would 
 **Estimates**
 - An estimate is made only for a half hour that has no reading, and never replaces one. A call's `readings` is the same with or without them.
 - The estimates that a call reports are the ones that every plan is priced on, and a month has the same ones in the year as by itself. The `stretches` cover every estimated half hour and no other, and their lengths add up to `half_hours`.
-- A copy is of the nearest week's reading for that time, and the earlier on a tie. A missing half hour gets none only if no week in reach has one. Working out each half hour's date and time on the clock is only tested.
+- A copy is of the nearest week's reading for that time, and the earlier on a tie. A missing half hour gets none only if no other week in reach has one. Working out each half hour's date and time on the clock is only tested.
 - A total is used in just the cases given above. Scaling rounds each running sum down, and changes no export. A comparison, and a trial with nothing moved, then bills that month for exactly its total under every plan. The order of `scaled_months` is only tested.
 - Once a month's estimates have been made, more readings wouldn't change them. A month with nothing missing needs no later readings, and none needs more than a finished upload. That a month with a gap waits just long enough is only tested, and it's checked on every call that it doesn't look past the upload.
 - `moved_on_estimates` counts from the schedule that was priced. Which runs touch an estimate is only tested.

@@ -204,7 +204,6 @@ pub proof fn later_readings_change_no_estimate(
 
   Span { start, end } = month.span
   if end <= before.readings.size {
-    prove before.readings[start..end] == after.readings[start..end]
     same_copies(before, after, month.span, estimator.within_weeks)
   }
 }
@@ -221,17 +220,6 @@ proof fn same_copies(before: Year, after: Year, span: Span, weeks: Weeks) {
         and nearest_reading(after, clock, weeks) returns second {
       first == second
     }
-  } by {
-    same_nearest(before, after, clock, weeks)
-  }
-}
-
-proof fn same_nearest(before: Year, after: Year, clock: Int, weeks: Weeks) {
-  require is_extended(before, after)
-
-  claim if nearest_reading(before, clock, weeks) returns early
-      and nearest_reading(after, clock, weeks) returns late {
-    early == late
   }
 }
 

@@ -137,11 +137,7 @@ pub proof fn totals_are_billed(plan: Plan, year: Year, estimator: Estimator, ind
 
   if estimator.for_year(year) returns estimates and with_estimates(year, estimates) returns priced {
     Span { start, end } = month.span
-    prove estimator.for_month(year, month) returns _
     own = estimator.for_month(year, month)
-    prove own.values == estimates.values[start..end]
-    prove every at in start..end { own.at(at) == estimates.at(at) }
     imports_add_up(priced.readings[start..end], year.readings[start..end], own.values)
-    prove if estimates.scaled_months.has(month.name) { not own.scaled_months.is_empty() }
   }
 }
