@@ -1,7 +1,7 @@
 # Notes
 
 ## Open questions
-- **Where a clock change repeats a time and only the second is missing, may it copy the first, from an hour before?** It's taken to look only in other weeks, like any other half hour. The alternative is to count its own week as the nearest.
+- **May a late reading change a month that I've already been shown?** The ticket for late readings has them fill any missing half hour, but rule 1 says that such a month never changes, and the ticket doesn't lift it. So a batch that would change one is refused as a `conflict`, and the app still has to reconnect for it. That's common, since an open comparison shows a month as soon as it ends. It also means that whether a batch is taken can depend on the calls before it, so rule 11 is about the batches that were taken. The alternative is to let a new call show a corrected month, which needs rules 1 and 11 reworded.
 
 ## Rules that must always hold
 1. Every plan is priced on the same readings, and a month that I've been shown never changes.
@@ -16,11 +16,18 @@
 10. An estimate never replaces a reading or passes for one: I'm told of every half hour that was estimated, and of no other.
 11. A call's bills are the same however the upload was batched, whenever the call was opened, and whatever other calls asked for.
 12. A month whose total was used is billed, with nothing moved, for exactly that many watt-hours under every plan.
+13. A late batch never alters a reading that the meter already gave.
+14. A late batch is taken whole or not at all, and `filled` is exactly the number of half hours that stopped being missing.
 
 ## Other rules that a user would notice
 - A year is twelve calendar months on the household's clock, and can't begin in the middle of one. It ends with its connection, so an app that reconnects uploads again.
+- A month has been shown once any call on the connection has sent its bills, even if that call has since ended or been canceled. A trial's first outcome shows all twelve. An open call that hasn't sent them yet, and the coverage in `finished`, show nothing.
+- A month's estimates are part of what was shown. So a late reading in a later month is refused if it would change one of them or add one, under the `within_weeks` and total of any call that showed the month. It's taken if they'd all come out the same, half hour by half hour.
+- A late batch that isn't wholly before the upload is `invalid`, even if only its `null`s run over, or it has a conflict too. Its message gives its first half hour that the upload hasn't passed. `"late": null` is invalid.
+- A late batch with no `export_wh` exports nothing, so it conflicts with a reading that has exports.
 - Missing periods are estimated only for a call that asks. A half hour with neither a reading nor an estimate costs nothing under any plan, and a day with neither has no standing charge. A half hour with a `null` export is missing, so the import that was sent for it isn't billed or copied.
-- The weeks that a month with a gap waits for are on the household's clock, so a clock change can make them an hour longer or shorter. It waits for all of them, even if nearer readings have already settled its estimates.
+- Where a clock change repeats a time and only the second is missing, it looks in other weeks like any other half hour, and doesn't copy the first from an hour before.
+- The weeks that a month with a gap waits for are on the household's clock, so a clock change can make them an hour longer or shorter. It waits for all of them, even if nearer readings have already settled its estimates, unless late readings leave it with no gap.
 - An `estimate` of `null` is the same as none. Its `totals` may be empty and in any order, but not `null`.
 - A scaled estimate may be above the limit on a half hour's reading.
 - A tier adds to the band's rate, or takes from it, for the part of the month's imports that falls in that tier.
