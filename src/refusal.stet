@@ -8,6 +8,7 @@ pub type Code =
   | not_begun
   | already_begun
   | out_of_order
+  | conflict
   | id_in_use
   | too_many_plans
   | no_such_call

@@ -1,5 +1,5 @@
 // A household's year, as far as it has been uploaded. Readings arrive in order of time, so a month
-// is finished as soon as the upload reaches its end.
+// is finished as soon as the upload reaches its end. Late ones can only fill what it left missing.
 import ./calendar { Calendar, Month }
 import ./readings { Reading }
 import ./refusal { Refusal }
@@ -17,10 +17,13 @@ pub type Year {
 
   claim marks_gaps(@has_gap, @calendar.months, @readings)
 
-  // **Same readings.** Nothing changes a period that the upload has passed, even a missing one.
-  claim every method {
-    old @readings.size <= @readings.size and @readings[..old @readings.size] == old @readings
-  }
+  // **Same readings.** Nothing changes a reading that the meter gave.
+  claim every method { keeps_readings(old @readings, @readings) }
+
+pub spec fn keeps_readings(before: [Reading?], after: [Reading?]) -> Bool {
+  before.size <= after.size
+    and every at, reading in before { reading is none or after[at] == reading }
+}
 
 spec fn marks_gaps(has_gap: [Bool], months: [Month], usage: [Reading?]) -> Bool {
   has_gap.size <= months.size and every index, is_marked in has_gap {
@@ -51,6 +54,7 @@ pub fn Year.add(edit self, first_period: Size, batch: [Reading?]) {
   claim succeeds
     == (old @readings.size <= first_period and first_period + batch.size <= @calendar.periods.size)
   claim if fails { @readings == old @readings }
+  claim (old @readings).is_prefix_of(@readings)
   claim if succeeds {
     @readings[first_period..] == batch
       and every at in (old @readings.size)..first_period { @readings[at] is none }
@@ -69,9 +73,48 @@ pub fn Year.add(edit self, first_period: Size, batch: [Reading?]) {
   mark_gaps(edit @has_gap, @calendar.months, @readings)
 }
 
+// Gives the missing periods among these the batch's readings, and returns how many it filled.
+pub fn Year.fill(edit self, first_period: Size, batch: [Reading?]) -> Size {
+  require first_period + batch.size <= @readings.size
+  claim identical(@calendar, old @calendar)
+  claim is_filled(old @readings, @readings, first_period, batch)
+  claim result == count_missing(old @readings) - count_missing(@readings)
+
+  var filled = 0
+  for offset, reading in batch {
+    if reading is not none and @readings[first_period + offset] is none {
+      @readings[first_period + offset] = reading
+      filled += 1
+    }
+  }
+
+  // A month may have lost its last gap.
+  @has_gap.clear()
+  mark_gaps(edit @has_gap, @calendar.months, @readings)
+  filled
+}
+
+pub spec fn is_filled(
+  before: [Reading?],
+  after: [Reading?],
+  first: Int,
+  batch: [Reading?],
+) -> Bool {
+  after.size == before.size and every at, reading in before {
+    after[at]
+      == if reading is none and first <= at < first + batch.size {
+        batch[at - first]
+      } else {
+        reading
+      }
+  }
+}
+
+pub spec fn count_missing(usage: [Reading?]) -> Int { usage.count(reading => reading is none) }
+
 // Ends the upload, which leaves the rest of the year missing.
 pub fn Year.finish(edit self) {
-  claim @is_finished()
+  claim @is_finished() and (old @readings).is_prefix_of(@readings)
   claim every at in (old @readings.size)..@readings.size { @readings[at] is none }
 
   @readings.grow_to(@calendar.periods.size, none)
