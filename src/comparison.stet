@@ -14,7 +14,7 @@ pub type Comparison {
   pub readonly plans: List<Plan>,
   pub readonly estimator: Estimator?,
   costs: List<Cost>,  // one for each plan
-  months_sent: Size = 0,
+  pub readonly months_sent: Size = 0,
   pub readonly sent: ProofOnly<List<MonthReport>> = proof_only([]),
 }
   // Each plan's cost is that of its bills in the months that have been sent.

@@ -4,14 +4,20 @@ fn year_with(take readings: List<Reading?>) -> Year { Year(samples.london(), rea
 
 test "a late batch fills what's missing, and passes over nulls and readings that are there" {
   var year = year_with([none, reading(1, 2), none, reading(3), none, none])
-  expect add(edit year, 1, [reading(1, 2), reading(0), none, none, reading(4, 5)]) == 2
+  expect add(edit year, ShownMonths(), 1, [reading(1, 2), reading(0), none, none, reading(4, 5)])
+    == 2
   expect year.readings == [none, reading(1, 2), reading(0), reading(3), none, reading(4, 5)]
 }
 
 // Why a batch is refused, or none if it's taken. One that's refused has to change nothing.
-fn refusal_of(year: Year, first_period: Size, batch: [Reading?]) -> Refusal? {
+fn refusal_of(
+  year: Year,
+  first_period: Size,
+  batch: [Reading?],
+  shown: ShownMonths = ShownMonths(),
+) -> Refusal? {
   var tried = copy year
-  _ = add(edit tried, first_period, batch) catch refusal {
+  _ = add(edit tried, shown, first_period, batch) catch refusal {
     expect tried.readings == year.readings and tried.has_gap == year.has_gap
     return refusal
   }
@@ -34,8 +40,22 @@ test "a batch that isn't wholly before the upload is invalid, whatever it holds"
 
 test "a month has a gap until its last missing period is filled" {
   var year = year_with(List.filled(31 * 48, none))
-  _ = add(edit year, 1, List.filled(31 * 48 - 1, reading(1)))
+  _ = add(edit year, ShownMonths(), 1, List.filled(31 * 48 - 1, reading(1)))
   expect year.has_gap == [true]
-  _ = add(edit year, 0, [reading(1)])
+  _ = add(edit year, ShownMonths(), 0, [reading(1)])
   expect year.has_gap == [false]
+}
+
+// ## Months that have been shown
+
+const february = 31 * 48
+
+test "a shown month's readings may be sent again, but only a later month's gaps may be filled" {
+  year = year_with(List.filled(february - 2, none) + [reading(1), none, none, reading(2)])
+  var shown = ShownMonths()
+  shown.add(1)
+  shown.add(0)
+  expect refusal_of(year, february - 2, [reading(1), none, reading(3)], shown) is none
+  expect refusal_of(year, february - 2, [reading(1), reading(0), reading(3), reading(4)], shown)
+    == Refusal(:conflict, "2026-01-31T23:30:00+00:00 is in a month that has been shown")
 }

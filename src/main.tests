@@ -621,6 +621,187 @@ test "an estimate that's invalid opens no call" with scenarios {
   })
 }
 
+// ## Late readings
+
+fn late_call(from: Str, imports: Str, exports: Str = "null") -> Text {
+  with_field(readings_call(from, imports, exports), `"late":true`)
+}
+
+fn whole_days(count: Int, wh: Int) -> Text { "{List.filled(count * 48, wh)}" }
+
+// Uploads the year's first days at 100 Wh, but for these days of the year, which count from 1.
+fn days_call(count: Int, missing_days: [Int]) -> Text {
+  imports: List<Int?> =
+    List.filled_by(count * 48, at => if missing_days.has(at / 48 + 1) { none } else { 100 })
+  readings_call("2026-01-01T00:00:00Z", json.encode(imports))
+}
+
+const march_10 = 31 + 28 + 10
+
+// Each reply's `filled`, or its code and message if it's an error.
+fn fillings(replies: [Text]) -> List<Text> {
+  replies.map(line => {
+    reply = json.parse(line)
+    code = reply.at("code").opt_text() else return "filled {reply.at("filled").int()}"
+    "{code}: {reply.at("message").text()}"
+  })
+}
+
+test "a late batch fills a gap for a call that's open, and doesn't move the upload on"
+    with scenarios {
+  with_server(() => {
+    _ = send("a", [begin_in_utc, compare_call(4, [daily]), days_call(20, [10])])
+    expect send("a", [late_call("2026-01-10T00:00:00Z", whole_days(1, 200))]) == [
+      `{"reply":"accepted","id":2,"next":"2026-01-21T00:00:00+00:00","finished_months":0,"filled":48}`,
+    ]
+
+    january = send("a", [readings_call("2026-01-21T00:00:00Z", whole_days(365 - 20, 100))])[1]
+    expect january.contains(`"import_wh":153600,"export_wh":0,"missing_half_hours":0,"missing":[]`)
+    expect first_bill_cents(january) == 4622
+  })
+}
+
+test "a late batch may follow a finished upload, and its nulls stay missing" with scenarios {
+  with_server(() => {
+    batch = `{"id": 7, "call": "readings", "late": true, "from": "2026-03-10T06:00:00Z", `
+      + `"import_wh": [300, null, 300]}`
+    expect send("a", [begin_in_utc, days_call(365, [march_10]), batch])[2]
+      == `{"reply":"accepted","id":7,"next":"2027-01-01T00:00:00+00:00","finished_months":12,"filled":2}`
+
+    march = replies_to(4, send("a", [compare_call(4, [daily])]))[2]
+    expect march.contains(`"import_wh":144600,"export_wh":0,"missing_half_hours":46,`)
+    gaps = json.parse(march).at("readings").at("missing").items()
+    expect gaps.map(gap => gap.at("half_hours").int()) == [12, 1, 33]
+    expect first_bill_cents(march) == 4442
+  })
+}
+
+test "a late reading may repeat the one that's there, but not differ from it" with scenarios {
+  with_server(() => {
+    _ = send("a", [begin_in_utc, days_call(365, [march_10])])
+    from = "2026-03-10T23:30:00Z"
+    replies = send("a", [
+      late_call(from, "[250,101]"),
+      late_call(from, "[250,100]", "[0,5]"),
+      late_call(from, "[250,100]"),
+      late_call(from, "[250,100]"),
+      late_call(from, "[null,null]"),
+      late_call(from, "[1,1]", "[null,null]"),
+    ])
+    differs = "conflict: 2026-03-11T00:00:00+00:00 already has a different reading"
+    expect fillings(replies) == [differs, differs, "filled 1", "filled 0", "filled 0", "filled 0"]
+
+    march = replies_to(4, send("a", [compare_call(4, [daily])]))[2]
+    expect march.contains(`"import_wh":144250,"export_wh":0,"missing_half_hours":47,`)
+    expect first_bill_cents(march) == 4435
+  })
+}
+
+test "a batch is late only if it says so, and then has to be behind the upload" with scenarios {
+  with_server(() => {
+    tenth = readings_call("2026-01-10T00:00:00Z", whole_days(1, 200))
+    expect outline(send("a", [with_field(tenth, `"late":true`)])) == ["2 not_begun"]
+
+    _ = send("a", [begin_in_utc, days_call(20, [10])])
+    for bad in [
+      late_call("2026-01-20T23:30:00Z", "[100,100]"),
+      late_call("2025-12-31T23:30:00Z", "[null,100]"),
+      late_call("2026-01-10T00:15:00Z", "[1]"),
+      late_call("2026-01-10T00:00:00Z", "[]"),
+      late_call("2026-01-10T00:00:00Z", "[1000001]"),
+      late_call("2026-01-10T00:00:00Z", "[1,1]", "[1]"),
+      with_field(tenth, `"late":null`),
+      with_field(tenth, `"late":1`),
+    ] {
+      expect outline(send("a", [bad])) == ["2 invalid"]
+    }
+
+    expect outline(send("a", [tenth, with_field(tenth, `"late":false`)]))
+      == ["2 out_of_order", "2 out_of_order"]
+    expect send("a", [with_field(readings_call("2026-01-21T00:00:00Z", "[100]"), `"late":false`)])
+      == [`{"reply":"accepted","id":2,"next":"2026-01-21T00:30:00+00:00","finished_months":0}`]
+  })
+}
+
+test "an estimate copies a late reading like any other" with scenarios {
+  with_server(() => {
+    replies = send("a", [
+      begin_in_utc,
+      days_call(365, [march_10, march_10 + 7]),
+      late_call("2026-03-10T00:00:00Z", whole_days(1, 300)),
+      with_estimate(compare_call(4, [daily]), 1),
+    ])
+    march = replies_to(4, replies)[2]
+    expect march.contains(`"estimated":{"half_hours":48,"import_wh":14400,`)
+    expect first_bill_cents(march) == 4910
+  })
+}
+
+test "an open trial finds runs in late batches, which may come in any order" with scenarios {
+  car = `"loads":[{"name":"car","profile_wh":[3500,3500],"usual_start":"19:30",`
+    + `"allowed":[{"from":"18:00","to":"07:00"}]}]`
+  trial = with_field(compare_call(4, [until_seven]), car).replace("compare", "shift")
+  imports = List.filled_by(365 * 48, at => if at % 48 is 39 | 40 { 3600 } else { 100 })
+  with_server(() => {
+    replies = send("a", [
+      begin_in_utc,
+      trial,
+      readings_call("2026-01-01T00:00:00Z", "{imports[..31 * 48]}"),
+      readings_call("2026-02-22T00:00:00Z", "{imports[52 * 48..181 * 48]}"),
+      late_call("2026-02-11T00:00:00Z", "{imports[..11 * 48]}"),
+      late_call("2026-02-01T00:00:00Z", "{imports[..10 * 48]}"),
+      readings_call("2026-07-01T00:00:00Z", "{imports[181 * 48..]}"),
+    ])
+    expect fillings(replies[4..6]) == ["filled 528", "filled 480"]
+    expect replies[7].contains(`"unshifted_cents":118990,"annual_cents":68030,`)
+    expect replies[7].contains(`"moved":364,"kept":1,"not_found":0,`)
+  })
+}
+
+test "a month that was waiting to estimate is sent once its last gap is filled" with scenarios {
+  with_server(() => {
+    _ = send("a", [begin_in_utc, with_estimate(compare_call(4, [daily]), 4), days_call(31, [10])])
+    expect outline(send("a", [late_call("2026-01-10T00:00:00Z", "[200]")])) == ["2 accepted"]
+    replies = send("a", [late_call("2026-01-10T00:00:00Z", whole_days(1, 200))])
+    expect fillings(replies[..1]) == ["filled 47"] and first_bill_cents(replies[1]) == 4622
+  })
+}
+
+test "a month that has been shown isn't filled, even once its call is canceled" with scenarios {
+  with_server(() => {
+    open = compare_call(4, [daily])
+    january = replies_to(4, send("a", [begin_in_utc, open, days_call(40, [31, 32])]))[0]
+    both_days = late_call("2026-01-31T00:00:00Z", whole_days(2, 200))
+    shown = "conflict: 2026-01-31T00:00:00+00:00 is in a month that has been shown"
+    expect fillings(send("a", [both_days])) == [shown]
+
+    _ = send("a", [`{"id":9,"call":"cancel","target":4}`])
+    expect fillings(send("a", [both_days, late_call("2026-02-01T00:00:00Z", whole_days(1, 200))]))
+      == [shown, "filled 48"]
+    expect replies_to(4, send("a", [open])) == [january]
+  })
+}
+
+test "a call that has ended has shown the whole year" with scenarios {
+  open = each(compare_call(4, [daily]), shift_call(4, [night]))
+  with_server(() => {
+    first = replies_to(4, send("a", [begin_in_utc, days_call(365, [365]), open]))
+    batches = ["30", "31"].map(day => late_call("2026-12-{day}T00:00:00Z", whole_days(1, 100)))
+    expect fillings(send("a", batches))
+      == ["filled 0", "conflict: 2026-12-31T00:00:00+00:00 is in a month that has been shown"]
+    expect replies_to(4, send("a", [open])) == first
+  })
+}
+
+test "a late batch can't come between two plans of a trial" with scenarios {
+  with_server(() => {
+    _ = send("a", [begin_in_utc, days_call(365, [365])])
+    batch = late_call("2026-12-31T00:00:00Z", "[1000]")
+    replies = outline(send("a", [shift_call(4, many_plans()[..9]), batch]))
+    expect replies[8..] == ["4 outcome", "2 conflict", "4 outcome", "4 ranking"]
+  })
+}
+
 // ## Privacy
 
 test "nothing that a household is told depends on another's connection" with scenarios {

@@ -30,7 +30,13 @@ pub Request is Json { tag = :member("call") }
 pub data Begin { first_month: time.YearMonth, time_zone: Text }
 
 // A null in either list makes that half hour missing. With no `export_wh`, nothing was exported.
-pub data Batch { from: Moment, import_wh: List<MeterWh?>, export_wh: List<MeterWh?>? }
+// A late batch is for half hours that the upload has passed, and its nulls leave them as they are.
+pub data Batch {
+  from: Moment,
+  import_wh: List<MeterWh?>,
+  export_wh: List<MeterWh?>?,
+  late: Bool = false,
+}
 
 pub fn Batch.readings(self) -> List<Reading?> {
   claim fails
@@ -117,12 +123,14 @@ pub fn Stretch.new(dates: Calendar, span: Span) -> Stretch {
   }
 }
 
-pub data Progress { next: Text, finished_months: Int }
+// `filled` is only there for a late batch.
+pub data Progress { next: Text, finished_months: Int, filled: Int? }
 
-pub fn Progress.new(year: Year) -> Progress {
+pub fn Progress.new(year: Year, filled: Int? = none) -> Progress {
   Progress {
     next: year.calendar.timestamp(year.readings.size),
     finished_months: year.calendar.months.count(month => year.has_finished(month)),
+    filled,
   }
 }
 

@@ -1,11 +1,13 @@
 // All that one connection knows. Connections share nothing, so none can see another's readings.
-import ./calendar { Calendar }
+import ./calendar { Calendar, months_per_year }
 import ./comparison { Comparison }
 import ./estimates { Estimator }
+import ./late
 import ./protocol { CallId, Coverage, Progress, Reply, Request, Stretch }
 import ./refusal { Refusal }
+import ./shown { ShownMonths }
 import ./trial { Trial }
-import ./upload { Year }
+import ./upload { Year, keeps_readings }
 
 // Every call has a plan, so this limits the number of open calls too.
 const max_open_plans = 1000
@@ -16,15 +18,16 @@ type OpenCall { id: CallId, work: Work }
 pub type Session {
   year: Year? = none,
   calls: List<OpenCall> = [],  // in the order of their next turns
+  shown: ShownMonths = ShownMonths(),
 }
   claim @calls.all_distinct(call => call.id)
 
-  // **Same readings.** No request or call replaces the year, or changes what has been uploaded.
+  // **Same readings.** No request or call replaces the year, or changes a reading that was given.
   claim every method {
     if old @year is some(before) {
       @year is some(after)
         and identical(after.calendar, before.calendar)
-        and before.readings.is_prefix_of(after.readings)
+        and keeps_readings(before.readings, after.readings)
     }
   }
 
@@ -93,6 +96,11 @@ fn Session.add_readings(edit self, batch: protocol.Batch) -> Progress {
   edit year = @year else fail not_begun()
   first_period = year.calendar.period_starting(batch.from)
     else fail Refusal(:invalid, "from must be the start of one of the year's half hours")
+  if batch.late {
+    filled = late.add(edit year, @shown, first_period, batch.readings())
+    return Progress(year, filled)
+  }
+
   year.add(first_period, batch.readings())
   Progress(year)
 }
@@ -148,6 +156,14 @@ fn Work.is_ready(self, year: Year) -> Bool {
   }
 }
 
+// How many months' bills a call has sent, once it has taken a step.
+fn Work.months_shown(self) -> Size {
+  match self {
+    :comparison(comparison) => comparison.months_sent
+    :trial(_) => months_per_year
+  }
+}
+
 fn Work.step(edit self, year: Year) -> List<Reply> {
   match edit self {
     :comparison(comparison) => [comparison.step(year)]
@@ -190,6 +206,7 @@ pub fn Session.take_turn(edit self) -> Text? uses tasks {
   year = try @year
   var call = @calls.remove(try @calls.find_where(open => open.work.is_ready(year)))
   replies = call.work.step(year)
+  @shown.add(call.work.months_shown())
   output = encode_all(call.id, replies)
   if not replies.any(reply => reply is :ranking(_)) { @calls.push(call) }
   output
