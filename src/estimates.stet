@@ -261,9 +261,13 @@ fn nearest_reading(year: Year, clock: Int, within_weeks: Weeks) -> Reading? {
     }
   }
 
+  year.readings[try nearest_source(year, clock, within_weeks)]
+}
+
+fn nearest_source(year: Year, clock: Int, within_weeks: Weeks) -> Size? {
   for weeks in 1..within_weeks + 1 {
     distance = weeks * half_hours_per_week
-    found = reading_at(year, clock - distance) else reading_at(year, clock + distance)
+    found = source_at(year, clock - distance) else source_at(year, clock + distance)
     if found is not none { return found }
   }
 
@@ -288,10 +292,31 @@ spec fn was_read(reading: Reading?, year: Year, clock: Int) -> Bool {
 }
 
 // A period that the upload hasn't reached would panic here, and never be taken for a missing one.
-fn reading_at(year: Year, clock: Int) -> Reading? {
-  claim was_read(result, year, clock)
+fn source_at(year: Year, clock: Int) -> Size? {
+  claim if result is some(at) {
+    year.readings[at] is not none and was_read(year.readings[at], year, clock)
+  } else {
+    was_read(none, year, clock)
+  }
 
-  year.readings[try year.calendar.first_showing(clock)]
+  at = try year.calendar.first_showing(clock)
+  if year.readings[at] is none { none } else { at }
+}
+
+// The first period whose reading `after` copies into this span, where `before` copies another or
+// none.
+pub fn first_new_source(before: Year, after: Year, span: Span, within_weeks: Weeks) -> Size? {
+  var sources = List<Size>()
+  for at in span.start..span.end {
+    if after.readings[at] is not none { continue }
+    clock = after.calendar.periods[at].clock()
+    source = nearest_source(after, clock, within_weeks) else continue
+    if after.readings[source] != nearest_reading(before, clock, within_weeks) {
+      sources.push(source)
+    }
+  }
+
+  sources.min()
 }
 
 // ## Scaling

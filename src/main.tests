@@ -782,6 +782,26 @@ test "a month that has been shown isn't filled, even once its call is canceled" 
   })
 }
 
+test "a late batch for a later month can't change the estimates that were shown" with scenarios {
+  with_server(() => {
+    // January 31 copies January 17, since the weeks on each side of it are missing.
+    open = with_estimate(compare_call(4, [daily]), 2)
+    january = replies_to(4, send("a", [begin_in_utc, open, days_call(50, [24, 31, 37, 38])]))[0]
+    replies = send("a", [
+      late_call("2026-02-06T00:00:00Z", whole_days(2, 200)),
+      late_call("2026-02-06T00:00:00Z", whole_days(1, 200)),
+      late_call("2026-02-07T00:00:00Z", whole_days(1, 100)),
+    ])
+    expect fillings(replies) == [
+      "conflict: 2026-02-07T00:00:00+00:00 would change the estimates of a month that has been shown",
+      "filled 48",
+      "filled 48",
+    ]
+    expect replies_to(5, send("a", [with_estimate(compare_call(5, [daily]), 2)]))
+      == [january.replace(`"id":4`, `"id":5`)]
+  })
+}
+
 test "a call that has ended has shown the whole year" with scenarios {
   open = each(compare_call(4, [daily]), shift_call(4, [night]))
   with_server(() => {

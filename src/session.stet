@@ -36,7 +36,7 @@ pub fn Session.new() -> Session { Session {} }
 // ## Requests
 
 // Carries out a request, and returns what to send. One that's refused changes nothing.
-pub fn Session.receive(edit self, id: CallId, line: [u8]) -> Text uses nothing {
+pub fn Session.receive(edit self, id: CallId, line: [u8]) -> Text uses tasks {
   if @calls.any(call => call.id == id) {
     return protocol.encode(id, :error(Refusal(:id_in_use, "a call with this id is still open")))
   }
@@ -206,7 +206,7 @@ pub fn Session.take_turn(edit self) -> Text? uses tasks {
   year = try @year
   var call = @calls.remove(try @calls.find_where(open => open.work.is_ready(year)))
   replies = call.work.step(year)
-  @shown.add(call.work.months_shown())
+  @shown.add(call.work.months_shown(), call.work.estimator())
   output = encode_all(call.id, replies)
   if not replies.any(reply => reply is :ranking(_)) { @calls.push(call) }
   output
