@@ -30,8 +30,9 @@ class Client:
         line = json.dumps({"id": id, "call": call, **fields}, separators=(",", ":"))
         self.socket.sendall(line.encode() + b"\n")
 
-    def upload(self, start, import_wh, export_wh=None):
-        self.send(0, "readings", import_wh=import_wh, export_wh=export_wh, **{"from": start})
+    def upload(self, start, import_wh, export_wh=None, **fields):
+        fields["from"] = start
+        self.send(0, "readings", import_wh=import_wh, export_wh=export_wh, **fields)
 
     def replies(self):
         return map(json.loads, self.lines)
