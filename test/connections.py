@@ -5,6 +5,7 @@ import time
 from datetime import datetime, timedelta
 
 from client import Client, server
+from samples import with_five_months_estimated
 
 FLAT = {"name": "flat", "cents_per_kwh": 25}
 DISHWASHER = {"name": "dishes", "profile_wh": [600, 400], "usual_start": "19:00", "allowed": [{}]}
@@ -101,6 +102,28 @@ def a_thousand_calls_may_wait_to_estimate_a_year_from_its_last_week(_):
         assert ranking["plans"][0]["annual_cents"] == 17520 * 25
 
 
+def a_whole_year_may_arrive_late_at_once_or_backward(_):
+    for size in [366 * 48, 1]:
+        client = Client("2024-01")
+        client.send(0, "finish")
+        start = datetime.fromisoformat(client.year["from"])
+        for at in reversed(range(0, 366 * 48, size)):
+            wh = [1_000_000] * size
+            client.upload((start + timedelta(minutes=30 * at)).isoformat(), wh, wh, late=True)
+        client.send(1, "compare", plans=[FLAT])
+        replies = client.until("ranking")
+        assert sum(reply.get("filled", 0) for reply in replies) == 366 * 48
+        assert replies[-1]["plans"][0]["annual_cents"] == 366 * 48 * 25_000
+
+
+def a_late_batch_is_checked_against_a_thousand_calls_estimates(_):
+    client = with_five_months_estimated(1000)
+    for imports, answer in [([200] * 335 + [201], "conflict"), ([200] * 336, "accepted")]:
+        client.upload("2026-06-01T00:00:00Z", imports, late=True)
+        reply = next(client.replies())
+        assert reply.get("code", reply["reply"]) == answer, reply
+
+
 def a_line_over_the_limit_is_refused(_):
     client = Client()
     client.socket.sendall(b'{"id":1,"call":"finish"}'.ljust(1 << 20) + b"\n")
@@ -149,6 +172,8 @@ with server() as process:
         the_largest_plans_loads_and_numbers_are_priced,
         the_largest_totals_and_estimates_are_priced,
         a_thousand_calls_may_wait_to_estimate_a_year_from_its_last_week,
+        a_whole_year_may_arrive_late_at_once_or_backward,
+        a_late_batch_is_checked_against_a_thousand_calls_estimates,
         a_line_over_the_limit_is_refused,
         a_long_trial_can_be_overtaken_and_canceled,
         an_app_that_closes_its_sending_side_gets_its_replies,

@@ -4,6 +4,7 @@ import os
 from concurrent.futures import ThreadPoolExecutor
 
 from client import Client, server
+from samples import with_five_months_estimated
 
 FLAT = {"name": "flat", "cents_per_kwh": 25}
 
@@ -27,20 +28,32 @@ def long_comparison(client):
     client.send(1, "compare", plans=[{**plan, "name": str(n)} for n in range(90)])
 
 
+def count_answers(neighbor, wait):
+    with ThreadPoolExecutor() as threads:
+        waiting, answers = threads.submit(wait), 0
+        while not waiting.done():
+            neighbor.send(1, "finish")
+            neighbor.until("finished")
+            answers += 1
+        waiting.result()
+    return answers
+
+
 def check_neighbor_is_answered(open_long_call):
     busy, neighbor = with_whole_year(), with_whole_year()
     open_long_call(busy)
     busy.until("opened")
-    with ThreadPoolExecutor() as threads:
-        ranking, answers = threads.submit(busy.until, "ranking"), 0
-        while not ranking.done():
-            neighbor.send(1, "finish")
-            neighbor.until("finished")
-            answers += 1
-        ranking.result()
+    answers = count_answers(neighbor, lambda: busy.until("ranking"))
 
     # These calls have 13 turns at most, so answering only between turns isn't enough.
     assert answers > 50, f"the neighbor got {answers} answers during {open_long_call.__name__}"
+
+
+def check_neighbor_is_answered_during_a_late_batch():
+    busy, neighbor = with_five_months_estimated(300), with_whole_year()
+    busy.upload("2026-06-01T00:00:00Z", [200] * 336, late=True)
+    answers = count_answers(neighbor, lambda: busy.until("accepted"))
+    assert answers > 50, f"the neighbor got {answers} answers during a late batch"
 
 
 for cores in ["1", "2", "4"]:
@@ -48,3 +61,4 @@ for cores in ["1", "2", "4"]:
     with server():
         for open_long_call in [long_comparison, long_trial]:
             check_neighbor_is_answered(open_long_call)
+        check_neighbor_is_answered_during_a_late_batch()

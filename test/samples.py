@@ -1,6 +1,7 @@
-"""Random plans and readings for the model's year."""
+"""Plans and readings for the scripts. The random ones are for the model's year."""
 import random
 
+from client import Client
 from model import DAYS, TIMES
 
 
@@ -49,3 +50,19 @@ def upload_random_year(client):
         client.upload(times[0].isoformat(), imports, exports)
         rows += [row for row in zip(times, imports, exports) if row[1] is not None]
     return rows
+
+
+def with_five_months_estimated(calls):
+    """Shows January to May, copied from June's second week, and scaled to each call's own totals.
+
+    So a late first week of June changes every copy, but no estimate if its readings are all alike.
+    """
+    client = Client()
+    for id in range(1, calls + 1):
+        totals = [{"month": f"2026-{month:02}", "import_wh": 200_000 + id} for month in range(1, 6)]
+        estimate = {"within_weeks": 26, "totals": totals}
+        client.send(id, "compare", plans=[{"name": "flat", "cents_per_kwh": 25}], estimate=estimate)
+    client.upload("2026-06-08T00:00:00Z", [100] * 176 * 48)
+    for _ in range(5 * calls):
+        client.until("month")
+    return client
