@@ -5,7 +5,7 @@ import time
 import ./calendar { Calendar, Month, Span, half_hours_per_week }
 import ./readings { Reading, total_import_wh }
 import ./refusal { Refusal }
-import ./upload { Year }
+import ./upload { Year, is_read_alike }
 
 pub type Weeks = Int where 1 <= it <= 52
 
@@ -188,7 +188,14 @@ pub fn Estimator.for_year(self, year: Year) -> Estimates {
   Estimates { span: year.calendar.span(), values, scaled_months }
 }
 
-// **Same bills.** A month's estimates are final, however much more is uploaded after they're made.
+// Whether a month gets the same estimates from both.
+pub spec fn Estimator.is_alike_in(self, before: Year, after: Year, month: Month) -> Bool {
+  if @for_month(before, month) returns early and @for_month(after, month) returns late {
+    early.values == late.values and early.scaled_months == late.scaled_months
+  }
+}
+
+// **Same bills.** A month's estimates stay the same, however far the upload goes on afterward.
 pub proof fn later_readings_change_no_estimate(
   estimator: Estimator,
   before: Year,
@@ -223,7 +230,7 @@ proof fn same_copies(before: Year, after: Year, span: Span, weeks: Weeks) {
   }
 }
 
-spec fn is_extended(before: Year, after: Year) -> Bool {
+pub spec fn is_extended(before: Year, after: Year) -> Bool {
   identical(before.calendar, after.calendar) and before.readings.is_prefix_of(after.readings)
 }
 
@@ -303,17 +310,32 @@ fn source_at(year: Year, clock: Int) -> Size? {
   if year.readings[at] is none { none } else { at }
 }
 
-// The first period whose reading `after` copies into this span, where `before` copies another or
-// none.
-pub fn first_new_source(before: Year, after: Year, span: Span, within_weeks: Weeks) -> Size? {
-  var sources = List<Size>()
-  for at in span.start..span.end {
-    if after.readings[at] is not none { continue }
-    clock = after.calendar.periods[at].clock()
-    source = nearest_source(after, clock, within_weeks) else continue
-    if after.readings[source] != nearest_reading(before, clock, within_weeks) {
-      sources.push(source)
+// The first period whose late reading changes what a month copies. `after` is `before` with some of
+// its gaps filled.
+pub fn first_new_source(before: Year, after: Year, month: Month, within_weeks: Weeks) -> Size? {
+  claim if result is none and is_read_alike(before, after, month.span) {
+    every asked: Estimator {
+      asked.within_weeks != within_weeks or asked.is_alike_in(before, after, month)
     }
+  }
+
+  old_copies = copies(before, month.span, within_weeks)
+  new_copies = copies(after, month.span, within_weeks)
+  var sources = List<Size>()
+  for offset, copied in new_copies {
+    invariant not sources.is_empty() or old_copies[..offset] == new_copies[..offset]
+
+    if copied == old_copies[offset] { continue }
+    at = month.span.start + offset
+
+    // A period that's been filled itself has no source.
+    source = if copied is none {
+      none
+    } else {
+      nearest_source(after, after.calendar.periods[at].clock(), within_weeks)
+    }
+
+    sources.push(source else at)
   }
 
   sources.min()

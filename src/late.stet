@@ -2,8 +2,8 @@
 import cores
 import ./readings { Reading }
 import ./refusal { Refusal }
-import ./shown { ShownMonths }
-import ./upload { Year }
+import ./shown { ShownMonths, uploading_keeps }
+import ./upload { Year, count_missing, is_filled }
 
 // A period that stands in a batch's way.
 data Conflict { period: Size, reason: Reason }
@@ -16,20 +16,51 @@ table Reason | wording: Str {
 
 // Takes the whole batch or none of it, and returns the number of periods that it filled.
 pub fn add(edit year: Year, shown: ShownMonths, first_period: Size, batch: [Reading?]) -> Size {
+  proved require shown.end(year.calendar) <= year.readings.size
+  claim identical(year.calendar, old year.calendar)
+
+  // **Whole or not at all.** Every reading that was sent is then there, and nothing else changes.
+  claim if fails { identical(year, old year) }
+  claim if succeeds {
+    is_filled(old year.readings, year.readings, first_period, batch)
+      and result == count_missing(old year.readings) - count_missing(year.readings)
+      and every offset, reading in batch {
+        reading is none or year.readings[first_period + offset] == reading
+      }
+  }
+
+  // **Shown months.**
+  claim if succeeds { shown.are_alike_in(old year, year) }
+
+  // Unless estimates have been shown, nothing else is refused.
+  claim if shown.estimated.is_empty() {
+    succeeds
+      == (first_period + batch.size <= old year.readings.size and every offset, reading in batch {
+        was = (old year.readings)[first_period + offset]
+        reading is none
+          or reading == was
+          or (was is none and first_period + offset >= shown.end(year.calendar))
+      })
+  }
+
   if batch.size > year.readings.size - first_period {
     time = year.calendar.timestamp(max(first_period, year.readings.size))
     fail Refusal(:invalid, "{time} can't be late, since the upload hasn't passed it")
   }
 
+  var after = copy year
+  filled = after.fill(first_period, batch)
   conflicts = [
     conflict_in_batch(year, shown, first_period, batch),
-    conflict_in_estimates(year, shown, first_period, batch),
+    conflict_in_estimates(year, after, shown),
   ].filter_map(conflict => conflict)
   if conflicts.min_by(conflict => conflict.period) is some(first) {
     fail Refusal(:conflict, "{year.calendar.timestamp(first.period)} {first.reason.wording}")
   }
 
-  year.fill(first_period, batch)
+  prove every at in 0..shown.end(year.calendar) { after.readings[at] == year.readings[at] }
+  year = after
+  filled
 }
 
 fn conflict_in_batch(
@@ -49,19 +80,30 @@ fn conflict_in_batch(
 }
 
 // A shown month may have copied from the weeks after it, which haven't been shown.
-fn conflict_in_estimates(
-  year: Year,
-  shown: ShownMonths,
-  first_period: Size,
-  batch: [Reading?],
-) -> Conflict? {
+fn conflict_in_estimates(before: Year, after: Year, shown: ShownMonths) -> Conflict? {
+  proved require identical(before.calendar, after.calendar)
+  spec end = shown.end(before.calendar)
+  proved require end <= before.readings.size == after.readings.size
+  claim if result is none and before.readings[..end] == after.readings[..end] {
+    shown.are_alike_in(before, after)
+  }
+
+  // Once the whole year has been shown, it has the same estimates under any estimator.
+  prove if before.readings == after.readings { shown.are_alike_in(before, after) } by {
+    uploading_keeps(shown, before, after)
+  }
+
+  prove if before.readings[..end] == after.readings[..end] {
+    shown.are_read_alike_in(before, after)
+  }
+
   if shown.estimated.is_empty() { return none }
-  var after = copy year
-  _ = after.fill(first_period, batch)
 
   // This takes longer for each estimator, so other connections mustn't wait for it. `compute` gives
   // up if the connection is canceled.
-  source = cores.compute(() => shown.first_to_change_estimates(year, after))
-    else shown.first_to_change_estimates(year, after)
+  source = cores.compute(() => shown.first_to_change_estimates(before, after))
+    else shown.first_to_change_estimates(before, after)
+  prove shown.first_to_change_estimates(before, after) returns _
+  prove source == shown.first_to_change_estimates(before, after)
   Conflict { period: try source, reason: :is_copied }
 }

@@ -5,9 +5,9 @@ import ./estimates { Estimator }
 import ./late
 import ./protocol { CallId, Coverage, Progress, Reply, Request, Stretch }
 import ./refusal { Refusal }
-import ./shown { ShownMonths }
+import ./shown { ShownMonths, uploading_keeps }
 import ./trial { Trial }
-import ./upload { Year, keeps_readings }
+import ./upload { Year, count_missing, keeps_readings }
 
 // Every call has a plan, so this limits the number of open calls too.
 const max_open_plans = 1000
@@ -21,6 +21,15 @@ pub type Session {
   shown: ShownMonths = ShownMonths(),
 }
   claim @calls.all_distinct(call => call.id)
+  claim every call in @calls {
+    if call.work is :comparison(comparison) { comparison.months_sent <= @shown.count }
+  }
+
+  claim if @year is some(year) {
+    @shown.end(year.calendar) <= year.readings.size
+  } else {
+    @shown.count == 0
+  }
 
   // **Same readings.** No request or call replaces the year, or changes a reading that was given.
   claim every method {
@@ -29,6 +38,14 @@ pub type Session {
         and identical(after.calendar, before.calendar)
         and keeps_readings(before.readings, after.readings)
     }
+  }
+
+  // **Shown months.** A month stays shown, and nothing changes its readings or its estimates.
+  claim every method {
+    @shown.includes(old @shown)
+      and if old @year is some(before) {
+        @year is some(after) and (old @shown).are_alike_in(before, after)
+      }
   }
 
 pub fn Session.new() -> Session { Session {} }
@@ -48,6 +65,13 @@ fn Session.run(edit self, id: CallId, request: Request) -> Text {
   proved require @calls.all(call => call.id != id)
   claim if fails { identical(self, old self) }
   claim request is :begin(_) | :readings(_) | :finish or identical(@year, old @year)
+  claim identical(@shown, old @shown)
+
+  // Only a late batch changes a period that the upload has passed, even a missing one.
+  claim (request is :readings(batch) and batch.late)
+    or if old @year is some(before) {
+      @year is some(after) and before.readings.is_prefix_of(after.readings)
+    }
 
   // A call is opened with just what it asked about, and only a cancel disturbs another.
   claim if succeeds {
@@ -93,6 +117,19 @@ fn Session.begin(edit self, begin: protocol.Begin) -> Stretch {
 }
 
 fn Session.add_readings(edit self, batch: protocol.Batch) -> Progress {
+  // **Late batches.** One doesn't move the upload on, and `filled` is what stopped being missing.
+  claim if succeeds {
+    old @year is some(before)
+      and @year is some(after)
+      and if batch.late {
+        after.readings.size == before.readings.size
+          and result.filled is some(filled)
+          and filled == count_missing(before.readings) - count_missing(after.readings)
+      } else {
+        result.filled is none and before.readings.is_prefix_of(after.readings)
+      }
+  }
+
   edit year = @year else fail not_begun()
   first_period = year.calendar.period_starting(batch.from)
     else fail Refusal(:invalid, "from must be the start of one of the year's half hours")
@@ -101,18 +138,23 @@ fn Session.add_readings(edit self, batch: protocol.Batch) -> Progress {
     return Progress(year, filled)
   }
 
+  spec before = year
   year.add(first_period, batch.readings())
+  proof uploading_keeps(@shown, before, year)
   Progress(year)
 }
 
 fn Session.finish(edit self) -> Coverage {
   edit year = @year else fail not_begun()
+  spec before = year
   year.finish()
+  proof uploading_keeps(@shown, before, year)
   Coverage(year, year.calendar.span())
 }
 
 fn Session.open(edit self, id: CallId, take work: Work) -> Text {
   proved require @calls.all(call => call.id != id)
+  proved require if work is :comparison(comparison) { comparison.months_sent == 0 }
 
   year = @year else fail not_begun()
   if work.estimator() is some(estimator) { estimator.check(year.calendar) }
@@ -165,9 +207,26 @@ fn Work.months_shown(self) -> Size {
 }
 
 fn Work.step(edit self, year: Year) -> List<Reply> {
+  claim @estimator() == (old self).estimator()
+  claim every reply in result { is_among_first(@months_shown(), reply, year.calendar) }
+  claim 1 <= @months_shown() <= months_per_year
+  claim year.has_finished(year.calendar.months[@months_shown() - 1])
+    or (old self is :comparison(comparison) and comparison.months_sent == months_per_year)
+
   match edit self {
     :comparison(comparison) => [comparison.step(year)]
     :trial(trial) => trial.step(year)
+  }
+}
+
+// Whether any bills in a reply are for the year's first so many months.
+spec fn is_among_first(count: Int, reply: Reply, dates: Calendar) -> Bool {
+  match reply {
+    :month(report) => any index, month in dates.months {
+      index < count and month.name == report.month
+    }
+    :outcome(_) | :ranking(_) => count == months_per_year
+    else => true
   }
 }
 
@@ -201,6 +260,15 @@ pub fn Session.take_turn(edit self) -> Text? uses tasks {
     }
   } else {
     result is none and identical(@calls, queue)
+  }
+
+  // **Shown months.** Every month whose bills are sent is kept as shown, with the call's estimates.
+  claim if first_ready is some(at) and @year is some(year) {
+    any Work.step(stepped, _) returned replies {
+      count = stepped.months_shown()
+      (every reply in replies { is_among_first(count, reply, year.calendar) })
+        and every index in 0..count { @shown.has(index, queue[at].work.estimator()) }
+    }
   }
 
   year = try @year

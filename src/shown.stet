@@ -1,7 +1,7 @@
 // The months whose bills a connection has been sent. They stay shown after their calls have ended.
-import ./calendar { Calendar, months_per_year }
-import ./estimates { Estimator }
-import ./upload { Year }
+import ./calendar { Calendar, Month, months_per_year }
+import ./estimates { Estimator, is_extended, later_readings_change_no_estimate }
+import ./upload { Year, is_read_alike }
 
 pub type ShownMonths {
   pub readonly count: Size = 0,  // Every call shows the months in order, so these are the first.
@@ -9,13 +9,46 @@ pub type ShownMonths {
   // estimate, so this is emptied.
   pub readonly estimated: Map<Estimator, Size> = Map(),
 }
-  claim @count <= months_per_year
+  claim @count <= months_per_year and (@count < months_per_year or @estimated.is_empty())
 
 pub fn ShownMonths.new() -> ShownMonths { ShownMonths {} }
+
+// Whether the month with this index has to stay as it is, with these estimates or with none.
+pub spec fn ShownMonths.has(self, index: Int, estimator: Estimator?) -> Bool {
+  0 <= index < @count
+    and if estimator is some(asked) {
+      @count == months_per_year or index < (@estimated.get(asked) else 0)
+    } else {
+      true
+    }
+}
+
+pub spec fn ShownMonths.includes(self, earlier: ShownMonths) -> Bool {
+  earlier.count <= @count and every index in 0..earlier.count {
+    every asked: Estimator { not earlier.has(index, asked) or @has(index, asked) }
+  }
+}
+
+pub spec fn ShownMonths.are_read_alike_in(self, before: Year, after: Year) -> Bool {
+  every index in 0..@count {
+    is_read_alike(before, after, before.calendar.months[index].span)
+  }
+}
+
+// Whether each shown month has the same readings, gaps and estimates in both.
+pub spec fn ShownMonths.are_alike_in(self, before: Year, after: Year) -> Bool {
+  @are_read_alike_in(before, after) and every index in 0..@count {
+    every asked: Estimator {
+      not @has(index, asked) or asked.is_alike_in(before, after, before.calendar.months[index])
+    }
+  }
+}
 
 // Records that a call has shown the year's first so many months.
 pub fn ShownMonths.add(edit self, count: Size, estimator: Estimator? = none) {
   require count <= months_per_year
+  claim @count == max(old @count, count) and @includes(old self)
+  claim every index in 0..count { @has(index, estimator) }
 
   @count = max(@count, count)
   if @count == months_per_year {
@@ -32,19 +65,68 @@ pub fn ShownMonths.end(self, dates: Calendar) -> Size {
 
 // The first period whose reading in `after` would change a shown month's estimates.
 pub fn ShownMonths.first_to_change_estimates(self, before: Year, after: Year) -> Size? {
+  claim if result is none and not @estimated.is_empty() and @are_read_alike_in(before, after) {
+    @are_alike_in(before, after)
+  }
+
   var sources = List<Size>()
   for index, month in before.calendar.months[..@count] {
-    // Any number of calls may differ in just their totals, and those all copy the same readings.
-    askers = @estimated.keys().filter(asked => index < @estimated[asked])
-    for weeks, alike in askers.group_by(asked => asked.within_weeks) {
-      source = estimates.first_new_source(before, after, month.span, weeks) else continue
-
-      // A total may scale the new copies to just what the old ones were.
-      if alike.any(asked => asked.for_month(before, month) != asked.for_month(after, month)) {
-        sources.push(source)
+    invariant not sources.is_empty()
+      or not @are_read_alike_in(before, after)
+      or every done in 0..index {
+        every asked: Estimator {
+          (@estimated.get(asked) else 0) <= done
+            or asked.is_alike_in(before, after, before.calendar.months[done])
+        }
       }
-    }
+
+    askers = @estimated.keys().filter(asked => index < @estimated[asked])
+    if first_to_change(month, askers, before, after) is some(source) { sources.push(source) }
   }
 
   sources.min()
+}
+
+fn first_to_change(month: Month, askers: [Estimator], before: Year, after: Year) -> Size? {
+  claim if result is none and is_read_alike(before, after, month.span) {
+    every asked in askers { asked.is_alike_in(before, after, month) }
+  }
+
+  // Any number of calls may differ in just their totals, and those all copy the same readings.
+  var sources = List<Size>()
+  reaches = Set.of(askers.map(asked => asked.within_weeks)).keys()
+  for done, weeks in reaches {
+    invariant if sources.is_empty() and is_read_alike(before, after, month.span) {
+      every asked in askers {
+        not reaches[..done].has(asked.within_weeks) or asked.is_alike_in(before, after, month)
+      }
+    }
+
+    source = estimates.first_new_source(before, after, month, weeks) else continue
+
+    // A total may scale the new copies to just what the old ones were.
+    is_changed = askers.any(asked => {
+      asked.within_weeks == weeks
+        and asked.for_month(before, month) != asked.for_month(after, month)
+    })
+
+    if is_changed { sources.push(source) }
+  }
+
+  sources.min()
+}
+
+// Going on with the upload changes no month that has been shown.
+pub proof fn uploading_keeps(shown: ShownMonths, before: Year, after: Year) {
+  require is_extended(before, after) and shown.end(before.calendar) <= before.readings.size
+
+  claim shown.are_alike_in(before, after)
+
+  prove every index in 0..shown.count {
+    every asked: Estimator {
+      asked.is_alike_in(before, after, before.calendar.months[index])
+    }
+  } by {
+    later_readings_change_no_estimate(asked, before, after, before.calendar.months[index])
+  }
 }

@@ -1,6 +1,6 @@
 // A household's year, as far as it has been uploaded. Readings arrive in order of time, so a month
 // is finished as soon as the upload reaches its end. Late ones can only fill what it left missing.
-import ./calendar { Calendar, Month }
+import ./calendar { Calendar, Month, Span }
 import ./readings { Reading }
 import ./refusal { Refusal }
 
@@ -23,6 +23,13 @@ pub type Year {
 pub spec fn keeps_readings(before: [Reading?], after: [Reading?]) -> Bool {
   before.size <= after.size
     and every at, reading in before { reading is none or after[at] == reading }
+}
+
+// Whether both have passed these periods, and have the same readings and gaps there.
+pub spec fn is_read_alike(before: Year, after: Year, span: Span) -> Bool {
+  span.end <= before.readings.size
+    and span.end <= after.readings.size
+    and before.readings[span.start..span.end] == after.readings[span.start..span.end]
 }
 
 spec fn marks_gaps(has_gap: [Bool], months: [Month], usage: [Reading?]) -> Bool {
@@ -80,17 +87,30 @@ pub fn Year.fill(edit self, first_period: Size, batch: [Reading?]) -> Size {
   claim is_filled(old @readings, @readings, first_period, batch)
   claim result == count_missing(old @readings) - count_missing(@readings)
 
-  var filled = 0
-  for offset, reading in batch {
-    if reading is not none and @readings[first_period + offset] is none {
-      @readings[first_period + offset] = reading
-      filled += 1
-    }
-  }
+  filled = fill_missing(edit @readings, first_period, batch)
 
   // A month may have lost its last gap.
   @has_gap.clear()
   mark_gaps(edit @has_gap, @calendar.months, @readings)
+  filled
+}
+
+fn fill_missing(edit usage: List<Reading?>, first_period: Size, batch: [Reading?]) -> Size {
+  require first_period + batch.size <= usage.size
+  claim is_filled(old usage, usage, first_period, batch)
+  claim result == count_missing(old usage) - count_missing(usage)
+
+  var filled = 0
+  for offset, reading in batch {
+    invariant is_filled(old usage, usage, first_period, batch[..offset])
+    invariant filled == count_missing(old usage) - count_missing(usage)
+
+    if reading is not none and usage[first_period + offset] is none {
+      usage[first_period + offset] = reading
+      filled += 1
+    }
+  }
+
   filled
 }
 
