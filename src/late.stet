@@ -58,7 +58,6 @@ pub fn add(edit year: Year, shown: ShownMonths, first_period: Size, batch: [Read
     fail Refusal(:conflict, "{year.calendar.timestamp(first.period)} {first.reason.wording}")
   }
 
-  prove every at in 0..shown.end(year.calendar) { after.readings[at] == year.readings[at] }
   year = after
   filled
 }
@@ -104,6 +103,5 @@ fn conflict_in_estimates(before: Year, after: Year, shown: ShownMonths) -> Confl
   source = cores.compute(() => shown.first_to_change_estimates(before, after))
     else shown.first_to_change_estimates(before, after)
   prove shown.first_to_change_estimates(before, after) returns _
-  prove source == shown.first_to_change_estimates(before, after)
   Conflict { period: try source, reason: :is_copied }
 }

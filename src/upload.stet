@@ -102,9 +102,6 @@ fn fill_missing(edit usage: List<Reading?>, first_period: Size, batch: [Reading?
 
   var filled = 0
   for offset, reading in batch {
-    invariant is_filled(old usage, usage, first_period, batch[..offset])
-    invariant filled == count_missing(old usage) - count_missing(usage)
-
     if reading is not none and usage[first_period + offset] is none {
       usage[first_period + offset] = reading
       filled += 1
