@@ -31,13 +31,13 @@ Each request and reply is one line of JSON. A connection has one year, which no 
 | Call | Fields | Replies |
 |-|-|-|
 | `begin` | `first_month`, and an IANA `time_zone` | `begun`, with the year's `from`, `to` and `half_hours` |
-| `readings` | `from` (RFC 3339), `import_wh`, and optionally `export_wh` | `accepted`, with the `next` half hour and the number of `finished_months` |
+| `readings` | `from` (RFC 3339), `import_wh`, and optionally `export_wh` and `late` | `accepted`, with the `next` half hour, the number of `finished_months`, and for a late batch the number `filled` |
 | `finish` | | `finished`, with the year's coverage |
 | `compare` | `plans`, and optionally `estimate` | `opened`, a `month` as each is finished, and a `ranking` |
 | `shift` | `plans`, `loads`, and optionally `estimate` | `opened`, and once the year is finished, an `outcome` for each plan and a `ranking` |
 | `cancel` | `target`, an open call's id | `ok`, after that call's error `canceled` |
 
-**Readings** are whole watt-hours for consecutive half hours, and batches come in order of time. A half hour is missing if it's skipped, or is `null` in either list. A month is finished when the upload reaches its end. `finish` leaves the rest of the year missing, and isn't needed after the last half hour.
+**Readings** are whole watt-hours for consecutive half hours, and batches come in order of time, unless they're [late](#late-readings). A half hour is missing if it's skipped, or is `null` in either list. A month is finished when the upload reaches its end. `finish` leaves the rest of the year missing, and isn't needed after the last half hour.
 
 **A plan** needs only `name` and `cents_per_kwh`. Rates may have four decimal places, and all but a peak charge's may be negative. This one has every field (send it on one line):
 
@@ -73,7 +73,7 @@ With `estimate`, a `month` and a `ranking` also have `estimated`, and each load 
 
 Coverage is `import_wh`, `export_wh`, `missing_half_hours` and a list of the `missing` stretches. A bill has a `plan`, a `month`, `parts` and `total_cents`. A part has a `kind`, a `quantity`, a `rate`, whole `cents`, and the `name` of its band, tier or charge. The quantity is in days for `standing`, watts for `peak`, and watt-hours for `energy`, `tier` and `export`.
 
-A request is refused, and changes nothing, with `invalid` (which covers unknown fields), `not_begun`, `already_begun`, `out_of_order`, `id_in_use`, `too_many_plans` or `no_such_call`. An open call ends early with `canceled` or `unfinished_upload`. A connection ends with `malformed`, `too_long`, `idle`, `full` or `shutting_down`.
+A request is refused, and changes nothing, with `invalid` (which covers unknown fields), `not_begun`, `already_begun`, `out_of_order`, `conflict`, `id_in_use`, `too_many_plans` or `no_such_call`. An open call ends early with `canceled` or `unfinished_upload`. A connection ends with `malformed`, `too_long`, `idle`, `full` or `shutting_down`.
 
 **Limits.** A line has up to 1 MiB, and a connection's open calls up to 1,000 plans in all. A plan has up to 100 bands of each kind, 20 tiers and 12 peak charges. A trial has up to 16 loads, each up to a day long and with up to 16 sets of allowed hours. A name has up to 100 bytes. A half hour has up to 1,000,000 Wh, and a rate is within 100,000 cents of zero.
 
@@ -81,6 +81,33 @@ A request is refused, and changes nothing, with `invalid` (which covers unknown 
 - **A cancel can wait about a minute** behind the largest trial on four cores, or two and a half on one. A trial works on eight plans in a turn, and its connection reads one request between turns. So that connection's other calls wait as long, and each request that's ahead of a cancel adds another turn. With four ordinary appliances, a turn takes under 50 ms.
 - **A connection can hold about 150 MB:** 140 MB with 1,000 of the largest trials open, and up to 8 MiB of requests that it has read ahead. The server admits connections as if each held 4 MB, and resets a large one when memory runs out.
 - **Estimates add up to about 6 ms to a call,** for a year that's all missing and `within_weeks` 52. A trial makes them again in each turn, so an open call holds none.
+- **A late batch can take about two seconds** after 1,000 calls have shown part of the year with different totals, and longer after more. Until the whole year has been shown, a connection remembers each different `estimate`. After one, a batch takes under 10 ms, and after none, about 0.2 ms.
+
+## Late readings
+A batch with `"late": true` fills half hours that the upload has left missing. Here the meter was offline for March 10, and later delivers two of its half hours:
+
+```bash
+exec 3<>/dev/tcp/127.0.0.1/9000
+cat >&3 <<END
+{"id":1,"call":"begin","first_month":"2026-01","time_zone":"UTC"}
+{"id":2,"call":"readings","from":"2026-03-11T00:00:00Z","import_wh":[100,100]}
+{"id":3,"call":"readings","late":true,"from":"2026-03-10T06:00:00Z","import_wh":[300,null,300]}
+END
+grep -m1 filled <&3
+```
+
+```json
+{"reply":"accepted","id":3,"next":"2026-03-11T01:00:00+00:00","finished_months":2,"filled":2}
+```
+
+It must lie wholly before the `next` half hour, or it's `invalid`, and it doesn't move the upload on. Late batches may come in any order, and after the upload is finished. A half hour that's filled is read like any other. A `null` in either list leaves its half hour as it is, and a reading that's the same as the one there is ignored, so a whole day can be sent again.
+
+A batch is refused whole as a `conflict`, with the first half hour that stood in the way, if:
+- a reading differs from the one that's there,
+- it would fill a half hour in a month whose bills any call on the connection has sent, or
+- it would change the estimates that were sent for such a month, which may have been copied from later weeks.
+
+**A month that has been shown never changes, so send late readings before asking for its bills.** An open comparison sends a month as soon as it can, and a trial's first outcome has all twelve. To correct a month after that, reconnect and upload again.
 
 ## Estimates
 A gap costs nothing, unless a `compare` or a `shift` has an `estimate`, which is for that call alone. Here January's last week is missing, and the paper bill says that the month imported 182.4 kWh:
@@ -110,22 +137,27 @@ The week copies 100 Wh a half hour from the week before, and the total doubles t
 - **Copying.** A missing half hour copies the import and export that were read on the same weekday, at the same time on the household's clock, in the nearest week that has that reading. It looks up to `within_weeks` weeks each way, within the year, and the earlier wins a tie. Estimates are never copied, and nor is the second of a time that a clock change repeats. With nothing to copy, the half hour stays unpriced.
 - **Totals.** A month's copied imports are scaled in proportion, so that with its readings they make exactly its total. In order of time, their running sum is the exact one rounded down. A total is ignored if the month has a half hour that stays unpriced, if its copied imports add up to zero, or if they'd be scaled by less than a tenth or more than ten. `scaled_months` lists, in order, the months whose totals were used.
 - **Bills.** An estimate is priced just like a reading, and gives its day a standing charge.
-- **Streaming.** A month with a gap waits until the upload is `within_weeks` weeks past its end, or is finished. The call's later months wait behind it, and other calls don't.
+- **Streaming.** A month with a gap waits until the upload is `within_weeks` weeks past its end, or is finished, or until late readings leave it with no gap. The call's later months wait behind it, and other calls don't.
 - **Trials.** Estimates are made before anything is moved, and a trial treats them as readings, for `unshifted_cents` too. A load's `moved_on_estimates` counts its moved runs that touch an estimated half hour, at the usual time or the new one.
 
 ## What's proved
 The proofs are about calls that return, and don't rule out a panic, which would end that one connection. They stop at replies as values, so reading and writing JSON and sending it are only tested.
 
 **Readings**
-- Once the upload has passed a half hour, no request changes its reading. A comparison or a trial leaves the readings exactly as they were for the next call.
+- No request changes a reading that the meter gave, and only a late batch fills a half hour that the upload has passed. A comparison or a trial leaves the readings exactly as they were for the next call.
 - The gaps cover every half hour that has no reading, and no other. They're in order and apart, and their lengths add up to `missing_half_hours`. The dates and times that name them are only tested, as is finding the half hour at which a batch starts.
+
+**Late readings**
+- A late batch that's refused changes nothing. Once one is taken, every reading in it is there, no other half hour has changed, and the upload hasn't moved. `filled` is the number of half hours that stopped being missing.
+- Once a call has sent a month's bills, no request changes that month's readings, its gaps or the estimates that the call made for it. For estimates, that holds because they're checked on every late batch, which is refused if they'd differ.
+- Unless estimates have been shown, a well-formed late batch is refused only if it isn't wholly before the upload, has a different reading, or would fill a month that's recorded as shown. That no other month is recorded, that a batch is taken if it leaves the shown estimates alone, and each refusal's code and half hour are only tested.
 
 **Estimates**
 - An estimate is made only for a half hour that has no reading, and never replaces one. A call's `readings` is the same with or without them.
 - The estimates that a call reports are the ones that every plan is priced on, and a month has the same ones in the year as by itself. The `stretches` cover every estimated half hour and no other, and their lengths add up to `half_hours`.
 - A copy is of the nearest week's reading for that time, and the earlier on a tie. A missing half hour gets none only if no other week in reach has one. Working out each half hour's date and time on the clock is only tested.
 - A total is used in just the cases given above. Scaling rounds each running sum down, and changes no export. A comparison, and a trial with nothing moved, then bills that month for exactly its total under every plan. The order of `scaled_months` is only tested.
-- Once a month's estimates have been made, more readings wouldn't change them. A month with nothing missing needs no later readings, and none needs more than a finished upload. That a month with a gap waits just long enough is only tested, and it's checked on every call that it doesn't look past the upload.
+- Once a month's estimates have been made, going on with the upload wouldn't change them. A month with nothing missing needs no later readings, and none needs more than a finished upload. That a month with a gap waits just long enough is only tested, and it's checked on every call that it doesn't look past the upload.
 - `moved_on_estimates` counts from the schedule that was priced. Which runs touch an estimate is only tested.
 
 **Bills**
@@ -152,6 +184,6 @@ The proofs are about calls that return, and don't rule out a panic, which would 
 ## What's checked in other ways
 - **At run time:** that no shifted reading goes below zero, that no run is put in a missing half hour, and the limits on requests.
 - **By the compiler:** that a connection's code uses only tasks, the clock and network connections, so it has no state in common with another. A test also compares a household's replies with and without a neighbor. How long replies take isn't hidden.
-- **Against an independent model in Python,** on random years with gaps and clock changes: every part of every bill, the coverage and the rankings (test/reference.py), each trial's counts, new start times and shifted bills (test/advice.py), and estimates in both kinds of call, with different batches, opening times and other calls (test/estimates.py). The model places runs by the same method as the server, so it doesn't show that the method is a good one.
+- **Against an independent model in Python,** on random years with gaps and clock changes: every part of every bill, the coverage and the rankings (test/reference.py), each trial's counts, new start times and shifted bills (test/advice.py), late batches after months have been shown (test/late.py), and estimates in both kinds of call, with different batches, opening times and other calls (test/estimates.py). The model places runs by the same method as the server, so it doesn't show that the method is a good one.
 - **On generated households:** that the order of the loads changes nothing, that ignoring the reported times for any one appliance costs more, that an appliance saves no less when it's listed with others that can't move, and that where every day is alike, the advice for one appliance is as good as a timer (src/outcome.tests).
-- **By other tests:** the calendar and odd clock changes, generated allowed hours across those changes, the protocol, timeouts and shutdown, the largest inputs over real sockets (test/connections.py), and that a long call doesn't hold up other connections (test/neighbors.py).
+- **By other tests:** the calendar and odd clock changes, generated allowed hours across those changes, the protocol, timeouts and shutdown, the largest inputs over real sockets (test/connections.py), and that a long call or late batch doesn't hold up other connections (test/neighbors.py).
