@@ -141,43 +141,49 @@ The week copies 100 Wh a half hour from the week before, and the total doubles t
 - **Trials.** Estimates are made before anything is moved, and a trial treats them as readings, for `unshifted_cents` too. A load's `moved_on_estimates` counts its moved runs that touch an estimated half hour, at the usual time or the new one.
 
 ## What's proved
-The proofs are about calls that return, and don't rule out a panic, which would end that one connection. They stop at replies as values, so reading and writing JSON and sending it are only tested.
+The rules below are proved for every input, apart from what's marked as only tested. They all share these gaps:
+- A panic isn't ruled out. It would end that one connection.
+- Reading a request's JSON is only tested, and so are writing and sending the replies.
+- Working out dates and times on the household's clock is only tested. That includes where each month begins, which half hour a batch starts at, and the times in replies.
+- The steps between a request and the proved work are only tested: passing on a batch's readings to be stored, deciding when a call is ready, and passing its turn to the comparison or trial.
 
 **Readings**
 - No request changes a reading that the meter gave, and only a late batch fills a half hour that the upload has passed. A comparison or a trial leaves the readings exactly as they were for the next call.
-- The gaps cover every half hour that has no reading, and no other. They're in order and apart, and their lengths add up to `missing_half_hours`. The dates and times that name them are only tested, as is finding the half hour at which a batch starts.
+- The gaps cover every half hour that has no reading, and no other. They're in order and apart, and their lengths add up to `missing_half_hours`.
 
 **Late readings**
 - A late batch that's refused changes nothing. Once one is taken, every reading in it is there, no other half hour has changed, and the upload hasn't moved. `filled` is the number of half hours that stopped being missing.
 - Once a call has sent a month's bills, no request changes that month's readings, its gaps or the estimates that the call made for it. For estimates, that holds because they're checked on every late batch, which is refused if they'd differ.
-- Unless estimates have been shown, a well-formed late batch is refused only if it isn't wholly before the upload, has a different reading, or would fill a month that's recorded as shown. That no other month is recorded, that a batch is taken if it leaves the shown estimates alone, and each refusal's code and half hour are only tested.
+- Until estimates have been shown, a well-formed late batch is taken unless it runs past the upload, has a different reading, or would fill a month that's marked as shown. That a month is never marked before its bills are sent is only tested.
+- Once estimates have been shown, it's only tested that a harmless batch is still taken. Each refusal's code and half hour are only tested too.
 
 **Estimates**
 - An estimate is made only for a half hour that has no reading, and never replaces one. A call's `readings` is the same with or without them.
 - The estimates that a call reports are the ones that every plan is priced on, and a month has the same ones in the year as by itself. The `stretches` cover every estimated half hour and no other, and their lengths add up to `half_hours`.
-- A copy is of the nearest week's reading for that time, and the earlier on a tie. A missing half hour gets none only if no other week in reach has one. Working out each half hour's date and time on the clock is only tested.
-- A total is used in just the cases given above. Scaling rounds each running sum down, and changes no export. A comparison, and a trial with nothing moved, then bills that month for exactly its total under every plan. The order of `scaled_months` is only tested.
-- Once a month's estimates have been made, going on with the upload wouldn't change them. A month with nothing missing needs no later readings, and none needs more than a finished upload. That a month with a gap waits just long enough is only tested, and it's checked on every call that it doesn't look past the upload.
+- A copy is of the nearest week's reading for that time, and the earlier on a tie. A missing half hour gets none only if no other week in reach has one.
+- A total is used in just the cases given under [Estimates](#estimates). Scaling rounds each running sum down, and changes no export. A comparison, and a trial with nothing moved, then bills that month for exactly its total under every plan. The order of `scaled_months` is only tested.
+- Once a month's estimates have been made, going on with the upload wouldn't change them. A month with nothing missing needs no later readings, and a finished upload is enough for any month. That a month with a gap waits just long enough is only tested. That no estimate looks past the upload is checked on every call.
 - `moved_on_estimates` counts from the schedule that was priced. Which runs touch an estimate is only tested.
 
 **Bills**
-- A year's twelve months are in order, and each half hour is in just one. That they begin and end where the household's clock says is only tested.
+- A year's twelve months are in order, and each half hour is in just one.
 - Under any plan, a bill's energy and export parts are for exactly the month's watt-hours, with any estimates.
 - A bill's total is the sum of its parts, and an annual cost is the sum of its monthly totals.
-- The function that prices a part gives its quantity at its rate, to the nearest cent. Which quantity and rate each band, tier, peak charge and standing charge gets is only tested.
+- Pricing a quantity at a rate is right to the nearest cent. That each band, tier, peak charge and standing charge is on the bill, with the right quantity and rate, is only tested.
 
 **Calls and rankings**
 - A comparison gives each month once and in order, with a bill for every plan that was asked about. A trial gives one outcome for each plan, in order.
 - The ranking comes after those, and lists each of those plans once, with the totals of the very bills that the call gave. A cheaper plan is always listed and ranked ahead of a dearer one, equal costs share a rank, and rank 1 goes to just the cheapest. The other ranks' numbers and the order of ties are only tested.
-- A call's replies go out under its own id, and no request or turn drops it until it's ranked or canceled. A valid request that's refused changes nothing. When a call is ready, handing its turn to the comparison or trial, and ending it with its connection are only tested.
+- A call's months, outcomes and ranking have its own id, and it stays open until it's ranked or canceled. Ending it with its connection is only tested.
+- A request that's refused changes nothing. For one that can't be read, or whose id is in use, that's only tested.
 
-**Trials,** where the year and its readings include any estimates
-- An outcome's bills are for the year's own imports less its exports, to the watt-hour.
-- Its bills and its `loads` come from one schedule. The bills price the readings with just those runs moved, and `moved`, `kept`, `moved_wh` and `moved_to` count those same runs.
+**Trials** (here, any estimates count as readings)
+- Moving appliances neither makes nor loses energy: over the year, imports less exports stay the same to the watt-hour.
+- An outcome's bills and its `loads` come from one schedule. The bills price the readings with just those runs moved, and `moved`, `kept`, `moved_wh` and `moved_to` count those same runs.
 - A half hour's exports fall only if its use rises, and by that much until they run out. So moves that leave its use as it was leave its reading as it was.
-- Every half hour of a moved run is within that appliance's allowed hours, with a night going by the day on which it begins. Use never rises at a time when no appliance is allowed, and the same half hours stay missing. Which date, previous date and time of day each half hour has is only tested.
-- No run is counted twice, moved by more than 12 hours, or moved on top of another run of its appliance. Finding the runs is only tested.
-- Of the starts that are open to it, a run is scheduled for the one with the lowest estimated cost, then the nearest, and then the earlier, though its appliance may then be put back. The estimate, and the room that the appliance's other runs leave, are only tested. The whole schedule isn't always the cheapest, and no proof says that a saving is found.
+- Every half hour of a moved run is within that appliance's allowed hours, with a night going by the day on which it begins. Use never rises at a time when no appliance is allowed, and the same half hours stay missing.
+- No run is counted twice or moved by more than 12 hours, and a moved run overlaps no other run that was found for its appliance. Finding the runs, and keeping clear of one that's `not_found`, are only tested.
+- No proof says that a saving is found, and the schedule isn't always the cheapest. The search for one run's start picks the open time with the lowest forecast cost, then the nearest, and then the earlier. Forecasting that cost, working out the room between runs, and building the schedule from those picks are only tested.
 - An outcome's annual cost is never above that of the same plan with nothing moved, and nothing is moved unless the year gets cheaper. That holds because each schedule is priced, and dropped unless it's cheaper.
 - If any run of an appliance is moved, the year would cost at least a cent more with that appliance back at its usual times and the others as advised. That holds because each such year is priced, and the appliance is put back unless it's dearer. Putting one back never raises the annual cost. Which goes back first is only tested.
 
