@@ -1,5 +1,6 @@
 // These tests run the real main on a simulated network and clock.
 import json
+import net
 import tasks
 import server/scenarios { checkpoint, send_sigterm, wait, write_bytes }
 import ./samples
@@ -299,6 +300,50 @@ test "a plan's hours go by each half hour's own date, even through midnight" wit
       compare_call(4, [plan]),
     ])
     expect replies[17].contains(`"annual_cents":70,`)
+  })
+}
+
+// ## Silence
+
+// Work takes no time in these tests, so an app makes a call last by reading at its own pace.
+type SlowApp { socket: net.Conn, received: List<u8> = [] }
+
+fn SlowApp.new(requests: [Str]) -> SlowApp {
+  socket = net.connect("127.0.0.1", scenarios.port)
+  for request in requests { socket.add("{request}\n") }
+  SlowApp { socket }
+}
+
+// Reads the 64 KB that the network holds, at most, and returns whether there was anything.
+fn SlowApp.read_after(edit self, pause: Duration) -> Bool {
+  wait(pause)
+  Net.read_some(@socket, edit @received, 64 << 10) is :ok(size) and size > 0
+}
+
+// Reads until the server has no more to send, and returns the lines since this was last called.
+fn SlowApp.catch_up(edit self) -> List<Text> {
+  while @read_after(1s) {}
+  replace(edit @received, []).utf8_lossy().lines().map(line => Text(line))
+}
+
+test "a trial that takes over an hour gives every outcome and its ranking" with scenarios {
+  with_server(() => {
+    var app = SlowApp([begin, finish, shift_call(4, many_plans()[..400])])
+    for _ in 0..4 { expect app.read_after(20m) }
+
+    replies = app.catch_up()
+    expect field(replies[replies.size - 1..], "reply") == ["ranking"]
+    expect field(replies, "reply").count(kind => kind == "outcome") == 400
+  })
+}
+
+test "a call that's waiting for readings doesn't keep its connection alive" with scenarios {
+  with_server(() => {
+    _ = send("a", [begin, each(compare_call(4, [flat]), shift_call(4, [flat]))])
+    wait(59m)
+    expect receive("a").is_empty()
+    wait(2m)
+    expect field(receive("a"), "code") == ["idle"]
   })
 }
 
