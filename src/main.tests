@@ -337,6 +337,33 @@ test "a trial that takes over an hour gives every outcome and its ranking" with 
   })
 }
 
+type PauseMinutes = Int where 1 <= it < 60
+
+test "silence and an unfinished line are timed from the last reply, however long the calls took" (
+  pauses: [PauseMinutes; 3],
+  has_trial: Bool,
+  has_unfinished_line: Bool,
+) with scenarios {
+  set_time_limit(120s)
+  with_server(() => {
+    // The comparison's replies outlast these reads, so the server has work to do throughout.
+    var app = SlowApp([begin, finish, compare_call(4, many_plans()[..400])])
+    if has_trial { app.socket.add("{shift_call(5, [flat])}\n") }
+    if has_unfinished_line { app.socket.add(`{"id":6,`) }
+    for minutes in pauses { expect app.read_after(1m * minutes) }
+
+    kinds = field(app.catch_up(), "reply")
+    expect kinds.count(kind => kind == "ranking") == if has_trial { 2 } else { 1 }
+    expect not kinds.has("error")
+
+    limit = if has_unfinished_line { 2m } else { 1h }
+    wait(limit - 30s)
+    expect app.catch_up().is_empty()
+    wait(1m)
+    expect field(app.catch_up(), "code") == ["idle"]
+  })
+}
+
 test "a call that's waiting for readings doesn't keep its connection alive" with scenarios {
   with_server(() => {
     _ = send("a", [begin, each(compare_call(4, [flat]), shift_call(4, [flat]))])
