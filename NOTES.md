@@ -2,6 +2,7 @@
 
 ## Open questions
 - **May a late reading change a month that I've already been shown?** The ticket for late readings has them fill any missing half hour, but rule 1 says that such a month never changes, and the ticket doesn't lift it. So a batch that would change one is refused as a `conflict`, and the app still has to reconnect for it. That's common, since an open comparison shows a month as soon as it ends. It also means that whether a batch is taken can depend on the calls before it, so rule 11 is about the batches that were taken. The alternative is to let a new call show a corrected month, which needs rules 1 and 11 reworded.
+- **Should an unfinished line cut off a running call?** The ticket on `idle` keeps the two minutes for a line, but also says that a connection is never ended as `idle` while the server has work to do for it. Where they clash, the work is finished first, and the connection ends then if the line still hasn't arrived.
 
 ## Rules that must always hold
 1. Every plan is priced on the same readings, and a month that I've been shown never changes.
@@ -18,6 +19,7 @@
 12. A month whose total was used is billed, with nothing moved, for exactly that many watt-hours under every plan.
 13. A late batch never alters a reading that the meter already gave.
 14. A late batch is taken whole or not at all, and `filled` is exactly the number of half hours that stopped being missing.
+15. A connection is never ended as `idle` while the server has work to do for it.
 
 ## Other rules that a user would notice
 - A year is twelve calendar months on the household's clock, and can't begin in the middle of one. It ends with its connection, so an app that reconnects uploads again.
@@ -52,4 +54,6 @@
 - The limits are far above a household's needs, and a request within them is carried out however long it takes. README.md gives what they can cost.
 - `id_in_use` refuses only the new request. The open call with that id goes on.
 - An app that closes its sending side still gets every reply that its readings allow. A last line with no newline is ignored.
-- A connection may be silent, or leave its replies unread, for an hour, and a line has two minutes to arrive. At a shutdown, calls that have their readings get up to ten seconds to finish. A connection that's still busy then is reset, with no `shutting_down`.
+- A connection may be silent for an hour after its last request or the last reply to it, whichever is later. A call that's only waiting for readings doesn't keep it alive.
+- A connection may leave its replies unread for an hour. A line has two minutes to arrive, or until the server has no work left for its connection, if that's later.
+- At a shutdown, calls that have their readings get up to ten seconds to finish. A connection that's still busy then is reset, with no `shutting_down`.

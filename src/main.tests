@@ -339,7 +339,7 @@ test "a trial that takes over an hour gives every outcome and its ranking" with 
 
 type PauseMinutes = Int where 1 <= it < 60
 
-test "silence and an unfinished line are timed from the last reply, however long the calls took" (
+test "a connection is idle only once its work is done, and silence counts from the last reply" (
   pauses: [PauseMinutes; 3],
   has_trial: Bool,
   has_unfinished_line: Bool,
@@ -352,15 +352,42 @@ test "silence and an unfinished line are timed from the last reply, however long
     if has_unfinished_line { app.socket.add(`{"id":6,`) }
     for minutes in pauses { expect app.read_after(1m * minutes) }
 
-    kinds = field(app.catch_up(), "reply")
-    expect kinds.count(kind => kind == "ranking") == if has_trial { 2 } else { 1 }
-    expect not kinds.has("error")
+    replies = app.catch_up()
+    expect field(replies, "reply").count(kind => kind == "ranking") == if has_trial { 2 } else { 1 }
+    errors = field(replies, "code").filter(code => code != "-")
+    if has_unfinished_line {
+      expect errors == ["idle"]  // It has had its two minutes.
+    } else {
+      expect errors.is_empty()
+      wait(1h - 30s)
+      expect app.catch_up().is_empty()
+      wait(1m)
+      expect field(app.catch_up(), "code") == ["idle"]
+    }
+  })
+}
 
-    limit = if has_unfinished_line { 2m } else { 1h }
-    wait(limit - 30s)
-    expect app.catch_up().is_empty()
-    wait(1m)
-    expect field(app.catch_up(), "code") == ["idle"]
+test "a line has two minutes to arrive" with scenarios {
+  with_server(() => {
+    _ = send("a", [begin])
+    _ = write_bytes("a", `{"id":6,`, 1s)
+    wait(110s)
+    expect receive("a").is_empty()
+    wait(20s)
+    expect field(receive("a"), "code") == ["idle"]
+  })
+}
+
+test "a call can still be canceled after an hour, even by a line that was begun before it"
+    with scenarios {
+  cancel = `{"id":5,"call":"cancel","target":4}`
+  sent_early = each(0, 10)
+  with_server(() => {
+    var app = SlowApp([begin, finish, compare_call(4, many_plans())])
+    app.socket.add(cancel[..sent_early])
+    for _ in 0..8 { expect app.read_after(20m) }
+    app.socket.add("{cancel[sent_early..]}\n")
+    expect outline(app.catch_up().last_items(2)) == ["4 canceled", "5 ok"]
   })
 }
 

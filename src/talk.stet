@@ -29,13 +29,7 @@ pub fn handle_connection(edit connection: listener.Connection) uses tasks, Clock
   loop {
     if session.take_turn() is some(replies) { send(edit connection, replies) }
 
-    // A shutdown waits for the calls that can go on, but not for more readings.
-    if not session.has_ready_call() { connection.mark_idle() }
-    arrived = connection.read_line_or(
-      max_line_size,
-      never_woken,
-      () => session.has_ready_call(),
-    ) catch :closed {
+    arrived = next_line(edit connection, session) catch :closed {
       // The app may have closed only its sending side, and still be reading.
       while session.take_turn() is some(replies) { send(edit connection, replies) }
       return send(edit connection, session.abandon_calls())
@@ -51,6 +45,21 @@ pub fn handle_connection(edit connection: listener.Connection) uses tasks, Clock
 
     send(edit connection, session.receive(id, line))
   }
+}
+
+// Waits for a line only if no call can go on, and otherwise returns one that has already arrived.
+fn next_line(edit connection: listener.Connection, session: Session) -> List<u8>? {
+  if session.has_ready_call() {
+    // A connection is never idle while there's work to do for it, even if a line is overdue.
+    return connection.read_line_or(max_line_size, never_woken, () => true) catch :idle { none }
+  }
+
+  // A shutdown waits for the calls that can go on, but not for more readings.
+  connection.mark_idle()
+
+  // This counts from now, just after the last reply. `read_line_or` would count from the last
+  // input.
+  connection.read_line(max_line_size)
 }
 
 fn send(edit connection: listener.Connection, replies: Str) {
