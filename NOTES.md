@@ -3,6 +3,7 @@
 ## Open questions
 - **May a late reading change a month that I've already been shown?** The ticket for late readings has them fill any missing half hour, but rule 1 says that such a month never changes, and the ticket doesn't lift it. So a batch that would change one is refused as a `conflict`, and the app still has to reconnect for it. That's common, since an open comparison shows a month as soon as it ends. It also means that whether a batch is taken can depend on the calls before it, so rule 11 is about the batches that were taken. The alternative is to let a new call show a corrected month, which needs rules 1 and 11 reworded.
 - **Should an unfinished line cut off a running call?** The ticket on `idle` keeps the two minutes for a line, but also says that a connection is never ended as `idle` while the server has work to do for it. Where they clash, the work is finished first, and the connection ends then if the line still hasn't arrived.
+- **Has an app gone if its device drops off the network without a word?** One that closes its connection or exits gives up its place within a second. But until TCP gives up on a silent device, the server can't tell it from one that's reading late, so it keeps its place while replies are waiting for it. The alternative is a short limit on late reading.
 
 ## Rules that must always hold
 1. Every plan is priced on the same readings, and a month that I've been shown never changes.
@@ -55,5 +56,6 @@
 - `id_in_use` refuses only the new request. The open call with that id goes on.
 - An app that closes its sending side still gets every reply that its readings allow. A last line with no newline is ignored.
 - A connection may be silent for an hour after its last request or the last reply to it, whichever is later. A call that's only waiting for readings doesn't keep it alive.
-- A connection may leave its replies unread for an hour. A line has two minutes to arrive, or until the server has no work left for its connection, if that's later.
+- A connection may leave its replies unread for an hour, even after it has closed its sending side, or been ended as `malformed` or `too_long`. It keeps its place on the server until its machine has received them, or it has gone.
+- A line has two minutes to arrive, or until the server has no work left for its connection, if that's later.
 - At a shutdown, calls that have their readings get up to ten seconds to finish. A connection that's still busy then is reset, with no `shutting_down`.

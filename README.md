@@ -75,6 +75,12 @@ Coverage is `import_wh`, `export_wh`, `missing_half_hours` and a list of the `mi
 
 A request is refused, and changes nothing, with `invalid` (which covers unknown fields), `not_begun`, `already_begun`, `out_of_order`, `conflict`, `id_in_use`, `too_many_plans` or `no_such_call`. An open call ends early with `canceled` or `unfinished_upload`. A connection ends with `malformed`, `too_long`, `idle`, `full` or `shutting_down`.
 
+**Waiting.** A connection ends with `idle` an hour after its last request or the last reply to it, whichever is later, or if a line takes over two minutes to arrive. That never happens while the server has work to do for it, but a call that's only waiting for readings isn't work.
+
+An app may leave its replies unread for an hour, even after it has closed its sending side, and is then reset. But after `idle` or a shutdown, the server no longer holds the connection, and Linux keeps unread replies for only a few minutes. So an app should finish each line that it begins, and send again any call whose ranking it didn't get.
+
+An app that closes its connection or exits gives up its place within a second, or once its call's turn is over. A device that drops off the network with replies on their way looks like a late reader. It keeps its place until TCP gives up on it, which by Linux's defaults is 15 to 30 minutes, and for an hour at most.
+
 **Limits.** A line has up to 1 MiB, and a connection's open calls up to 1,000 plans in all. A plan has up to 100 bands of each kind, 20 tiers and 12 peak charges. A trial has up to 16 loads, each up to a day long and with up to 16 sets of allowed hours. A name has up to 100 bytes. A half hour has up to 1,000,000 Wh, and a rate is within 100,000 cents of zero.
 
 **What the limits cost.** These are the most that were measured, with inputs made for the purpose.
@@ -192,4 +198,4 @@ The rules below are proved for every input, apart from what's marked as only tes
 - **By the compiler:** that a connection's code uses only tasks, the clock and network connections, so it has no state in common with another. A test also compares a household's replies with and without a neighbor. How long replies take isn't hidden.
 - **Against an independent model in Python,** on random years with gaps and clock changes: every part of every bill, the coverage and the rankings (test/reference.py), each trial's counts, new start times and shifted bills (test/advice.py), late batches after months have been shown (test/late.py), and estimates in both kinds of call, with different batches, opening times and other calls (test/estimates.py). The model places runs by the same method as the server, so it doesn't show that the method is a good one.
 - **On generated households:** that the order of the loads changes nothing, that ignoring the reported times for any one appliance costs more, that an appliance saves no less when it's listed with others that can't move, and that where every day is alike, the advice for one appliance is as good as a timer (src/outcome.tests).
-- **By other tests:** the calendar and odd clock changes, generated allowed hours across those changes, the protocol, timeouts and shutdown, the largest inputs over real sockets (test/connections.py), and that a long call or late batch doesn't hold up other connections (test/neighbors.py).
+- **By other tests:** the calendar and odd clock changes, generated allowed hours across those changes, the protocol, timeouts and shutdown, the largest inputs over real sockets (test/connections.py), that a connection is held until its replies are delivered and no longer (test/delivery.py, and with a real wait in slow/late_reader.py), and that a long call or late batch doesn't hold up other connections (test/neighbors.py).

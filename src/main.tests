@@ -367,6 +367,18 @@ test "a connection is idle only once its work is done, and silence counts from t
   })
 }
 
+test "an app that closes its sending side has an hour to read each part of its replies"
+    with scenarios {
+  plans = many_plans()[..each(1, 100)]
+  with_server(() => {
+    var app = SlowApp([begin, finish, compare_call(4, plans)])
+    Net.shutdown(app.socket)
+    for _ in 0..3 { _ = app.read_after(59m) }
+    expect outline(app.catch_up())[2..]
+      == ["4 opened"] + List<Text>.filled(12, "4 month") + ["4 ranking"]
+  })
+}
+
 test "a line has two minutes to arrive" with scenarios {
   with_server(() => {
     _ = send("a", [begin])

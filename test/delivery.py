@@ -55,6 +55,7 @@ def send_long_line(client, size):
 
 
 ENDINGS = [close_sending_side, close_before_the_year_ends, send_nonsense, send_long_line]
+SIZES = [1, 30, 60, 100, 150, 300]
 
 
 def kinds(client):
@@ -62,7 +63,7 @@ def kinds(client):
 
 
 def no_reply_is_left_to_the_system(_):
-    apps = [(Client(), end, size) for end in ENDINGS for size in [1, 30, 60, 100, 150, 300]]
+    apps = [(Client(), end, size) for end in ENDINGS for size in SIZES]
     due = [end(client, size) for client, end, size in apps]
     time.sleep(5)  # The listener may wait for two seconds before it closes a socket.
 
@@ -74,5 +75,56 @@ def no_reply_is_left_to_the_system(_):
     assert [kinds(client) for client, _, _ in apps] == due
 
 
-with server() as process:
-    no_reply_is_left_to_the_system(process)
+def wait_until(condition, what):
+    deadline = time.monotonic() + 20
+    while not condition():
+        assert time.monotonic() < deadline, what
+        time.sleep(0.05)
+
+
+def an_app_that_has_gone_or_has_its_replies_gives_up_its_place(process):
+    def open_files():
+        return len(os.listdir(f"/proc/{process.pid}/fd"))
+
+    before = open_files()
+    for stay in [0, 3]:
+        apps = [(Client(), end, size) for end in ENDINGS for size in SIZES]
+        for client, end, size in apps:
+            end(client, size)
+        time.sleep(stay)
+        for client, _, _ in apps:
+            client.lines.close()
+            client.socket.close()
+        wait_until(lambda: open_files() <= before, "an app that had gone kept its place")
+
+    for end in ENDINGS:
+        client = Client()
+        due = end(client, 150)
+        assert kinds(client) == due
+        wait_until(lambda: open_files() <= before, "an app that had its replies kept its place")
+
+
+def an_app_may_write_on_after_a_bad_line_before_it_reads(_):
+    client = Client()
+    due = send_nonsense(client, 150)
+    client.socket.sendall(b" " * (64 << 20))
+    assert kinds(client) == due
+
+
+def a_shutdown_does_not_wait_for_a_late_reader_or_reset_it(process):
+    client = Client()
+    due = close_sending_side(client, 100)
+    time.sleep(1)
+    process.terminate()
+    assert process.wait(5) == 0
+    assert kinds(client) == due
+
+
+for check in [
+    no_reply_is_left_to_the_system,
+    an_app_that_has_gone_or_has_its_replies_gives_up_its_place,
+    an_app_may_write_on_after_a_bad_line_before_it_reads,
+    a_shutdown_does_not_wait_for_a_late_reader_or_reset_it,
+]:
+    with server() as process:
+        check(process)
