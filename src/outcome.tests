@@ -232,6 +232,57 @@ test "the year's first morning ends a night of the month before" {
   expect outcome.loads[0].summary() == "30 kept, 1 to 06:30"
 }
 
+// ## The order in which appliances are placed
+
+fn named(name: Str, load: Load) -> Load { Load { ..load, name } }
+
+// 2026 in UTC, where every day imports 2,000 Wh in these half hours, and nothing else.
+fn year_importing_in(half_hours: [Int]) -> Year {
+  var year = Year(samples.calendar_from("2026-01", "UTC"))
+  year.add(
+    0,
+    year.calendar.periods.map(
+      period => reading(if half_hours.has(period.half_hour) { 2000 } else { 0 })
+    ),
+  )
+  year
+}
+
+// The outcome, which has to be the same with the loads listed the other way round.
+fn outcome_either_way(plan: Str, year: Year, loads: [Load]) -> Outcome {
+  outcome = Outcome(plan_with(plan), year, loads)
+  expect Outcome(plan_with(plan), year, loads.reversed())
+    == Outcome { ..outcome, loads: outcome.loads.reversed() }
+  outcome
+}
+
+test "of two heaters that draw the same, the one with the shorter name chooses first" {
+  year = year_importing_in([36, 40])
+  loads = [
+    named("heater", daily(2000, "18:00", allowed: `{"to":"00:30"}`)),
+    named("heater 2", daily(2000, "20:00", allowed: `{}`)),
+  ]
+  night = cheap_nights + `,"peak_charges":[{"name":"peak","cents_per_kw":500}]`
+  outcome = outcome_either_way(night, year, loads)
+  expect outcome.annual_cents == 38_680
+  expect outcome.loads.map(LoadReport.summary) == ["1 kept, 364 to 00:00", "1 kept, 364 to 00:30"]
+  expect outcome_either_way(`"cents_per_kwh":32`, year, loads).annual_cents == 46_720
+}
+
+test "where the readings show only one of two appliances, it's the first by name" {
+  names = each(
+    ["heater", "heater 2"],
+    ["heater", "heater (garage)"],
+    ["Zoe", "air"],
+    [`12" fan`, "12A fan"],
+  )
+  loads = names.map(name => named(name, daily(2000, "20:00", allowed: `{}`)))
+  outcome = outcome_either_way(cheap_nights, year_importing_in([40]), loads)
+  expect outcome.annual_cents == 7340
+  expect outcome.loads.map(LoadReport.summary) == ["1 kept, 364 to 00:00", "0 kept"]
+  expect outcome.loads.map(load => load.not_found) == [0, 365]
+}
+
 // ## Several appliances, in the six half hours from one midnight
 
 type Slot = Int where 0 <= it < 6
