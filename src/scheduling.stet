@@ -147,11 +147,20 @@ spec fn leaves_room(earlier: Run, later: Run) -> Bool {
 // go by the appliances' own fields, so that their order in the request can't matter.
 pub fn placing_order(loads: [Load]) -> List<Size> {
   claim is_permutation(result, range_list(0, loads.size))
+  claim every later in 0..result.size {
+    every earlier in 0..later { may_go_before(loads[result[earlier]], loads[result[later]]) }
+  }
 
   keys = loads.map(
     load => (-(load.profile_wh.max() else panic("a profile isn't empty")), json.encode(load))
   )
   List<Size>.filled_by(loads.size, index => index).sorted_by(index => keys[index])
+}
+
+spec fn may_go_before(first: Load, second: Load) -> Bool {
+  first.profile_wh.max() is some(first_wh)
+    and second.profile_wh.max() is some(second_wh)
+    and (first_wh > second_wh or (first_wh == second_wh and first.name <= second.name))
 }
 
 // If two loads lay claim to the same energy, the one that's placed first gets it.

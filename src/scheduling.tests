@@ -113,3 +113,21 @@ test "a rise in a peak is shared by the runs that are left in its month" {
   left = find_runs(evenings(), [dishwasher()]).map(run => run.runs_left_in_month)
   expect (left[0], left[30], left[31], left[364]) == (31, 1, 28, 1)
 }
+
+// JSON escapes some of these, and UTF-16 would put the last two the other way round.
+const letters = ['\n', ' ', '"', '(', 'Z', '\\', 'a', 'é', '～', '😀']
+
+type Letter = Int where 0 <= it < letters.size
+type Spelling = List<Letter> where 1 <= it.size <= 3
+
+test "appliances that draw the same are placed by the code points of their names" (
+  spellings: [Spelling; 4],
+) {
+  loads = spellings.map(spelling => Load {
+    ..dishwasher(),
+    name: spelling.map(at => "{letters[at]}").join(""),
+  })
+
+  code_points = placing_order(loads).map(index => loads[index].name.char_list().map(c => Int(c)))
+  expect code_points.is_sorted()
+}
