@@ -40,7 +40,7 @@
 - A trial needn't find the cheapest schedule, though that can change a close ranking. It prices up to four good ones, and starts from the cheapest.
 - Where a clock change skipped a whole date, a night's "previous date" is the one on which that night really began. So in Samoa, which had no Friday, December 30, 2011, the small hours of Saturday go by Thursday.
 - Allowed hours only say where a run may be moved to. One whose usual time is outside them needn't move.
-- Appliances are placed in order of their highest half hour's draw, largest first, and then by name. Their order in the request only decides the order of their reports.
+- Appliances are placed in order of their highest half hour's draw, largest first, and then by name. Names are compared character by character, by Unicode code point, and one comes before any longer name that begins with it. Appliances may share a name. Their order in the request only decides the order of their reports.
 - A run is found only if every half hour of it has a reading or an estimate whose imports cover its draw, after the loads that are placed before it have taken theirs. So a run that's already on solar power, even in part, isn't moved, and any saving from it is left out.
 - A run is never moved into a half hour that's unpriced, out of the year, or on top of another run of the same appliance, whether at that run's usual time or its new one. Different appliances may run together, and a run may move into another month.
 - An appliance's moves have to pay over the year, but a single run or month needn't. A run that has to stay, as on the year's last night or beside a gap, can keep up its month's peak, and that month's other moves are still advised.

@@ -144,7 +144,7 @@ spec fn leaves_room(earlier: Run, later: Run) -> Bool {
 }
 
 // The appliance with the highest draw goes first, since it's the hardest to fit under a peak. Ties
-// go by the appliances' own fields, so that their order in the request can't matter.
+// go by name, and then by the other fields, so that the order in the request can't matter.
 pub fn placing_order(loads: [Load]) -> List<Size> {
   claim is_permutation(result, range_list(0, loads.size))
   claim every later in 0..result.size {
@@ -152,7 +152,11 @@ pub fn placing_order(loads: [Load]) -> List<Size> {
   }
 
   keys = loads.map(
-    load => (-(load.profile_wh.max() else panic("a profile isn't empty")), json.encode(load))
+    load => (
+      -(load.profile_wh.max() else panic("a profile isn't empty")),
+      load.name,
+      json.encode(load),
+    )
   )
   List<Size>.filled_by(loads.size, index => index).sorted_by(index => keys[index])
 }
