@@ -283,6 +283,38 @@ test "where the readings show only one of two appliances, it's the first by name
   expect outcome.loads.map(load => load.not_found) == [0, 365]
 }
 
+test "allowing a car more hours doesn't let it take the heater's only cheap ones" {
+  (car_from, car_advice) =
+    each(("18:00", "1 kept, 364 to 01:00"), ("02:00", "1 kept, 364 to 02:00"))
+  car = load_with(
+    `"profile_wh":[3500,3500,3500,3500],"usual_start":"19:00",`
+      + `"allowed":[{"to":"07:00","from":"`
+      + car_from
+      + `"}]`
+  )
+  heater = load_with(
+    `"profile_wh":[1500,1500],"usual_start":"17:00","allowed":[{"from":"22:00","to":"02:00"}]`
+  )
+  loads = [named("car", car), named("heater", heater)]
+  year = year_running(loads)
+  night = cheap_nights.replace(":10", ":8") + `,"peak_charges":[{"name":"peak","cents_per_kw":700}]`
+  outcome = outcome_either_way(night, year, loads)
+  expect outcome.annual_cents == 151_811
+  expect outcome.loads.map(LoadReport.summary) == [car_advice, "1 kept, 364 to 00:00"]
+  expect outcome_either_way(`"cents_per_kwh":20`, year, loads).annual_cents == 159_140
+}
+
+test "the appliance with the higher draw is the one that's found, though it has more hours" {
+  loads = [
+    named("car", daily(2000, "20:00", allowed: `{}`)),
+    named("heater", daily(1500, "20:00", allowed: `{"from":"01:00","to":"02:00"}`)),
+  ]
+  outcome = outcome_either_way(cheap_nights, year_importing_in([40]), loads)
+  expect outcome.annual_cents == 7340
+  expect outcome.loads.map(LoadReport.summary) == ["1 kept, 364 to 00:00", "0 kept"]
+  expect outcome.loads.map(load => load.not_found) == [0, 365]
+}
+
 // ## Several appliances, in the six half hours from one midnight
 
 type Slot = Int where 0 <= it < 6
