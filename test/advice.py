@@ -6,7 +6,7 @@ import random
 from client import Client, server
 from model import DAYS, MONTHS, TIMES, check_bill, rows_in
 from samples import random_hours, random_plan, upload_random_year
-from schedule_model import METHODS, advise, annual_cents, as_rows, expected_report
+from schedule_model import METHODS, ORDERS, advise, annual_cents, as_rows, expected_report
 
 ALWAYS = {"from": "00:00", "to": "24:00", "days": DAYS, "months": list(range(1, 13))}
 
@@ -84,10 +84,28 @@ def trial_with_a_move_for_nothing():
     return [dear_at_noon("dear at noon", 11, 10)], [load("12:00", [900], [ALWAYS]), clock_radio]
 
 
-def check_trial(make_trial):
-    """Returns the names of the schedules that won."""
+def crowded_trial():
+    """The loads compete for one evening under a peak charge, and some may use little of it."""
+    evenings = [{**ALWAYS, "from": "20:00", "to": end} for end in ["20:30", "21:00", "23:00"]]
+    loads = [
+        load(start, [random.choice([600, 900])], [random.choice(evenings)])
+        for start in ["11:00", "11:30", "12:00", "12:30"]
+    ]
+    peak = {"name": "peak", "hours": ALWAYS, "cents_per_kw": random.randint(100, 1000)}
+    return [dear_at_noon("a peak charge", 40, 10, [peak])], loads
+
+
+def upload_busy_noons(client):
+    """Only the dear hours have much use, so it's the moved runs that could raise a peak."""
+    imports = [random.randint(0, 50) + (900 if 11 <= time.hour < 13 else 0) for time in TIMES]
+    client.upload(TIMES[0].isoformat(), imports)
+    return [(time, wh, 0) for time, wh in zip(TIMES, imports)]
+
+
+def check_trial(make_trial, upload=upload_random_year):
+    """Returns the orders and schedules that won."""
     client = Client("2023-07", "Australia/Adelaide")
-    uploaded = {row[0]: row[1:] for row in upload_random_year(client)}
+    uploaded = {row[0]: row[1:] for row in upload(client)}
     readings = [uploaded.get(time) for time in TIMES]
     plans, loads = make_trial()
     client.send(0, "finish")
@@ -121,4 +139,8 @@ with server():
     winners |= check_trial(trial_with_a_move_for_nothing)
     random.seed(0)  # In this year, it takes the last of the methods.
     winners |= check_trial(trial_with_one_way_out_that_is_taken)
-    assert winners == {"unmoved", *(name for name, _, _ in METHODS)}, winners
+    for _ in range(4):
+        winners |= check_trial(crowded_trial, upload_busy_noons)
+    orders, methods = map(set, zip(*winners))
+    assert orders == set(ORDERS), winners
+    assert methods == {"unmoved", *(name for name, _, _ in METHODS)}, winners

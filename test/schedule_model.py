@@ -11,6 +11,8 @@ from model import DAYS, MONTHS, TIMES, allows, covers, expected_parts, rows_in
 
 REACH = 24  # half hours
 
+ORDERS = ["highest draw first", "fewest hours first"]
+
 # Each has a name, whether runs share a rise in a peak, and whether all are taken out at the start.
 METHODS = [
     ("own peaks", False, False),
@@ -38,7 +40,7 @@ def usual_starts(load):
 
 
 def find_runs(readings, loads):
-    """Returns the runs that the readings show, in the order in which they're placed."""
+    """Returns the runs that the readings show, by their appliance's highest draw and its name."""
     rest, runs = list(readings), []
     for load in sorted(loads, key=lambda load: (-max(load["profile_wh"]), load["name"])):
         profile, starts = load["profile_wh"], usual_starts(load)
@@ -85,9 +87,9 @@ def tier_cost(tiers, wh):
     return cost
 
 
-def schedule(plan, readings, loads, shares_peaks, lifts_all):
+def schedule(plan, readings, loads, runs, shares_peaks, lifts_all):
     """Returns each run with its new start, and the readings that result."""
-    runs, usage = find_runs(readings, loads), list(readings)
+    usage = list(readings)
     buy = rate_at_each_time(plan["bands"], plan["cents_per_kwh"])
     sell = rate_at_each_time(plan["export_bands"], plan["export_cents_per_kwh"])
     allowed = [
@@ -201,14 +203,30 @@ def without_unpaid_moves(plan, readings, placed):
     return placed if best is placed else without_unpaid_moves(plan, readings, best)
 
 
-def advise(plan, readings, loads):
+def advise_in_order(plan, readings, loads, runs):
     """Returns the name of the first of the cheapest schedules, and the advised runs and readings."""
-    options = [("unmoved", [(run, run.start) for run in find_runs(readings, loads)], readings)]
+    options = [("unmoved", [(run, run.start) for run in runs], readings)]
     for name, shares_peaks, lifts_all in METHODS if plan["peak_charges"] else METHODS[:1]:
-        options.append((name, *schedule(plan, readings, loads, shares_peaks, lifts_all)))
+        options.append((name, *schedule(plan, readings, loads, runs, shares_peaks, lifts_all)))
     name, placed, _ = min(options, key=lambda option: annual_cents(plan, option[2]))
     placed = without_unpaid_moves(plan, readings, placed)
     return name, placed, as_advised(readings, placed)
+
+
+def allowed_half_hours(load):
+    return sum(any(allows(hours, time) for hours in load["allowed"]) for time in TIMES)
+
+
+def advise(plan, readings, loads):
+    """Returns the names of the order and the schedule that won, and the advised runs and readings."""
+    counts = [allowed_half_hours(load) for load in loads]
+    by_draw = find_runs(readings, loads)
+    by_hours = sorted(by_draw, key=lambda run: counts[run.load])
+    options = []
+    for order, runs in zip(ORDERS, [by_draw] if by_hours == by_draw else [by_draw, by_hours]):
+        method, placed, shifted = advise_in_order(plan, readings, loads, runs)
+        options.append(((order, method), placed, shifted))
+    return min(options, key=lambda option: annual_cents(plan, option[2]))
 
 
 def expected_report(index, load, placed):
