@@ -21,6 +21,8 @@
 13. A late batch never alters a reading that the meter already gave.
 14. A late batch is taken whole or not at all, and `filled` is exactly the number of half hours that stopped being missing.
 15. A connection is never ended as `idle` while the server has work to do for it.
+16. My advice is never dearer than either order of placing would give by itself.
+17. The order in which I list appliances never changes the result.
 
 ## Other rules that a user would notice
 - A year is twelve calendar months on the household's clock, and can't begin in the middle of one. It ends with its connection, so an app that reconnects uploads again.
@@ -37,14 +39,15 @@
 - Each part of a bill is rounded once a month to the nearest cent, with halves going away from zero. A part whose quantity is zero is left out.
 - A bill may be negative. Credit isn't capped or carried over, and imports and exports aren't netted. Rates are taken to include any tax.
 - Plans that cost the same share a rank, and stay in the order given. Plans in one call need different names.
-- A trial needn't find the cheapest schedule, though that can change a close ranking. It prices up to four good ones, and starts from the cheapest.
+- A trial needn't find the cheapest schedule. A much cheaper one may exist, which can change the ranking. For each of two orders of placing, it prices up to four good ones, starts from the cheapest, and puts back the moves that don't pay. It then gives the cheaper advice, or the first order's if they cost the same.
 - Where a clock change skipped a whole date, a night's "previous date" is the one on which that night really began. So in Samoa, which had no Friday, December 30, 2011, the small hours of Saturday go by Thursday.
 - Allowed hours only say where a run may be moved to. One whose usual time is outside them needn't move.
-- Appliances are placed in order of their highest half hour's draw, largest first, and then by name. Names are compared character by character, by Unicode code point, and one comes before any longer name that begins with it. Appliances may share a name. Their order in the request only decides the order of their reports.
-- A run is found only if every half hour of it has a reading or an estimate whose imports cover its draw, after the loads that are placed before it have taken theirs. So a run that's already on solar power, even in part, isn't moved, and any saving from it is left out.
+- The first order places appliances by their highest half hour's draw, largest first, and then by name. Names are compared character by character, by Unicode code point, and one comes before any longer name that begins with it. Appliances may share a name. Their order in the request only decides the order of their reports.
+- The second order places them by how many of the year's half hours each is allowed, fewest first, and then by the first order. Every allowed half hour counts once, even if it's missing or on a day with no run.
+- A run is found only if every half hour of it has a reading or an estimate whose imports cover its draw, after the loads that are before it in the first order have taken theirs, whichever order places it. So a run that's already on solar power, even in part, isn't moved, and any saving from it is left out.
 - A run is never moved into a half hour that's unpriced, out of the year, or on top of another run of the same appliance, whether at that run's usual time or its new one. Different appliances may run together, and a run may move into another month.
 - An appliance's moves have to pay over the year, but a single run or month needn't. A run that has to stay, as on the year's last night or beside a gap, can keep up its month's peak, and that month's other moves are still advised.
-- Appliances whose moves don't pay are put back one at a time, starting with the one that loses the most, and then in the order in which they're placed. The others keep their new times.
+- Appliances whose moves don't pay are put back one at a time, starting with the one that loses the most, and then in the order that placed them. The others keep their new times.
 - Of equally cheap times, a run takes the nearest to its usual one, and then the earlier.
 - A run touches an estimate even in a half hour where its profile draws nothing.
 - `moved_to` lists the commonest start first, and then the earlier on the clock.

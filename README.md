@@ -55,7 +55,14 @@ Each request and reply is one line of JSON. A connection has one year, which no 
 - A peak charge is on the month's highest half hour of imports within its hours, where 1 kWh counts as 2 kW.
 - Hours are on the household's clock, in whole half hours, from `from` up to `to`, and may run through midnight. A field that's left out doesn't narrow them, so `{}` is always.
 
-**A load** has a `name`, a `profile_wh` with what it draws in each half hour of a run, a `usual_start`, and a list of `allowed` hours. It runs daily, unless it has `days` or `months`, which name the dates of its usual starts. Under each plan, each run is moved whole to the cheapest allowed time within 12 hours of its usual one, or else stays. Where that raises a half hour's use above what was metered, the extra comes first from solar power that would have been exported. Runs are placed one at a time, so where they affect each other, as through a peak charge, a cheaper schedule may exist. An appliance is only moved if the year would cost at least a cent more with all of its runs back at their usual times, and the others moved as advised. The order in which loads are listed doesn't change the result.
+**A load** has a `name`, a `profile_wh` with what it draws in each half hour of a run, a `usual_start`, and a list of `allowed` hours. It runs daily, unless it has `days` or `months`, which name the dates of its usual starts. Under each plan, each run is moved whole to the cheapest allowed time within 12 hours of its usual one, or else stays. Where that raises a half hour's use above what was metered, the extra comes first from solar power that would have been exported. An appliance is only moved if the year would cost at least a cent more with all of its runs back at their usual times, and the others moved as advised. The order in which loads are listed doesn't change the result.
+
+**A trial tries two orders,** since runs are placed one at a time and can affect each other, as through a peak charge:
+
+1. The appliance with the highest half hour's draw goes first. Ties go by name, compared by Unicode code point, with a name before any longer one that begins with it.
+2. The appliance that's allowed the fewest of the year's half hours goes first. Ties go by the first order.
+
+It gives whichever advice is cheaper once the moves that don't pay have been put back, or the first order's if they cost the same. Where the readings can't show every appliance's run, the first order always decides which are found. **A much cheaper schedule may still exist,** so allowing more hours can still give dearer advice, and another winner.
 
 **A plan's hours and a load's differ after midnight.** They're written alike, but take `{"from": "22:00", "to": "07:00", "days": ["fri"]}`:
 
@@ -189,6 +196,7 @@ The rules below are proved for every input, apart from what's marked as only tes
 - A half hour's exports fall only if its use rises, and by that much until they run out. So moves that leave its use as it was leave its reading as it was.
 - Every half hour of a moved run is within that appliance's allowed hours, with a night going by the day on which it begins. Use never rises at a time when no appliance is allowed, and the same half hours stay missing.
 - No run is counted twice or moved by more than 12 hours, and a moved run overlaps no other run that was found for its appliance. Finding the runs, and keeping clear of one that's `not_found`, are only tested.
+- An outcome costs just what the cheaper of the two orders gives by itself, and the other rules here hold whichever it is. The first order goes by draw and then by name, and the second by the count of allowed half hours. The second's ties, and which advice is given when both cost the same, are only tested.
 - No proof says that a saving is found, and the schedule isn't always the cheapest. The search for one run's start picks the open time with the lowest forecast cost, then the nearest, and then the earlier. Forecasting that cost, working out the room between runs, and building the schedule from those picks are only tested.
 - An outcome's annual cost is never above that of the same plan with nothing moved, and nothing is moved unless the year gets cheaper. That holds because each schedule is priced, and dropped unless it's cheaper.
 - If any run of an appliance is moved, the year would cost at least a cent more with that appliance back at its usual times and the others as advised. That holds because each such year is priced, and the appliance is put back unless it's dearer. Putting one back never raises the annual cost. Which goes back first is only tested.

@@ -24,6 +24,10 @@ pub fn Load.is_allowed_in(self, period: Period) -> Bool {
   @allowed.any(hours => hours.allows(period))
 }
 
+pub fn Load.allowed_count(self, periods: [Period]) -> Size {
+  periods.count(period => @is_allowed_in(period))
+}
+
 // Whether a run that starts here would be within the allowed hours, and the year, until it ends.
 pub fn Load.may_start(self, periods: [Period], start: Size) -> Bool {
   claim result == every at in start..start + @profile_wh.size {

@@ -7,7 +7,7 @@ import ./hours { ClockTime, end_of_day }
 import ./loads { Load }
 import ./plan { Plan }
 import ./pricing { billed_wh, is_year_of_bills }
-import ./scheduling
+import ./scheduling { is_order_of, order_by_draw, order_by_hours }
 import ./shifting { Move, is_allowed, put_back, total_net_wh }
 import ./upload { Year }
 
@@ -46,6 +46,12 @@ pub fn Outcome.new(plan: Plan, year: Year, loads: [Load], estimates: Estimates? 
   claim result.annual_cents == result.bills.sum(bill => bill.total_cents)
   claim 0 <= result.saving_cents == result.unshifted_cents - result.annual_cents
 
+  // **Both orders.** It costs what the cheaper of the two would give by itself.
+  claim result.annual_cents == min(
+    advise_in_order(plan, year, loads, order_by_draw(loads)).annual_cents(),
+    advise_in_order(plan, year, loads, order_by_hours(loads, year.calendar.periods)).annual_cents(),
+  )
+
   // **Energy.** The bills are for the year's own imports less its exports.
   claim billed_net_wh(result.bills) == total_net_wh(year.readings)
 
@@ -77,7 +83,7 @@ pub fn Outcome.new(plan: Plan, year: Year, loads: [Load], estimates: Estimates? 
   }
 
   advice = advise(plan, year, loads)
-  annual_cents = advice.bills.sum(bill => bill.total_cents)
+  annual_cents = advice.annual_cents()
   Outcome {
     plan: plan.name,
     unshifted_cents: advice.unshifted_cents,
@@ -103,10 +109,27 @@ spec fn billed_net_wh(bills: [Bill]) -> Int {
 
 type Advice { moves: List<Move>, bills: List<Bill>, unshifted_cents: Int }
 
-// Returns the cheapest of the proposed schedules, or one that moves nothing. An appliance whose
-// moves in it don't pay is left at its usual times.
+fn Advice.annual_cents(self) -> Int { @bills.sum(bill => bill.total_cents) }
+
+// Returns the advice of the cheaper order, or of the one by draw if they cost the same.
 fn advise(plan: Plan, year: Year, loads: [Load]) -> Advice {
   require year.is_finished()
+
+  by_draw = order_by_draw(loads)
+  by_hours = order_by_hours(loads, year.calendar.periods)
+  first = advise_in_order(plan, year, loads, by_draw)
+  if by_hours == by_draw { return first }
+  second = advise_in_order(plan, year, loads, by_hours)
+  if second.annual_cents() < first.annual_cents() { second } else { first }
+}
+
+// Returns the cheapest of the schedules that are proposed for this order, or one that moves
+// nothing. An appliance whose moves in it don't pay is left at its usual times.
+fn advise_in_order(plan: Plan, year: Year, loads: [Load], order: [Size]) -> Advice {
+  require year.is_finished()
+  proved require is_order_of(order, loads)
+  claim is_year_of_bills(result.bills, plan.name, year.calendar)
+  claim billed_net_wh(result.bills) == total_net_wh(year.readings)
   claim every move in result.moves { is_allowed(move, loads, year.calendar.periods) }
   claim scheduling.is_orderly(result.moves, loads, year.calendar.periods)
   spec unshifted = pricing.price_year(plan, year.calendar, year.readings)
@@ -127,12 +150,12 @@ fn advise(plan: Plan, year: Year, loads: [Load]) -> Advice {
   }
 
   // Putting appliances back never makes the year dearer than it was with any of the schedules.
-  claim every proposal in scheduling.proposals(plan, year, loads) {
+  claim every proposal in scheduling.proposals(plan, year, loads, order) {
     result.bills.sum(bill => bill.total_cents)
       <= shifted_bills(plan, year, loads, proposal).sum(bill => bill.total_cents)
   }
 
-  proposals = scheduling.proposals(plan, year, loads)
+  proposals = scheduling.proposals(plan, year, loads, order)
   var moves = proposals[0].map(move => Move { ..move, to: move.from })
   var bills = pricing.price_year(plan, year.calendar, year.readings)
   unshifted_cents = bills.sum(bill => bill.total_cents)
@@ -154,7 +177,8 @@ fn advise(plan: Plan, year: Year, loads: [Load]) -> Advice {
   spec scheduled_cents = bills.sum(bill => bill.total_cents)
 
   // Once one appliance is back, another that made way for it may have no reason to move.
-  while worst_to_move(plan, year, loads, moves, bills.sum(bill => bill.total_cents)) is some(load) {
+  while worst_to_move(plan, year, loads, order, moves, bills.sum(bill => bill.total_cents))
+      is some(load) {
     invariant bills.sum(bill => bill.total_cents) <= scheduled_cents
     invariant moves.all(move => move.to == move.from)
       or bills.sum(bill => bill.total_cents) < unshifted_cents
@@ -168,8 +192,16 @@ fn advise(plan: Plan, year: Year, loads: [Load]) -> Advice {
 
 // Of the appliances whose moves don't pay, returns the one that loses the most. It goes back first,
 // since a peak that it sets can hide what others save. `annual_cents` is the cost with `moves`.
-fn worst_to_move(plan: Plan, year: Year, loads: [Load], moves: [Move], annual_cents: Int) -> Size? {
+fn worst_to_move(
+  plan: Plan,
+  year: Year,
+  loads: [Load],
+  order: [Size],
+  moves: [Move],
+  annual_cents: Int,
+) -> Size? {
   require year.is_finished()
+  proved require is_order_of(order, loads)
   proved require every move in moves { is_allowed(move, loads, year.calendar.periods) }
   claim if result is some(index) {
     has_moves(moves, index)
@@ -182,8 +214,7 @@ fn worst_to_move(plan: Plan, year: Year, loads: [Load], moves: [Move], annual_ce
     }
   }
 
-  // Ties go by this order, and not the request's.
-  order = scheduling.placing_order(loads)
+  // Ties go by the order of placing, and not the request's.
   var worst: Size? = none, worst_cents = annual_cents + 1
   for done, index in order {
     invariant if worst is some(load) {

@@ -13,7 +13,8 @@ test "nothing is moved if the moves together would cost more" {
       `"profile_wh":[1000],"allowed":[{"from":"19:00"}],"usual_start":"` + start + `"`
     )
   )
-  expect scheduling.proposals(plan, year, loads)[2].any(move => move.to != move.from)
+  expect scheduling.proposals(plan, year, loads, order_by_draw(loads))[2]
+    .any(move => move.to != move.from)
 
   outcome = Outcome(plan, year, loads)
   expect (outcome.annual_cents, outcome.saving_cents) == (2059, 0)
@@ -304,6 +305,19 @@ test "allowing a car more hours doesn't let it take the heater's only cheap ones
   expect outcome_either_way(`"cents_per_kwh":20`, year, loads).annual_cents == 159_140
 }
 
+test "if both orders cost the same, the advice is that of the order by draw" {
+  loads = [
+    named("car", daily(2000, "18:00", allowed: `{"to":"01:30"}`)),
+    named("heater", daily(1500, "20:00", allowed: `{"to":"01:00"}`)),
+  ]
+  plan = cheap_nights + `,"peak_charges":[{"name":"peak","cents_per_kw":500}]`
+  year = year_running(loads)
+  outcome = outcome_either_way(plan, year, loads)
+  expect advise_in_order(plan_with(plan), year, loads, [1, 0]).annual_cents()
+    == outcome.annual_cents
+  expect outcome.loads.map(LoadReport.summary) == ["1 kept, 364 to 00:00", "1 kept, 364 to 00:30"]
+}
+
 test "the appliance with the higher draw is the one that's found, though it has more hours" {
   loads = [
     named("car", daily(2000, "20:00", allowed: `{}`)),
@@ -416,11 +430,20 @@ test "where either of two would do, one is moved, and the same one in any order"
   year = year_with(appliances, [(0, 0), (0, 0), (0, 0), (0, 0), (0, 2), (0, 0)])
   plan = plan_with_peak(1)
   loads = appliances.map(appliance => appliance.load())
-  expect scheduling.proposals(plan, year, loads)[0].count(move => move.to == 4) == 2
+  scheduled = scheduling.proposals(plan, year, loads, order_by_draw(loads))[0]
+  expect scheduled.count(move => move.to == 4) == 2
 
-  reports = Outcome(plan, year, loads).loads
-  expect reports[0].moved + reports[1].moved == 1
-  expect Outcome(plan, year, loads.reversed()).loads == reports.reversed()
+  for listed in [loads.map(load => load), loads.reversed()] {
+    moves = advise_in_order(plan, year, listed, order_by_draw(listed)).moves
+    larger = moves.filter(move => move.to != move.from and listed[move.load].profile_wh == [2000])
+    expect larger.map(move => listed[move.load]) == [loads[1]]
+  }
+
+  // The one that goes back is the first to be placed, in whichever order is being tried.
+  order: List<Size> = each([0, 1, 2], [1, 0, 2])
+  cents = annual_cents_with(scheduled, plan, year, loads)
+  expect worst_to_move(plan, year, loads, order, scheduled, cents) == order[0]
+  expect Outcome(plan, year, loads.reversed()).loads == Outcome(plan, year, loads).loads.reversed()
 }
 
 test "the appliance that loses the most is put back first" {

@@ -58,40 +58,48 @@ spec fn is_clear_of(earlier: Move, later: Move, loads: [Load]) -> Bool {
 
 spec fn run_length(loads: [Load], load: Int) -> Int { loads.get(load)?.profile_wh.size else 0 }
 
-// Returns one or more schedules that are worth pricing. They all have the same runs.
-pub fn proposals(plan: Plan, year: Year, loads: [Load]) -> List<List<Move>> {
+// Returns one or more schedules that are worth pricing, with the appliances placed in this order.
+// They all have the same runs, whatever the order.
+pub fn proposals(plan: Plan, year: Year, loads: [Load], order: [Size]) -> List<List<Move>> {
+  proved require is_order_of(order, loads)
   claim every moves in result {
     every move in moves { is_allowed(move, loads, year.calendar.periods) }
   }
 
   claim every moves in result { is_orderly(moves, loads, year.calendar.periods) }
 
-  cautious = schedule(plan, year, loads, :this_run, :in_place)
+  runs = in_order(find_runs(year, loads), order)
+  cautious = schedule(plan, year, loads, runs, :this_run, :in_place)
   if plan.peak_charges.is_empty() { return [cautious] }
-  bold = schedule(plan, year, loads, :rest_of_month, :in_place)
+  bold = schedule(plan, year, loads, runs, :rest_of_month, :in_place)
   if loads.size == 1 { return [cautious, bold] }
 
   [
     cautious,
     bold,
-    schedule(plan, year, loads, :this_run, :left_out),
-    schedule(plan, year, loads, :rest_of_month, :left_out),
+    schedule(plan, year, loads, runs, :this_run, :left_out),
+    schedule(plan, year, loads, runs, :rest_of_month, :left_out),
   ]
 }
 
-// Returns a move for each run that the readings show, by load and then by time.
+// Places the runs one after another, and returns a move for each.
 fn schedule(
   plan: Plan,
   year: Year,
   loads: [Load],
+  runs: [Run],
   payer: PeakPayer = :this_run,
   later_loads: LaterLoads = :in_place,
 ) -> List<Move> {
   require year.is_finished()
+  proved require every run in runs {
+    is_usual_run(run.load, run.usual_start, loads, year.calendar.periods)
+  }
+
+  proved require all_leave_room(runs)
   claim every move in result { is_allowed(move, loads, year.calendar.periods) }
   claim is_orderly(result, loads, year.calendar.periods)
 
-  runs = find_runs(year, loads)
   var draft = Draft(plan, year), moves = List<Move>()
   if later_loads is :left_out { draft.lift(loads, runs.map(Run.stay)) }
 
@@ -143,10 +151,21 @@ spec fn leaves_room(earlier: Run, later: Run) -> Bool {
   earlier.load != later.load or earlier.usual_start < earlier.room.end <= later.usual_start
 }
 
+spec fn all_leave_room(runs: [Run]) -> Bool {
+  every later in 0..runs.size {
+    every earlier in 0..later { leaves_room(runs[earlier], runs[later]) }
+  }
+}
+
+// An order has each load's index once.
+pub spec fn is_order_of(order: [Size], loads: [Load]) -> Bool {
+  is_permutation(order, range_list(0, loads.size))
+}
+
 // The appliance with the highest draw goes first, since it's the hardest to fit under a peak. Ties
 // go by name, and then by the other fields, so that the order in the request can't matter.
-pub fn placing_order(loads: [Load]) -> List<Size> {
-  claim is_permutation(result, range_list(0, loads.size))
+pub fn order_by_draw(loads: [Load]) -> List<Size> {
+  claim is_order_of(result, loads)
   claim every later in 0..result.size {
     every earlier in 0..later { may_go_before(loads[result[earlier]], loads[result[later]]) }
   }
@@ -167,27 +186,55 @@ spec fn may_go_before(first: Load, second: Load) -> Bool {
     and (first_wh > second_wh or (first_wh == second_wh and first.name <= second.name))
 }
 
-// If two loads lay claim to the same energy, the one that's placed first gets it.
+// The appliance that's allowed the fewest half hours goes first, so that one with more choice
+// doesn't take them. Ties go by draw.
+pub fn order_by_hours(loads: [Load], periods: [Period]) -> List<Size> {
+  claim is_order_of(result, loads)
+  claim every later in 0..result.size {
+    every earlier in 0..later {
+      loads[result[earlier]].allowed_count(periods) <= loads[result[later]].allowed_count(periods)
+    }
+  }
+
+  counts = loads.map(load => load.allowed_count(periods))
+  order_by_draw(loads).sorted_by(index => counts[index])
+}
+
+// The same runs, with each appliance's together and still in order of time.
+fn in_order(runs: [Run], order: [Size]) -> List<Run> {
+  proved require all_leave_room(runs) and order.all_distinct(load => load)
+  claim all_leave_room(result) and every run in result { runs.has(run) }
+  claim every run in runs { result.has(run) or not order.has(run.load) }
+
+  var ordered = List<Run>()
+  for done, load in order {
+    invariant all_leave_room(ordered)
+    invariant every run in ordered { runs.has(run) and order[..done].has(run.load) }
+    invariant every run in runs { ordered.has(run) or not order[..done].has(run.load) }
+
+    ordered += runs.filter(run => run.load == load)
+  }
+
+  ordered
+}
+
+// If two loads lay claim to the same energy, the first by draw gets it, whichever is placed first.
 fn find_runs(year: Year, loads: [Load]) -> List<Run> {
   claim every run in result {
     is_usual_run(run.load, run.usual_start, loads, year.calendar.periods)
   }
 
-  claim every later in 0..result.size {
-    every earlier in 0..later { leaves_room(result[earlier], result[later]) }
-  }
+  claim all_leave_room(result)
 
   periods = year.calendar.periods
-  order = placing_order(loads)
+  order = order_by_draw(loads)
   var usage = copy year.readings, runs = List<Run>()
   for done, index in order {
     invariant every run in runs {
       order[..done].has(run.load) and is_usual_run(run.load, run.usual_start, loads, periods)
     }
 
-    invariant every later in 0..runs.size {
-      every earlier in 0..later { leaves_room(runs[earlier], runs[later]) }
-    }
+    invariant all_leave_room(runs)
 
     load = loads[index]
     starts = load.usual_starts(periods)

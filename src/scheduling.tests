@@ -16,8 +16,17 @@ fn evenings(noon_export_wh: Size = 0) -> Year {
   })
 }
 
+fn scheduled(
+  plan: Str,
+  year: Year,
+  loads: [Load],
+  later_loads: LaterLoads = :in_place,
+) -> List<Move> {
+  schedule(plan_with(plan), year, loads, find_runs(year, loads), :this_run, later_loads)
+}
+
 fn starts(plan: Str, year: Year, loads: [Load], later_loads: LaterLoads = :in_place) -> List<Text> {
-  schedule(plan_with(plan), year, loads, :this_run, later_loads)
+  scheduled(plan, year, loads, later_loads)
     .map(move => year.calendar.timestamp(move.to).first_bytes(16))
 }
 
@@ -68,7 +77,7 @@ test "a run doesn't cross into a month whose tier costs more than the night save
 }
 
 test "energy that the readings don't show isn't moved" {
-  moves = schedule(plan_with(cheap_nights), evenings(), [dishwasher(), dishwasher(), dishwasher()])
+  moves = scheduled(cheap_nights, evenings(), [dishwasher(), dishwasher(), dishwasher()])
   expect moves.size == 2 * 365 and moves.all(move => move.load < 2)
 }
 
@@ -105,7 +114,7 @@ test "a run moves by 12 hours at most, either way" {
 
 test "a daily run that lasts all day has nowhere to go" {
   load = load_with(`"usual_start":"19:00","allowed":[{}],"profile_wh":` + "{List.filled(48, 50)}")
-  moves = schedule(plan_with(cheap_nights), daily_year(_ => reading(200)), [load])
+  moves = scheduled(cheap_nights, daily_year(_ => reading(200)), [load])
   expect moves.size == 364 and moves.all(move => move.to == move.from)
 }
 
@@ -128,6 +137,18 @@ test "appliances that draw the same are placed by the code points of their names
     name: spelling.map(at => "{letters[at]}").join(""),
   })
 
-  code_points = placing_order(loads).map(index => loads[index].name.char_list().map(c => Int(c)))
+  code_points = order_by_draw(loads).map(index => loads[index].name.char_list().map(c => Int(c)))
   expect code_points.is_sorted()
+}
+
+test "the second order goes by the year's allowed half hours, and ties go by draw and name" {
+  loads = [
+    dishwasher(`{"to":"04:00"}`),
+    Load { ..dishwasher(`{"from":"20:00"}`), name: "a" },
+    Load { ..dishwasher(`{"from":"20:00"},{"from":"21:00"}`), profile_wh: [700] },
+    dishwasher(`{"months":[1]}`),
+    Load { ..dishwasher(`{"days":["sat","sun"]}`), profile_wh: [800] },
+  ]
+  periods = samples.calendar_from("2026-01", "UTC").periods
+  expect order_by_hours(loads, periods) == [3, 2, 1, 0, 4]
 }
