@@ -59,6 +59,25 @@ pub fn Hours.allows(self, period: Period) -> Bool {
   @has_time_of(period) and falls_on(first_day, @days, @months)
 }
 
+// The half hours that `allows` accepts on one day, as a bit for each.
+pub fn Hours.allowed_times(self, day: Day, day_before: Day) -> u64 {
+  claim every period: Period {
+    if period.day() == day and period.day_before == day_before {
+      has_time(result, period.half_hour) == @allows(period)
+    }
+  }
+
+  (from, to) = (@from.half_hour, @to.half_hour)
+  today = times_before(if to < from { end_of_day } else { to }) & ~times_before(from)
+  past_midnight = times_before(if to < from { to } else { 0 })
+  (if falls_on(day, @days, @months) { today } else { 0 })
+    | (if falls_on(day_before, @days, @months) { past_midnight } else { 0 })
+}
+
+fn times_before(half_hour: Int) -> u64 { (u64(1) << half_hour) - 1 }
+
+pub fn has_time(times: u64, half_hour: Int) -> Bool { ((times >> half_hour) & 1) == 1 }
+
 // The half hours from `from` to the period, and from `from` to `to`, going round the clock.
 spec fn Hours.elapsed(self, period: Period) -> Int {
   (period.half_hour - @from.half_hour).floor_mod(48)

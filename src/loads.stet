@@ -1,7 +1,7 @@
 // A flexible appliance: what it draws, when it usually runs, and when it may run instead.
 import json { Json }
-import ./calendar { Period }
-import ./hours { Hours, Months, StartTime, Weekdays, falls_on }
+import ./calendar { Day, Period }
+import ./hours { Hours, Months, StartTime, Weekdays, falls_on, has_time }
 import ./plan { Name }
 import ./readings { MeterWh }
 
@@ -24,8 +24,45 @@ pub fn Load.is_allowed_in(self, period: Period) -> Bool {
   @allowed.any(hours => hours.allows(period))
 }
 
+// Asking about each period could take longer than the rest of a trial, so this goes by days.
 pub fn Load.allowed_count(self, periods: [Period]) -> Size {
-  periods.count(period => @is_allowed_in(period))
+  claim result == periods.count(period => @is_allowed_in(period))
+
+  var count = 0, times = u64(0)
+  for at, period in periods {
+    invariant count == periods[..at].count(done => @is_allowed_in(done))
+    invariant at == 0 or times == @allowed_times(periods[at - 1].day(), periods[at - 1].day_before)
+
+    days = (period.day(), period.day_before)
+    if at == 0 or days != (periods[at - 1].day(), periods[at - 1].day_before) {
+      times = @allowed_times(period.day(), period.day_before)
+    }
+
+    if has_time(times, period.half_hour) { count += 1 }
+  }
+
+  count
+}
+
+fn Load.allowed_times(self, day: Day, day_before: Day) -> u64 {
+  claim every period: Period {
+    if period.day() == day and period.day_before == day_before {
+      has_time(result, period.half_hour) == @is_allowed_in(period)
+    }
+  }
+
+  var times = u64(0)
+  for done, hours in @allowed {
+    invariant every period: Period {
+      if period.day() == day and period.day_before == day_before {
+        has_time(times, period.half_hour) == @allowed[..done].any(each => each.allows(period))
+      }
+    }
+
+    times |= hours.allowed_times(day, day_before)
+  }
+
+  times
 }
 
 // Whether a run that starts here would be within the allowed hours, and the year, until it ends.
