@@ -91,7 +91,7 @@ An app that closes its connection or exits gives up its place within a second, o
 **Limits.** A line has up to 1 MiB, and a connection's open calls up to 1,000 plans in all. A plan has up to 100 bands of each kind, 20 tiers and 12 peak charges. A trial has up to 16 loads, each up to a day long and with up to 16 sets of allowed hours. A name has up to 100 bytes. A half hour has up to 1,000,000 Wh, and a rate is within 100,000 cents of zero.
 
 **What the limits cost.** These are the most that were measured, with inputs made for the purpose.
-- **A cancel can wait about a minute** behind the largest trial on four cores, or two and a half on one. A trial works on eight plans in a turn, and its connection reads one request between turns. So that connection's other calls wait as long, and each request that's ahead of a cancel adds another turn. With four ordinary appliances, a turn takes under 50 ms.
+- **A cancel can wait about two minutes** behind the largest trial on four cores, or five on one. That's twice the most that was measured for one order, since trying both takes about twice as long, unless they're the same. A trial works on eight plans in a turn, and its connection reads one request between turns. So that connection's other calls wait as long, and each request that's ahead of a cancel adds another turn. With four ordinary appliances, a turn takes under 100 ms on four cores.
 - **A connection can hold about 150 MB:** 140 MB with 1,000 of the largest trials open, and up to 8 MiB of requests that it has read ahead. The server admits connections as if each held 4 MB, and resets a large one when memory runs out.
 - **Estimates add up to about 6 ms to a call,** for a year that's all missing and `within_weeks` 52. A trial makes them again in each turn, so an open call holds none.
 - **A late batch can take about two seconds** after 1,000 calls have shown part of the year with different totals, and longer after more. Until the whole year has been shown, a connection remembers each different `estimate`. After one, a batch takes under 10 ms, and after none, about 0.2 ms.
@@ -196,7 +196,7 @@ The rules below are proved for every input, apart from what's marked as only tes
 - A half hour's exports fall only if its use rises, and by that much until they run out. So moves that leave its use as it was leave its reading as it was.
 - Every half hour of a moved run is within that appliance's allowed hours, with a night going by the day on which it begins. Use never rises at a time when no appliance is allowed, and the same half hours stay missing.
 - No run is counted twice or moved by more than 12 hours, and a moved run overlaps no other run that was found for its appliance. Finding the runs, and keeping clear of one that's `not_found`, are only tested.
-- An outcome costs just what the cheaper of the two orders gives by itself, and the other rules here hold whichever it is. The first order goes by draw and then by name, and the second by the count of allowed half hours. The second's ties, and which advice is given when both cost the same, are only tested.
+- An outcome costs just what the cheaper of the two orders gives by itself, and the other rules here hold whichever it is. The first order goes by draw and then by name, and the second by the count of allowed half hours. The second's ties, placing the runs in each order, and which advice is given when both cost the same are only tested.
 - No proof says that a saving is found, and the schedule isn't always the cheapest. The search for one run's start picks the open time with the lowest forecast cost, then the nearest, and then the earlier. Forecasting that cost, working out the room between runs, and building the schedule from those picks are only tested.
 - An outcome's annual cost is never above that of the same plan with nothing moved, and nothing is moved unless the year gets cheaper. That holds because each schedule is priced, and dropped unless it's cheaper.
 - If any run of an appliance is moved, the year would cost at least a cent more with that appliance back at its usual times and the others as advised. That holds because each such year is priced, and the appliance is put back unless it's dearer. Putting one back never raises the annual cost. Which goes back first is only tested.
@@ -204,6 +204,6 @@ The rules below are proved for every input, apart from what's marked as only tes
 ## What's checked in other ways
 - **At run time:** that no shifted reading goes below zero, that no run is put in a missing half hour, and the limits on requests.
 - **By the compiler:** that a connection's code uses only tasks, the clock and network connections, so it has no state in common with another. A test also compares a household's replies with and without a neighbor. How long replies take isn't hidden.
-- **Against an independent model in Python,** on random years with gaps and clock changes: every part of every bill, the coverage and the rankings (test/reference.py), each trial's counts, new start times and shifted bills (test/advice.py), late batches after months have been shown (test/late.py), and estimates in both kinds of call, with different batches, opening times and other calls (test/estimates.py). The model places runs by the same method as the server, so it doesn't show that the method is a good one.
+- **Against an independent model in Python,** on random years with gaps and clock changes: every part of every bill, the coverage and the rankings (test/reference.py), each trial's counts, new start times and shifted bills (test/advice.py), late batches after months have been shown (test/late.py), and estimates in both kinds of call, with different batches, opening times and other calls (test/estimates.py). The model places runs by the same method and orders as the server, so it doesn't show that the method is a good one.
 - **On generated households:** that the order of the loads changes nothing, that ignoring the reported times for any one appliance costs more, that an appliance saves no less when it's listed with others that can't move, and that where every day is alike, the advice for one appliance is as good as a timer (src/outcome.tests).
 - **By other tests:** the calendar and odd clock changes, generated allowed hours across those changes, the protocol, timeouts and shutdown, the largest inputs over real sockets (test/connections.py), that a connection is held until its replies are delivered and no longer (test/delivery.py, and with a real wait in slow/late_reader.py), and that a long call or late batch doesn't hold up other connections (test/neighbors.py).
