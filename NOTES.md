@@ -1,7 +1,6 @@
 # Notes
 
 ## Open questions
-- **May a late reading change a month that I've already been shown?** The ticket for late readings has them fill any missing half hour, but rule 1 says that such a month never changes, and the ticket doesn't lift it. So a batch that would change one is refused as a `conflict`, and the app still has to reconnect for it. That's common, since an open comparison shows a month as soon as it ends. It also means that whether a batch is taken can depend on the calls before it, so rule 11 is about the batches that were taken. The alternative is to let a new call show a corrected month, which needs rules 1 and 11 reworded.
 - **Should an unfinished line cut off a running call?** The ticket on `idle` keeps the two minutes for a line, but also says that a connection is never ended as `idle` while the server has work to do for it. Where they clash, the work is finished first, and the connection ends then if the line still hasn't arrived.
 - **Has an app gone if its device drops off the network without a word?** One that closes its connection or exits gives up its place within a second. But until TCP gives up on a silent device, the server can't tell it from one that's reading late, so it keeps its place while replies are waiting for it. The alternative is a short limit on late reading.
 
@@ -16,13 +15,14 @@
 8. The runs that I'm advised to move are the ones that were priced.
 9. No other connection can see my readings or disturb my calls.
 10. An estimate never replaces a reading or passes for one: I'm told of every half hour that was estimated, and of no other.
-11. A call's bills are the same however the upload was batched, whenever the call was opened, and whatever other calls asked for.
+11. For the batches that were taken, a call's bills are the same however the upload was batched, whenever the call was opened, and whatever other calls asked for.
 12. A month whose total was used is billed, with nothing moved, for exactly that many watt-hours under every plan.
 13. A late batch never alters a reading that the meter already gave.
 14. A late batch is taken whole or not at all, and `filled` is exactly the number of half hours that stopped being missing.
 15. A connection is never ended as `idle` while the server has work to do for it.
 16. My advice is never dearer than either order of placing would give by itself.
 17. The order in which I list appliances never changes the result.
+18. A late batch that would change a month that I've been shown is refused, as a `conflict`.
 
 ## Other rules that a user would notice
 - A year is twelve calendar months on the household's clock, and can't begin in the middle of one. It ends with its connection, so an app that reconnects uploads again.

@@ -5,7 +5,7 @@ A TCP server that prices a year of a household's half-hourly electricity reading
     stet build
     tmp/main --listen 127.0.0.1:9000
 
-It saves nothing, and has no sign-in or TLS, so run it on a network that you trust.
+It saves nothing, and has no sign-in or TLS, so run it on a network that you trust. Its time zone data is built in, so updating the machine's has no effect. If a zone's rules change, rebuild it with a newer Stet.
 
 ## Try it
 In bash, with the server running:
@@ -121,6 +121,8 @@ A batch is refused whole as a `conflict`, with the first half hour that stood in
 - it would change the estimates that were sent for such a month, which may have been copied from later weeks.
 
 **A month that has been shown never changes, so send late readings before asking for its bills.** An open comparison sends a month as soon as it can, and a trial's first outcome has all twelve. To correct a month after that, reconnect and upload again.
+
+**While a call is open, timing alone can decide whether a late batch is taken.** The same lines may be taken if they arrive together, and refused if a pause lets the month's bills go out first. So an app that works in testing can get a `conflict` on a slower link, unless it sends its late batches before it opens the call.
 
 ## Estimates
 A gap costs nothing, unless a `compare` or a `shift` has an `estimate`, which is for that call alone. Here January's last week is missing, and the paper bill says that the month imported 182.4 kWh:
