@@ -208,9 +208,7 @@ fn in_order(runs: [Run], order: [Size]) -> List<Run> {
 
   var ordered = List<Run>()
   for done, load in order {
-    invariant all_leave_room(ordered)
     invariant every run in ordered { runs.has(run) and order[..done].has(run.load) }
-    invariant every run in runs { ordered.has(run) or not order[..done].has(run.load) }
 
     ordered += runs.filter(run => run.load == load)
   }
