@@ -9,6 +9,7 @@ import socket
 import sys
 import time
 from collections import namedtuple
+from contextlib import suppress
 
 from client import Client, server
 
@@ -82,11 +83,16 @@ def wait_until(condition, what):
         time.sleep(0.05)
 
 
-def an_app_that_has_gone_or_has_its_replies_gives_up_its_place(process):
-    def open_files():
-        return len(os.listdir(f"/proc/{process.pid}/fd"))
+def open_sockets(process):
+    count = 0
+    for file in os.scandir(f"/proc/{process.pid}/fd"):
+        with suppress(FileNotFoundError):  # It has just been closed.
+            count += os.readlink(file).startswith("socket:")
+    return count
 
-    before = open_files()
+
+def an_app_that_has_gone_or_has_its_replies_gives_up_its_place(process):
+    before = open_sockets(process)
     for stay in [0, 3]:
         apps = [(Client(), end, size) for end in ENDINGS for size in SIZES]
         for client, end, size in apps:
@@ -95,13 +101,13 @@ def an_app_that_has_gone_or_has_its_replies_gives_up_its_place(process):
         for client, _, _ in apps:
             client.lines.close()
             client.socket.close()
-        wait_until(lambda: open_files() <= before, "an app that had gone kept its place")
+        wait_until(lambda: open_sockets(process) == before, "an app left, and kept its place")
 
     for end in ENDINGS:
         client = Client()
         due = end(client, 150)
         assert kinds(client) == due
-        wait_until(lambda: open_files() <= before, "an app that had its replies kept its place")
+        wait_until(lambda: open_sockets(process) == before, "a served app kept its place")
 
 
 def an_app_may_write_on_after_a_bad_line_before_it_reads(_):
