@@ -2,7 +2,7 @@
 
 ## Open questions
 - **Should an unfinished line cut off a running call?** The ticket on `idle` keeps the two minutes for a line, but also says that a connection is never ended as `idle` while the server has work to do for it. Where they clash, the work is finished first, and the connection ends then if the line still hasn't arrived.
-- **Has an app gone if its device drops off the network without a word?** One that closes its connection or exits gives up its place within a second. But until TCP gives up on a silent device, the server can't tell it from one that's reading late, so it keeps its place while replies are waiting for it. The alternative is a short limit on late reading.
+- **Has an app gone if its device drops off the network without a word?** One that closes its connection or exits gives up its place promptly. But until TCP gives up on a silent device, the server can't tell it from one that's reading late, so it keeps its place while replies are waiting for it. The alternative is a short limit on late reading.
 
 ## Rules that must always hold
 1. Every plan is priced on the same readings, and a month that I've been shown never changes.
