@@ -26,7 +26,7 @@ grep -m2 ranking <&3
 Call 2's ranking has `flat` at 50 cents and `night` at 60. In call 5's, which may arrive first, the dishwasher has moved to midnight, and `night` wins at 20.
 
 ## The protocol
-Each request and reply is one line of JSON. A connection has one year, which no other can see. A request has an integer `id` and a `call`, and each of its replies has that `id` and a `reply`. Many calls can be open at once, and their replies are interleaved.
+Each request and reply is one line of JSON. A connection has one year, which no other can see. The year ends with the connection, so an app that reconnects uploads again. A request has an integer `id` and a `call`, and each of its replies has that `id` and a `reply`. Many calls can be open at once, and their replies are interleaved.
 
 | Call | Fields | Replies |
 |-|-|-|
