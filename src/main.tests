@@ -235,6 +235,20 @@ test "plans need their own names, and share one quota while their calls are open
   })
 }
 
+test "a trial's plans count toward that quota until it's canceled" with scenarios {
+  with_server(() => {
+    replies = send("a", [
+      begin_in_utc,
+      shift_call(4, many_plans()),
+      compare_call(5, [flat]),
+      `{"id":9,"call":"cancel","target":4}`,
+      compare_call(5, many_plans()),
+    ])
+    expect outline(replies)[1..]
+      == ["4 opened", "5 too_many_plans", "4 canceled", "9 ok", "5 opened"]
+  })
+}
+
 test "households that upload at once each get their own bill" with scenarios {
   with_server(() => {
     annual = simulate(only: [], () => tasks.map_index(3, n => {
@@ -379,6 +393,15 @@ test "an app that closes its sending side has an hour to read each part of its r
   })
 }
 
+test "a last line with no newline is ignored, even if it's a whole request" with scenarios {
+  with_server(() => {
+    var app = SlowApp([begin_in_utc, compare_call(4, [flat])])
+    app.socket.add(finish)
+    Net.shutdown(app.socket)
+    expect outline(app.catch_up()) == ["1 begun", "4 opened", "4 unfinished_upload"]
+  })
+}
+
 test "a line has two minutes to arrive" with scenarios {
   with_server(() => {
     _ = send("a", [begin])
@@ -415,10 +438,11 @@ test "a call that's waiting for readings doesn't keep its connection alive" with
 
 // ## Shifting
 
-fn shift_call(id: Int, plans: [Text]) -> Text {
-  loads = `"loads":[{"name":"dishwasher","profile_wh":[1500,500],"usual_start":"23:00",`
-    + `"allowed":[{"from":"22:00","to":"07:00"}]}]`
-  compare_call(id, plans).replace(`"compare"`, `"shift",` + loads)
+const dishwasher = `{"name":"dishwasher","profile_wh":[1500,500],"usual_start":"23:00",`
+  + `"allowed":[{"from":"22:00","to":"07:00"}]}`
+
+fn shift_call(id: Int, plans: [Text], loads: [Text] = [dishwasher]) -> Text {
+  "\{\"id\":{id},\"call\":\"shift\",\"plans\":[{plans.join(",")}],\"loads\":[{loads.join(",")}]}"
 }
 
 test "a trial waits for the year, and can change which plan is best" with scenarios {
@@ -577,6 +601,22 @@ test "each call's totals scale its own copies, and never a reading" with scenari
       expect first_bill_cents(own[1]) == cents
       expect own[12].contains(`"scaled_months":` + scaled_months)
     }
+  })
+}
+
+test "a scaled estimate may be above the limit on a reading" with scenarios {
+  upload = year_call((day, half_hour) => match (day, half_hour) {
+    (5, 24) => 1_000_000
+    (12, 24) => none
+    else => 0
+  })
+
+  plan = `{"name":"flat","cents_per_kwh":20}`
+  with_server(() => {
+    call = with_estimate(compare_call(4, [plan]), 1, [("2026-01", 11_000_000)])
+    january = replies_to(4, send("a", [begin_in_utc, upload, call]))[0]
+    expect january.contains(`"estimated":{"half_hours":1,"import_wh":10000000,`)
+    expect first_bill_cents(january) == 220_000
   })
 }
 
@@ -808,6 +848,17 @@ test "a late reading may repeat the one that's there, but not differ from it" wi
   })
 }
 
+test "a late batch that leaves out its exports differs from a reading that has some"
+    with scenarios {
+  from = "2026-01-01T00:00:00Z"
+  with_server(() => {
+    _ = send("a", [begin_in_utc, readings_call(from, "[null,100]", "[0,50]")])
+    replies = send("a", [late_call(from, "[100,100]"), late_call(from, "[100,100]", "[0,50]")])
+    expect fillings(replies)
+      == ["conflict: 2026-01-01T00:30:00+00:00 already has a different reading", "filled 1"]
+  })
+}
+
 test "a batch is late only if it says so, and then has to be behind the upload" with scenarios {
   with_server(() => {
     tenth = readings_call("2026-01-10T00:00:00Z", whole_days(1, 200))
@@ -930,6 +981,59 @@ test "a late batch can't come between two plans of a trial" with scenarios {
     batch = late_call("2026-12-31T00:00:00Z", "[1000]")
     replies = outline(send("a", [shift_call(4, many_plans()[..9]), batch]))
     expect replies[8..] == ["4 outcome", "2 conflict", "4 outcome", "4 ranking"]
+  })
+}
+
+// ## Limits
+
+fn trial_of_plan(name: Str = "plan", rate: Str = "25") -> Text {
+  shift_call(4, ["\{\"name\":\"{name}\",\"cents_per_kwh\":{rate}}"])
+}
+
+fn trial_of_charges(kind: Str, charges: [Text]) -> Text {
+  shift_call(4, [with_field(flat, "\"{kind}\":[{charges.join(",")}]")])
+}
+
+fn trial_of_bands(kind: Str, count: Size) -> Text {
+  trial_of_charges(kind, List<Text>.filled(count, `{"name":"band","hours":{},"cents_per_kwh":1}`))
+}
+
+fn trial_of_tiers(count: Size) -> Text {
+  tier = `{"name":"tier","extra_cents_per_kwh":1}`
+  trial_of_charges("tiers", List.filled_by(count, kwh => with_field(tier, "\"above_kwh\":{kwh}")))
+}
+
+fn trial_of_peak_charges(count: Size = 1, rate: Str = "1") -> Text {
+  charge = "\{\"name\":\"peak\",\"cents_per_kw\":{rate}}"
+  trial_of_charges("peak_charges", List.filled(count, charge))
+}
+
+fn trial_of_loads(count: Size = 1, half_hours: Size = 1, sets_of_hours: Size = 1) -> Text {
+  load = `{"name":"load","usual_start":"12:00",`
+    + "\"profile_wh\":{List.filled(half_hours, 1)},"
+    + "\"allowed\":[{List.filled(sets_of_hours, `{}`).join(",")}]}"
+  shift_call(4, [flat], List.filled(count, load))
+}
+
+test "a trial is opened at each limit, and is invalid just past it" with scenarios {
+  longest_name = "é".repeat(50)
+  (at_limit, past_limit) = each(
+    (trial_of_plan(name: longest_name), trial_of_plan(name: longest_name + "a")),
+    (trial_of_plan(rate: "100000"), trial_of_plan(rate: "100000.0001")),
+    (trial_of_plan(rate: "-100000"), trial_of_plan(rate: "-100000.0001")),
+    (trial_of_plan(rate: "25.0001"), trial_of_plan(rate: "25.00001")),
+    (trial_of_bands("bands", 100), trial_of_bands("bands", 101)),
+    (trial_of_bands("export_bands", 100), trial_of_bands("export_bands", 101)),
+    (trial_of_tiers(20), trial_of_tiers(21)),
+    (trial_of_peak_charges(12), trial_of_peak_charges(13)),
+    (trial_of_peak_charges(rate: "0"), trial_of_peak_charges(rate: "-0.0001")),
+    (trial_of_loads(16), trial_of_loads(17)),
+    (trial_of_loads(half_hours: 48), trial_of_loads(half_hours: 49)),
+    (trial_of_loads(sets_of_hours: 16), trial_of_loads(sets_of_hours: 17)),
+  )
+  with_server(() => {
+    expect outline(send("a", [begin_in_utc, past_limit, at_limit]))
+      == ["1 begun", "4 invalid", "4 opened"]
   })
 }
 

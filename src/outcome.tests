@@ -44,6 +44,15 @@ test "a year whose clocks go back over midnight has a run and a standing charge 
     == [31, 28, 31, 30, 31, 30, 31, 31, 30, 31, 30, 31]
 }
 
+test "a day has no run if a clock change skips from its usual start to midnight" {
+  // In Nuuk, March 28 has no 23:30.
+  year = daily_year(_ => reading(100), zone_name: "America/Nuuk")
+  load = load_with(`"profile_wh":[100],"usual_start":"23:30","allowed":[{}]`)
+  outcome = Outcome(plan_with(`"cents_per_kwh":25`), year, [load])
+  expect outcome.loads.map(runs => (runs.moved, runs.kept, runs.not_found)) == [(0, 364, 0)]
+  expect outcome.annual_cents == 43_800
+}
+
 test "two appliances save nothing by trading places" {
   // Passing clouds leave both imports and exports in each half hour.
   year = sparse_year([("2026-01-05T12:00:00Z", 1000, 1000), ("2026-01-05T12:30:00Z", 1000, 1000)])
@@ -233,6 +242,14 @@ test "the year's first morning ends a night of the month before" {
   expect outcome.loads[0].summary() == "30 kept, 1 to 06:30"
 }
 
+test "a run may move to earlier on the same day, into the end of the night before" {
+  year = daily_year(half_hour => reading(if half_hour == 30 { 3500 } else { 0 }), zone_name: "UTC")
+  car = daily(3500, "15:00", allowed: `{"from":"15:00","to":"07:00"}`)
+  outcome = Outcome(plan_with(cheap_nights), year, [car])
+  expect (outcome.unshifted_cents, outcome.annual_cents) == (38_325, 12_775)
+  expect outcome.loads[0].summary() == "0 kept, 365 to 06:30"
+}
+
 // ## The order in which appliances are placed
 
 fn named(name: Str, load: Load) -> Load { Load { ..load, name } }
@@ -303,6 +320,25 @@ test "allowing a car more hours doesn't let it take the heater's only cheap ones
   expect outcome.annual_cents == 151_811
   expect outcome.loads.map(LoadReport.summary) == [car_advice, "1 kept, 364 to 00:00"]
   expect outcome_either_way(`"cents_per_kwh":20`, year, loads).annual_cents == 159_140
+}
+
+test "the second order can win with no peak charge, by sharing out solar power" {
+  year = daily_year(
+    half_hour => match half_hour {
+      24 | 26 => reading(0, 2000)
+      36 => reading(2000)
+      40 => reading(1500)
+      else => reading(0)
+    },
+    zone_name: "UTC",
+  )
+  loads = [
+    named("car", daily(2000, "18:00", allowed: `{"from":"12:00","to":"14:00"}`)),
+    named("heater", daily(1500, "20:00", allowed: `{"from":"13:00","to":"13:30"}`)),
+  ]
+  outcome = outcome_either_way(`"cents_per_kwh":30,"export_cents_per_kwh":5`, year, loads)
+  expect (outcome.unshifted_cents, outcome.annual_cents) == (31_025, -916)
+  expect outcome.loads.map(LoadReport.summary) == ["0 kept, 365 to 12:00", "0 kept, 365 to 13:00"]
 }
 
 test "if both orders cost the same, the advice is that of the order by draw" {

@@ -34,9 +34,9 @@ pub fn sparse_year(rows: [(Str, Size, Size)]) -> Year {
   year
 }
 
-// A year whose days are all alike. `reading_at` is given the half hour of the day.
-pub fn daily_year(reading_at: fn(Int) -> Reading?) -> Year {
-  var year = Year(london())
+// 2026, with days that are all alike. `reading_at` is given the half hour of the day.
+pub fn daily_year(reading_at: fn(Int) -> Reading?, zone_name: Str = "Europe/London") -> Year {
+  var year = Year(calendar_from("2026-01", zone_name))
   year.add(0, year.calendar.periods.map(period => reading_at(period.half_hour)))
   year
 }
