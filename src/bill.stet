@@ -43,3 +43,8 @@ pub Bill is Json
 pub fn Bill.new(plan_name: Str, month: time.YearMonth, take parts: List<Part>) -> Bill {
   Bill { plan: plan_name, month, total_cents: parts.sum(part => part.cents), parts }
 }
+
+pub fn add_up(bills: [Bill]) -> Int { bills.sum(bill => bill.total_cents) }
+
+// Claims use this in place of `add_up`, so that a slip in either one fails a proof.
+pub spec fn billed_cents(bills: [Bill]) -> Int { bills.sum(bill => bill.total_cents) }

@@ -1,28 +1,14 @@
 // What one plan would cost if the household moved its appliances to suit it.
 import json { Json }
-import ./bill { Bill }
-import ./calendar { Period }
+import ./bill { Bill, add_up, billed_cents }
 import ./estimates { Estimates }
-import ./hours { ClockTime, end_of_day }
+import ./load_report { LoadReport }
 import ./loads { Load }
 import ./plan { Plan }
 import ./pricing { billed_wh, is_year_of_bills }
 import ./scheduling { is_order_of, order_by_draw, order_by_hours }
-import ./shifting { Move, is_allowed, put_back, total_net_wh }
+import ./shifting { Move, all_stay, is_allowed, put_back, stays, total_net_wh }
 import ./upload { Year }
-
-pub data NewStart { start: ClockTime, runs: Int }
-
-// Each of the appliance's runs is counted in one of `moved`, `kept` and `not_found`.
-pub data LoadReport {
-  name: Text,
-  moved: Int,
-  kept: Int,
-  not_found: Int,
-  moved_wh: Int,
-  moved_to: List<NewStart>,
-  moved_on_estimates: Int?,  // only if the call asked for estimates
-}
 
 pub data Outcome {
   plan: Text,
@@ -42,8 +28,8 @@ pub fn Outcome.new(plan: Plan, year: Year, loads: [Load], estimates: Estimates? 
 
   // **No bad advice.** The year never costs more than it does with nothing moved.
   spec unshifted = pricing.price_year(plan, year.calendar, year.readings)
-  claim result.unshifted_cents == unshifted.sum(bill => bill.total_cents)
-  claim result.annual_cents == result.bills.sum(bill => bill.total_cents)
+  claim result.unshifted_cents == billed_cents(unshifted)
+  claim result.annual_cents == billed_cents(result.bills)
   claim 0 <= result.saving_cents == result.unshifted_cents - result.annual_cents
 
   // **Both orders.** It costs what the cheaper of the two would give by itself.
@@ -60,7 +46,7 @@ pub fn Outcome.new(plan: Plan, year: Year, loads: [Load], estimates: Estimates? 
   spec moves = advise(plan, year, loads).moves
   claim every move in moves { is_allowed(move, loads, periods) }
   claim scheduling.is_orderly(moves, loads, periods)
-  claim if moves.all(move => move.to == move.from) {
+  claim if all_stay(moves) {
     result.bills == unshifted
   } else {
     result.saving_cents > 0
@@ -73,7 +59,7 @@ pub fn Outcome.new(plan: Plan, year: Year, loads: [Load], estimates: Estimates? 
 
   claim result.loads.size == loads.size and every index, load in loads {
     result.loads[index]
-      == report(load, moves.filter(move => move.load == index), periods, estimates)
+      == LoadReport(load, moves.filter(move => move.load == index), periods, estimates)
   }
 
   // **Each appliance's moves pay.** With just that one back at its usual times, the year is dearer.
@@ -91,7 +77,7 @@ pub fn Outcome.new(plan: Plan, year: Year, loads: [Load], estimates: Estimates? 
     saving_cents: advice.unshifted_cents - annual_cents,
     loads: List.filled_by(
       loads.size,
-      index => report(
+      index => LoadReport(
         loads[index],
         advice.moves.filter(move => move.load == index),
         year.calendar.periods,
@@ -109,7 +95,7 @@ spec fn billed_net_wh(bills: [Bill]) -> Int {
 
 type Advice { moves: List<Move>, bills: List<Bill>, unshifted_cents: Int }
 
-fn Advice.annual_cents(self) -> Int { @bills.sum(bill => bill.total_cents) }
+fn Advice.annual_cents(self) -> Int { add_up(@bills) }
 
 // Returns the advice of the cheaper order, or of the one by draw if they cost the same.
 fn advise(plan: Plan, year: Year, loads: [Load]) -> Advice {
@@ -133,55 +119,50 @@ fn advise_in_order(plan: Plan, year: Year, loads: [Load], order: [Size]) -> Advi
   claim every move in result.moves { is_allowed(move, loads, year.calendar.periods) }
   claim scheduling.is_orderly(result.moves, loads, year.calendar.periods)
   spec unshifted = pricing.price_year(plan, year.calendar, year.readings)
-  claim result.unshifted_cents == unshifted.sum(bill => bill.total_cents)
+  claim result.unshifted_cents == billed_cents(unshifted)
 
   // Nobody is asked to move anything for no saving.
-  claim if result.moves.all(move => move.to == move.from) {
+  claim if all_stay(result.moves) {
     result.bills == unshifted
   } else {
     result.bills == shifted_bills(plan, year, loads, result.moves)
-      and result.bills.sum(bill => bill.total_cents) < result.unshifted_cents
+      and billed_cents(result.bills) < result.unshifted_cents
   }
 
   claim every index in 0..loads.size {
     not has_moves(result.moves, index)
-      or result.bills.sum(bill => bill.total_cents)
-        < cents_if_put_back(index, plan, year, loads, result.moves)
+      or billed_cents(result.bills) < cents_if_put_back(index, plan, year, loads, result.moves)
   }
 
   // Putting appliances back never makes the year dearer than it was with any of the schedules.
   claim every proposal in scheduling.proposals(plan, year, loads, order) {
-    result.bills.sum(bill => bill.total_cents)
-      <= shifted_bills(plan, year, loads, proposal).sum(bill => bill.total_cents)
+    billed_cents(result.bills) <= billed_cents(shifted_bills(plan, year, loads, proposal))
   }
 
   proposals = scheduling.proposals(plan, year, loads, order)
   var moves = proposals[0].map(move => Move { ..move, to: move.from })
   var bills = pricing.price_year(plan, year.calendar, year.readings)
-  unshifted_cents = bills.sum(bill => bill.total_cents)
+  unshifted_cents = add_up(bills)
 
   // A schedule is made one run at a time and before any rounding, so it may save nothing.
   for done, proposal in proposals {
     invariant every tried in proposals[..done] {
-      bills.sum(bill => bill.total_cents)
-        <= shifted_bills(plan, year, loads, tried).sum(bill => bill.total_cents)
+      billed_cents(bills) <= billed_cents(shifted_bills(plan, year, loads, tried))
     }
 
     new_bills = shifted_bills(plan, year, loads, proposal)
-    if new_bills.sum(bill => bill.total_cents) < bills.sum(bill => bill.total_cents) {
+    if add_up(new_bills) < add_up(bills) {
       bills = new_bills
       moves = proposal
     }
   }
 
-  spec scheduled_cents = bills.sum(bill => bill.total_cents)
+  spec scheduled_cents = billed_cents(bills)
 
   // Once one appliance is back, another that made way for it may have no reason to move.
-  while worst_to_move(plan, year, loads, order, moves, bills.sum(bill => bill.total_cents))
-      is some(load) {
-    invariant bills.sum(bill => bill.total_cents) <= scheduled_cents
-    invariant moves.all(move => move.to == move.from)
-      or bills.sum(bill => bill.total_cents) < unshifted_cents
+  while worst_to_move(plan, year, loads, order, moves, add_up(bills)) is some(load) {
+    invariant billed_cents(bills) <= scheduled_cents
+    invariant all_stay(moves) or billed_cents(bills) < unshifted_cents
 
     moves = put_back(moves, load)
     bills = shifted_bills(plan, year, loads, moves)
@@ -243,18 +224,19 @@ fn worst_to_move(
 fn cents_if_put_back(load: Size, plan: Plan, year: Year, loads: [Load], moves: [Move]) -> Int {
   require year.is_finished()
   proved require every move in moves { is_allowed(move, loads, year.calendar.periods) }
-  claim result
-    == pricing.price_year(
+  claim result == billed_cents(
+    pricing.price_year(
       plan,
       year.calendar,
       shifting.apply(year.readings, year.calendar.periods, loads, put_back(moves, load)),
-    ).sum(bill => bill.total_cents)
+    )
+  )
 
-  shifted_bills(plan, year, loads, put_back(moves, load)).sum(bill => bill.total_cents)
+  add_up(shifted_bills(plan, year, loads, put_back(moves, load)))
 }
 
 fn has_moves(moves: [Move], load: Size) -> Bool {
-  moves.any(move => move.load == load and move.to != move.from)
+  moves.any(move => move.load == load and move.is_moved())
 }
 
 fn shifted_bills(plan: Plan, year: Year, loads: [Load], moves: [Move]) -> List<Bill> {
@@ -262,87 +244,10 @@ fn shifted_bills(plan: Plan, year: Year, loads: [Load], moves: [Move]) -> List<B
   proved require every move in moves { is_allowed(move, loads, year.calendar.periods) }
   claim is_year_of_bills(result, plan.name, year.calendar)
   claim billed_net_wh(result) == total_net_wh(year.readings)
-  claim if moves.all(move => move.to == move.from) {
+  claim if all_stay(moves) {
     result == pricing.price_year(plan, year.calendar, year.readings)
   }
 
   shifted = shifting.apply(year.readings, year.calendar.periods, loads, moves)
   pricing.price_year(plan, year.calendar, shifted)
-}
-
-fn report(load: Load, moves: [Move], periods: [Period], estimates: Estimates?) -> LoadReport {
-  claim result.name == load.name
-  claim result.moved == moves.count(move => move.to != move.from)
-  claim result.kept == moves.count(move => move.to == move.from)
-  claim result.moved + result.kept + result.not_found == load.usual_starts(periods).size
-  claim result.moved_wh == result.moved * load.profile_wh.sum()
-  claim result.moved_to == new_starts(moves, periods)
-  claim if estimates is some(made) {
-    result.moved_on_estimates == moves.count(move => is_moved_on(made, load, move))
-  } else {
-    result.moved_on_estimates is none
-  }
-
-  moved = moves.count(move => move.to != move.from)
-  LoadReport {
-    name: load.name,
-    moved,
-    kept: moves.size - moved,
-    not_found: load.usual_starts(periods).size - moves.size,
-    moved_wh: moved * load.profile_wh.sum(),
-    moved_to: new_starts(moves, periods),
-    moved_on_estimates: estimates.map(made => moves.count(move => is_moved_on(made, load, move))),
-  }
-}
-
-fn is_moved_on(estimates: Estimates, load: Load, move: Move) -> Bool {
-  move.to != move.from and any offset in 0..load.profile_wh.size {
-    estimates.has(move.from + offset) or estimates.has(move.to + offset)
-  }
-}
-
-spec fn is_moved_to(move: Move, periods: [Period], half_hour: Int) -> Bool {
-  move.to != move.from and move.to < periods.size and periods[move.to].half_hour == half_hour
-}
-
-// Lists the commonest time first, and then the earlier on the clock.
-fn new_starts(moves: [Move], periods: [Period]) -> List<NewStart> {
-  // Each time is listed once, with just the runs that were moved to it, and no run is left out.
-  claim every entry in result {
-    1 <= entry.runs == moves.count(move => is_moved_to(move, periods, entry.start.half_hour))
-  }
-
-  claim every at in 0..result.size {
-    every earlier in 0..at { result[earlier].start != result[at].start }
-  }
-
-  claim result.sum(entry => entry.runs) == moves.count(move => move.to != move.from)
-
-  var runs_at = [0; end_of_day]
-  for done, move in moves {
-    invariant runs_at.sum() == moves[..done].count(each => each.to != each.from)
-    invariant every half_hour in 0..end_of_day {
-      runs_at[half_hour] == moves[..done].count(each => is_moved_to(each, periods, half_hour))
-    }
-
-    if move.to != move.from { runs_at[periods[move.to].half_hour] += 1 }
-  }
-
-  var entries = List<NewStart>()
-  for half_hour, runs in runs_at {
-    invariant entries.sum(entry => entry.runs) == runs_at[..half_hour].sum()
-    invariant every entry in entries {
-      entry.start.half_hour < half_hour and 1 <= entry.runs == runs_at[entry.start.half_hour]
-    }
-
-    invariant every at in 0..entries.size {
-      every earlier in 0..at { entries[earlier].start != entries[at].start }
-    }
-
-    if runs > 0 {
-      entries.push(NewStart { start: ClockTime { half_hour }, runs })
-    }
-  }
-
-  entries.sorted_by(entry => -entry.runs)
 }

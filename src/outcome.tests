@@ -1,3 +1,4 @@
+import ./hours { ClockTime }
 import ./samples { daily_year, load_with, plan_with, reading, sparse_year, year_running }
 
 test "nothing is moved if the moves together would cost more" {

@@ -6,7 +6,7 @@ import ./calendar { Period, Span, periods_per_hour }
 import ./loads { Load }
 import ./marginal { Draft }
 import ./plan { Plan }
-import ./shifting { Move, is_allowed }
+import ./shifting { Move, is_allowed, stays }
 import ./upload { Year }
 
 // This reaches every time of day, without putting off today's dishes until tomorrow's.
@@ -51,7 +51,7 @@ spec fn is_usual_run(load: Size, start: Size, loads: [Load], periods: [Period]) 
 
 spec fn is_clear_of(earlier: Move, later: Move, loads: [Load]) -> Bool {
   if earlier.load != later.load { return true }
-  both_stay = earlier.to == earlier.from and later.to == later.from
+  both_stay = stays(earlier) and stays(later)
   earlier.from < later.from
     and (both_stay or earlier.to + run_length(loads, earlier.load) <= later.to)
 }
@@ -111,7 +111,7 @@ fn schedule(
         and move.from == runs[at].usual_start
         and -24 <= move.to - move.from <= 24
         and move.to + run_length(loads, move.load) <= busy_until[move.load]
-        and (move.to == move.from or move.to + run_length(loads, move.load) <= runs[at].room.end)
+        and (stays(move) or move.to + run_length(loads, move.load) <= runs[at].room.end)
     }
 
     // So even a run that stays ends no sooner than the last, and `busy_until` never goes back.
@@ -277,7 +277,7 @@ fn cheapest_move(
 ) -> Move {
   claim is_allowed(result, loads, year.calendar.periods)
   claim result.load == run.load and result.from == run.usual_start
-  claim result.to == result.from or is_open(result.to, year, loads[run.load], run, busy_until)
+  claim stays(result) or is_open(result.to, year, loads[run.load], run, busy_until)
 
   // **Cheapest time.** Neither staying nor any open start costs less. Of those that cost the same,
   // none is nearer to the usual start, or as near and earlier.
@@ -297,7 +297,7 @@ fn cheapest_move(
   var best = run.stay()
   var best_score = (draft.cost(load.profile_wh, best, peak_sharers), 0)
   for to in earliest..latest + 1 {
-    invariant best.to == best.from or best.to < to
+    invariant stays(best) or best.to < to
     invariant best_score == (draft.cost(profile, best, peak_sharers), (best.to - best.from).abs())
     invariant every tried: Size {
       if tried == run.usual_start or (tried < to and is_open(tried, year, load, run, busy_until)) {

@@ -6,6 +6,13 @@ import ./readings { Reading }
 // One run of the load with this index. It stays where it was if `to` equals `from`.
 pub data Move { load: Size, from: Size, to: Size }
 
+pub fn Move.is_moved(self) -> Bool { @to != @from }
+
+// Claims use this in place of `is_moved`, so that a slip in either one fails a proof.
+pub spec fn stays(move: Move) -> Bool { move.to == move.from }
+
+pub spec fn all_stay(moves: [Move]) -> Bool { moves.all(move => stays(move)) }
+
 // The same runs, with all of one load's at their usual times.
 pub fn put_back(moves: [Move], load: Size) -> List<Move> {
   claim result.size == moves.size and every at, move in moves {
@@ -25,7 +32,7 @@ pub spec fn net_wh(reading: Reading?) -> Int {
 pub spec fn total_net_wh(usage: [Reading?]) -> Int { usage.sum(reading => net_wh(reading)) }
 
 pub spec fn is_allowed(move: Move, loads: [Load], periods: [Period]) -> Bool {
-  move.load < loads.size and (move.to == move.from or loads[move.load].may_start(periods, move.to))
+  move.load < loads.size and (stays(move) or loads[move.load].may_start(periods, move.to))
 }
 
 // What a move adds to the use in one period. It's negative where the run used to be.
@@ -63,7 +70,7 @@ pub fn apply(usage: [Reading?], periods: [Period], loads: [Load], moves: [Move])
   // **Solar power.** Exports fall only where use rises, and by that much until they run out.
   claim every at in 0..usage.size { has_right_exports(result[at], usage[at]) }
 
-  claim if moves.all(move => move.to == move.from) { result == usage }
+  claim if all_stay(moves) { result == usage }
 
   var shifted = copy usage
   for done, move in moves {
