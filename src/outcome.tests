@@ -1,5 +1,6 @@
 import ./hours { ClockTime }
 import ./samples { daily_year, load_with, plan_with, reading, sparse_year, year_running }
+import ./shifting { Move }
 
 test "nothing is moved if the moves together would cost more" {
   // With the second load left out, the first saves a cent by moving to 19:00. But the second is
@@ -479,7 +480,7 @@ test "where either of two would do, one is moved, and the same one in any order"
   // The one that goes back is the first to be placed, in whichever order is being tried.
   order: List<Size> = each([0, 1, 2], [1, 0, 2])
   cents = annual_cents_with(scheduled, plan, year, loads)
-  expect worst_to_move(plan, year, loads, order, scheduled, cents) == order[0]
+  expect putting_back.worst_to_move(plan, year, loads, order, scheduled, cents) == order[0]
   expect Outcome(plan, year, loads.reversed()).loads == Outcome(plan, year, loads).loads.reversed()
 }
 
