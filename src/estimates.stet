@@ -5,7 +5,7 @@ import time
 import ./calendar { Calendar, Month, Span, half_hours_per_week }
 import ./readings { Reading, total_import_wh }
 import ./refusal { Refusal }
-import ./upload { Year, is_read_alike }
+import ./upload { Year }
 
 pub type Weeks = Int where 1 <= it <= 52
 
@@ -188,8 +188,7 @@ pub fn Estimator.for_year(self, year: Year) -> Estimates {
   Estimates { span: year.calendar.span(), values, scaled_months }
 }
 
-// Whether a month gets the same estimates from both.
-pub spec fn Estimator.is_alike_in(self, before: Year, after: Year, month: Month) -> Bool {
+pub spec fn Estimator.gives_same_estimates(self, before: Year, after: Year, month: Month) -> Bool {
   if @for_month(before, month) returns early and @for_month(after, month) returns late {
     early.values == late.values and early.scaled_months == late.scaled_months
   }
@@ -204,10 +203,7 @@ pub proof fn later_readings_change_no_estimate(
 ) {
   require is_extended(before, after)
 
-  claim if estimator.for_month(before, month) returns early
-      and estimator.for_month(after, month) returns late {
-    early.values == late.values and early.scaled_months == late.scaled_months
-  }
+  claim estimator.gives_same_estimates(before, after, month)
 
   Span { start, end } = month.span
   if end <= before.readings.size {
@@ -236,7 +232,8 @@ pub spec fn is_extended(before: Year, after: Year) -> Bool {
 
 // ## Copying
 
-fn copies(year: Year, span: Span, within_weeks: Weeks) -> List<Reading?> {
+// What each of the span's periods copies, before any scaling.
+pub fn copies(year: Year, span: Span, within_weeks: Weeks) -> List<Reading?> {
   claim result.size == span.end - span.start and every offset, copied in result {
     if year.readings[span.start + offset] is none {
       clock = year.calendar.periods[span.start + offset].clock()
@@ -271,7 +268,8 @@ fn nearest_reading(year: Year, clock: Int, within_weeks: Weeks) -> Reading? {
   year.readings[try nearest_source(year, clock, within_weeks)]
 }
 
-fn nearest_source(year: Year, clock: Int, within_weeks: Weeks) -> Size? {
+// The period that has that reading.
+pub fn nearest_source(year: Year, clock: Int, within_weeks: Weeks) -> Size? {
   for weeks in 1..within_weeks + 1 {
     distance = weeks * half_hours_per_week
     found = source_at(year, clock - distance) else source_at(year, clock + distance)
@@ -308,37 +306,6 @@ fn source_at(year: Year, clock: Int) -> Size? {
 
   at = try year.calendar.first_showing(clock)
   if year.readings[at] is none { none } else { at }
-}
-
-// The first period whose late reading changes what a month copies. `after` is `before` with some of
-// its gaps filled.
-pub fn first_new_source(before: Year, after: Year, month: Month, within_weeks: Weeks) -> Size? {
-  claim if result is none and is_read_alike(before, after, month.span) {
-    every asked: Estimator {
-      asked.within_weeks != within_weeks or asked.is_alike_in(before, after, month)
-    }
-  }
-
-  old_copies = copies(before, month.span, within_weeks)
-  new_copies = copies(after, month.span, within_weeks)
-  var sources = List<Size>()
-  for offset, copied in new_copies {
-    invariant not sources.is_empty() or old_copies[..offset] == new_copies[..offset]
-
-    if copied == old_copies[offset] { continue }
-    at = month.span.start + offset
-
-    // A period that's been filled itself has no source.
-    source = if copied is none {
-      none
-    } else {
-      nearest_source(after, after.calendar.periods[at].clock(), within_weeks)
-    }
-
-    sources.push(source else at)
-  }
-
-  sources.min()
 }
 
 // ## Scaling

@@ -1,8 +1,8 @@
 // Decides whether a batch that arrives after the upload has passed it can be taken.
-import cores
 import ./readings { Reading }
 import ./refusal { Refusal }
-import ./shown { ShownMonths, uploading_keeps }
+import ./shown { ShownMonths }
+import ./shown_estimates
 import ./upload { Year, count_missing, is_filled }
 
 // A period that stands in a batch's way.
@@ -30,7 +30,7 @@ pub fn add(edit year: Year, shown: ShownMonths, first_period: Size, batch: [Read
   }
 
   // **Shown months.**
-  claim if succeeds { shown.are_alike_in(old year, year) }
+  claim if succeeds { shown.are_unchanged(old year, year) }
 
   // Unless estimates have been shown, nothing else is refused.
   claim if shown.estimated.is_empty() {
@@ -52,7 +52,8 @@ pub fn add(edit year: Year, shown: ShownMonths, first_period: Size, batch: [Read
   filled = after.fill(first_period, batch)
   conflicts = [
     conflict_in_batch(year, shown, first_period, batch),
-    conflict_in_estimates(year, after, shown),
+    shown_estimates.first_conflict(shown, year, after)
+      .map(period => Conflict { period, reason: :is_copied }),
   ].filter_map(conflict => conflict)
   if conflicts.min_by(conflict => conflict.period) is some(first) {
     fail Refusal(:conflict, "{year.calendar.timestamp(first.period)} {first.reason.wording}")
@@ -76,32 +77,4 @@ fn conflict_in_batch(
   }
 
   none
-}
-
-// A shown month may have copied from the weeks after it, which haven't been shown.
-fn conflict_in_estimates(before: Year, after: Year, shown: ShownMonths) -> Conflict? {
-  proved require identical(before.calendar, after.calendar)
-  spec end = shown.end(before.calendar)
-  proved require end <= before.readings.size == after.readings.size
-  claim if result is none and before.readings[..end] == after.readings[..end] {
-    shown.are_alike_in(before, after)
-  }
-
-  // Once the whole year has been shown, it has the same estimates under any estimator.
-  prove if before.readings == after.readings { shown.are_alike_in(before, after) } by {
-    uploading_keeps(shown, before, after)
-  }
-
-  prove if before.readings[..end] == after.readings[..end] {
-    shown.are_read_alike_in(before, after)
-  }
-
-  if shown.estimated.is_empty() { return none }
-
-  // This takes longer for each estimator, so other connections mustn't wait for it. `compute` gives
-  // up if the connection is canceled.
-  source = cores.compute(() => shown.first_to_change_estimates(before, after))
-    else shown.first_to_change_estimates(before, after)
-  prove shown.first_to_change_estimates(before, after) returns _
-  Conflict { period: try source, reason: :is_copied }
 }

@@ -44,7 +44,7 @@ pub type Session {
   claim every method {
     @shown.includes(old @shown)
       and if old @year is some(before) {
-        @year is some(after) and (old @shown).are_alike_in(before, after)
+        @year is some(after) and (old @shown).are_unchanged(before, after)
       }
   }
 

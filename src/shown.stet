@@ -1,7 +1,7 @@
 // The months whose bills a connection has been sent. They stay shown after their calls have ended.
 import ./calendar { Calendar, Month, months_per_year }
 import ./estimates { Estimator, is_extended, later_readings_change_no_estimate }
-import ./upload { Year, is_read_alike }
+import ./upload { Year, has_same_readings }
 
 pub type ShownMonths {
   pub readonly count: Size = 0,  // Every call shows the months in order, so these are the first.
@@ -29,17 +29,18 @@ pub spec fn ShownMonths.includes(self, earlier: ShownMonths) -> Bool {
   }
 }
 
-pub spec fn ShownMonths.are_read_alike_in(self, before: Year, after: Year) -> Bool {
+pub spec fn ShownMonths.all_keep_their_readings(self, before: Year, after: Year) -> Bool {
   every index in 0..@count {
-    is_read_alike(before, after, before.calendar.months[index].span)
+    has_same_readings(before, after, before.calendar.months[index].span)
   }
 }
 
 // Whether each shown month has the same readings, gaps and estimates in both.
-pub spec fn ShownMonths.are_alike_in(self, before: Year, after: Year) -> Bool {
-  @are_read_alike_in(before, after) and every index in 0..@count {
+pub spec fn ShownMonths.are_unchanged(self, before: Year, after: Year) -> Bool {
+  @all_keep_their_readings(before, after) and every index in 0..@count {
     every asked: Estimator {
-      not @has(index, asked) or asked.is_alike_in(before, after, before.calendar.months[index])
+      not @has(index, asked)
+        or asked.gives_same_estimates(before, after, before.calendar.months[index])
     }
   }
 }
@@ -63,68 +64,15 @@ pub fn ShownMonths.end(self, dates: Calendar) -> Size {
   if @count == 0 { 0 } else { dates.months[@count - 1].span.end }
 }
 
-// The first period whose reading in `after` would change a shown month's estimates.
-pub fn ShownMonths.first_to_change_estimates(self, before: Year, after: Year) -> Size? {
-  claim if result is none and not @estimated.is_empty() and @are_read_alike_in(before, after) {
-    @are_alike_in(before, after)
-  }
-
-  var sources = List<Size>()
-  for index, month in before.calendar.months[..@count] {
-    invariant not sources.is_empty()
-      or not @are_read_alike_in(before, after)
-      or every done in 0..index {
-        every asked: Estimator {
-          (@estimated.get(asked) else 0) <= done
-            or asked.is_alike_in(before, after, before.calendar.months[done])
-        }
-      }
-
-    askers = @estimated.keys().filter(asked => index < @estimated[asked])
-    if first_to_change(month, askers, before, after) is some(source) { sources.push(source) }
-  }
-
-  sources.min()
-}
-
-fn first_to_change(month: Month, askers: [Estimator], before: Year, after: Year) -> Size? {
-  claim if result is none and is_read_alike(before, after, month.span) {
-    every asked in askers { asked.is_alike_in(before, after, month) }
-  }
-
-  // Any number of calls may differ in just their totals, and those all copy the same readings.
-  var sources = List<Size>()
-  reaches = Set.of(askers.map(asked => asked.within_weeks)).keys()
-  for done, weeks in reaches {
-    invariant if sources.is_empty() and is_read_alike(before, after, month.span) {
-      every asked in askers {
-        not reaches[..done].has(asked.within_weeks) or asked.is_alike_in(before, after, month)
-      }
-    }
-
-    source = estimates.first_new_source(before, after, month, weeks) else continue
-
-    // A total may scale the new copies to just what the old ones were.
-    is_changed = askers.any(asked => {
-      asked.within_weeks == weeks
-        and asked.for_month(before, month) != asked.for_month(after, month)
-    })
-
-    if is_changed { sources.push(source) }
-  }
-
-  sources.min()
-}
-
 // Going on with the upload changes no month that has been shown.
 pub proof fn uploading_keeps(shown: ShownMonths, before: Year, after: Year) {
   require is_extended(before, after) and shown.end(before.calendar) <= before.readings.size
 
-  claim shown.are_alike_in(before, after)
+  claim shown.are_unchanged(before, after)
 
   prove every index in 0..shown.count {
     every asked: Estimator {
-      asked.is_alike_in(before, after, before.calendar.months[index])
+      asked.gives_same_estimates(before, after, before.calendar.months[index])
     }
   } by {
     later_readings_change_no_estimate(asked, before, after, before.calendar.months[index])

@@ -26,7 +26,7 @@ pub spec fn keeps_readings(before: [Reading?], after: [Reading?]) -> Bool {
 }
 
 // Whether both have passed these periods, and have the same readings and gaps there.
-pub spec fn is_read_alike(before: Year, after: Year, span: Span) -> Bool {
+pub spec fn has_same_readings(before: Year, after: Year, span: Span) -> Bool {
   span.end <= before.readings.size
     and span.end <= after.readings.size
     and before.readings[span.start..span.end] == after.readings[span.start..span.end]
