@@ -1,13 +1,13 @@
 // A call that prices several plans a month at a time, as the upload finishes each month.
 import cores
+import ./basis { Basis }
 import ./bill { Bill }
-import ./calendar { Calendar, Month, months_per_year }
+import ./calendar { Month, months_per_year }
 import ./estimates { Estimator, imports_add_up }
 import ./plan { Plan }
 import ./pricing
 import ./protocol { Coverage, Estimated, MonthReport, Ranking, Reply }
 import ./ranking { Cost }
-import ./readings { Reading }
 import ./upload { Year }
 
 pub type Comparison {
@@ -84,18 +84,13 @@ pub fn Comparison.step(edit self, year: Year) -> Reply {
   month =
     year.calendar.months.get(@months_sent) else return :ranking(Ranking(year, @estimator, @costs))
 
-  // These aren't kept for the ranking, since a thousand open calls would each hold a year of them.
-  estimates = @estimator.map(asked => asked.for_month(year, month))
-  bills = if estimates is some(made) {
-    price_all(@plans, year.calendar, made.added_to(year.readings), month)
-  } else {
-    price_all(@plans, year.calendar, year.readings, month)
-  }
-
-  if estimates is some(made) {
+  // Estimates aren't kept for the ranking, or a thousand open calls would each hold a year of them.
+  basis = Basis.for_month(year, month, @estimator)
+  bills = price_all(@plans, basis, month)
+  if basis.estimates is some(made) {
     spec span = month.span
     proof imports_add_up(
-      made.added_to(year.readings)[span.start..span.end],
+      basis.usage()[span.start..span.end],
       year.readings[span.start..span.end],
       made.values,
     )
@@ -105,7 +100,7 @@ pub fn Comparison.step(edit self, year: Year) -> Reply {
   report = MonthReport {
     month: month.name,
     readings: Coverage(year, month.span),
-    estimated: estimates.map(made => Estimated(year.calendar, made)),
+    estimated: basis.estimates.map(made => Estimated(year.calendar, made)),
     bills,
   }
 
@@ -114,6 +109,6 @@ pub fn Comparison.step(edit self, year: Year) -> Reply {
   :month(report)
 }
 
-fn price_all(plans: [Plan], dates: Calendar, so_far: [Reading?], month: Month) -> List<Bill> {
-  cores.map(plans, plan => pricing.price_month(plan, dates, so_far, month))
+fn price_all(plans: [Plan], basis: Basis, month: Month) -> List<Bill> {
+  cores.map(plans, plan => pricing.price_month(plan, basis.calendar, basis.usage(), month))
 }

@@ -1,12 +1,12 @@
 // Tracks what it would cost to put a run at each time, while runs are placed one after another.
 // Costs here are exact and unrounded, in watt-hours times a Rate's units.
+import ./basis { Basis }
 import ./calendar { Calendar, Span, periods_per_hour }
 import ./loads { Load, Profile }
 import ./plan { Band, Plan, Rate, Tiers, band_index, tier_wh }
 import ./pricing
 import ./readings { Reading }
 import ./shifting { Move, Supply }
-import ./upload { Year }
 
 // The month's imports count the runs that are lifted out, since nearly all of those will
 // stay in it. Its peaks don't, or no single run would gain by leaving a peak that recurs every day.
@@ -22,21 +22,21 @@ pub type Draft {
   months: List<MonthSoFar>,
 }
 
-pub fn Draft.new(plan: Plan, year: Year) -> Draft {
-  dates = year.calendar
+pub fn Draft.new(plan: Plan, basis: Basis) -> Draft {
+  dates = basis.calendar
   months = dates.months.map(month => MonthSoFar {
     span: month.span,
-    import_wh: readings.total_import_wh(year.readings[month.span.start..month.span.end]),
-    peak_wh: peaks_in(month.span, plan, dates, year.readings),
+    import_wh: readings.total_import_wh(basis.usage()[month.span.start..month.span.end]),
+    peak_wh: peaks_in(month.span, plan, dates, basis.usage()),
   })
 
   Draft {
     plan,
     dates,
-    metered: year.readings,
+    metered: basis.usage(),
     import_rates: rates(dates, plan.bands, plan.cents_per_kwh),
     export_rates: rates(dates, plan.export_bands, plan.export_cents_per_kwh),
-    usage: year.readings,
+    usage: basis.usage(),
     months,
   }
 }

@@ -1,4 +1,5 @@
 import ./samples { load_with, plan_with, reading }
+import ./upload { Year }
 
 type Kwh = Int where 0 <= it <= 3
 type Offset = Int where 0 <= it <= 4
@@ -45,7 +46,7 @@ test "a move's cost is the difference that it makes to the bills" (
 
   year.add(0, usage)
 
-  var draft = Draft(plan, year)
+  var draft = Draft(plan, Basis.for_year(year))
   draft.lift([load], if are_lifted_together { stays[..] } else { stays[..1] })
   draft.place(load.profile_wh, moves[0])
   if not are_lifted_together { draft.lift([load], stays[1..]) }

@@ -1,9 +1,9 @@
 // What one plan would cost if the household moved its appliances to suit it.
 import json { Json }
 import ./advice { billed_net_wh }
+import ./basis { Basis }
 import ./bill { Bill, billed_cents }
 import ./choosing { advise, advise_in_order }
-import ./estimates { Estimates }
 import ./load_report { LoadReport }
 import ./loads { Load }
 import ./plan { Plan }
@@ -11,7 +11,6 @@ import ./pricing { is_year_of_bills }
 import ./putting_back { cents_if_put_back, has_moves }
 import ./scheduling { order_by_draw, order_by_hours }
 import ./shifting { all_stay, is_allowed, stays, total_net_wh }
-import ./upload { Year }
 
 pub data Outcome {
   plan: Text,
@@ -24,29 +23,29 @@ pub data Outcome {
 
 pub Outcome is Json
 
-// If there are `estimates`, the year already includes them.
-pub fn Outcome.new(plan: Plan, year: Year, loads: [Load], estimates: Estimates? = none) -> Outcome {
-  require year.is_finished()
-  claim result.plan == plan.name and is_year_of_bills(result.bills, plan.name, year.calendar)
+pub fn Outcome.new(plan: Plan, basis: Basis, loads: [Load]) -> Outcome {
+  require basis.is_whole_year()
+  claim result.plan == plan.name and is_year_of_bills(result.bills, plan.name, basis.calendar)
 
   // **No bad advice.** The year never costs more than it does with nothing moved.
-  spec unshifted = pricing.price_year(plan, year.calendar, year.readings)
+  spec unshifted = pricing.price_year(plan, basis.calendar, basis.usage())
   claim result.unshifted_cents == billed_cents(unshifted)
   claim result.annual_cents == billed_cents(result.bills)
   claim 0 <= result.saving_cents == result.unshifted_cents - result.annual_cents
 
   // **Both orders.** It costs what the cheaper of the two would give by itself.
   claim result.annual_cents == min(
-    advise_in_order(plan, year, loads, order_by_draw(loads)).annual_cents(),
-    advise_in_order(plan, year, loads, order_by_hours(loads, year.calendar.periods)).annual_cents(),
+    advise_in_order(plan, basis, loads, order_by_draw(loads)).annual_cents(),
+    advise_in_order(plan, basis, loads, order_by_hours(loads, basis.calendar.periods))
+      .annual_cents(),
   )
 
   // **Energy.** The bills are for the year's own imports less its exports.
-  claim billed_net_wh(result.bills) == total_net_wh(year.readings)
+  claim billed_net_wh(result.bills) == total_net_wh(basis.usage())
 
   // **The advice is what was priced.** One schedule is behind both the bills and the reports.
-  spec periods = year.calendar.periods
-  spec moves = advise(plan, year, loads).moves
+  spec periods = basis.calendar.periods
+  spec moves = advise(plan, basis, loads).moves
   claim every move in moves { is_allowed(move, loads, periods) }
   claim scheduling.is_orderly(moves, loads, periods)
   claim if all_stay(moves) {
@@ -55,23 +54,23 @@ pub fn Outcome.new(plan: Plan, year: Year, loads: [Load], estimates: Estimates? 
     result.saving_cents > 0
       and result.bills == pricing.price_year(
         plan,
-        year.calendar,
-        shifting.apply(year.readings, periods, loads, moves),
+        basis.calendar,
+        shifting.apply(basis.usage(), periods, loads, moves),
       )
   }
 
   claim result.loads.size == loads.size and every index, load in loads {
     result.loads[index]
-      == LoadReport(load, moves.filter(move => move.load == index), periods, estimates)
+      == LoadReport(load, moves.filter(move => move.load == index), periods, basis.estimates)
   }
 
   // **Each appliance's moves pay.** With just that one back at its usual times, the year is dearer.
   claim every index in 0..loads.size {
     result.loads[index].moved == 0
-      or result.annual_cents < cents_if_put_back(index, plan, year, loads, moves)
+      or result.annual_cents < cents_if_put_back(index, plan, basis, loads, moves)
   }
 
-  advised = advise(plan, year, loads)
+  advised = advise(plan, basis, loads)
   prove every index in 0..loads.size {
     has_moves(advised.moves, index)
       or advised.moves.filter(move => move.load == index).count(move => not stays(move)) == 0
@@ -88,8 +87,8 @@ pub fn Outcome.new(plan: Plan, year: Year, loads: [Load], estimates: Estimates? 
       index => LoadReport(
         loads[index],
         advised.moves.filter(move => move.load == index),
-        year.calendar.periods,
-        estimates,
+        basis.calendar.periods,
+        basis.estimates,
       ),
     ),
     bills: advised.bills,

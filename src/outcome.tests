@@ -1,6 +1,11 @@
 import ./hours { ClockTime }
 import ./samples { daily_year, load_with, plan_with, reading, sparse_year, year_running }
 import ./shifting { Move }
+import ./upload { Year }
+
+fn outcome_of(plan: Plan, year: Year, loads: [Load]) -> Outcome {
+  Outcome(plan, Basis.for_year(year), loads)
+}
 
 test "nothing is moved if the moves together would cost more" {
   // With the second load left out, the first saves a cent by moving to 19:00. But the second is
@@ -15,10 +20,10 @@ test "nothing is moved if the moves together would cost more" {
       `"profile_wh":[1000],"allowed":[{"from":"19:00"}],"usual_start":"` + start + `"`
     )
   )
-  expect scheduling.proposals(plan, year, loads, order_by_draw(loads))[2]
+  expect scheduling.proposals(plan, Basis.for_year(year), loads, order_by_draw(loads))[2]
     .any(move => move.to != move.from)
 
-  outcome = Outcome(plan, year, loads)
+  outcome = outcome_of(plan, year, loads)
   expect (outcome.annual_cents, outcome.saving_cents) == (2059, 0)
   for load in outcome.loads {
     expect (load.moved, load.kept, load.not_found) == (0, 1, 364)
@@ -32,15 +37,15 @@ test "a higher peak is accepted if a month of cheap nights pays for it" {
     + `"bands":[{"name":"night","hours":{"to":"05:00"},"cents_per_kwh":10}]`
 
   // Each run saves 10 cents, and each month's peak goes up by 1 kW.
-  expect Outcome(plan_with(plan), year, [load]).saving_cents == 365 * 10 - 12 * 100
-  expect Outcome(plan_with(plan.replace("100", "400")), year, [load]).loads[0].moved == 0
+  expect outcome_of(plan_with(plan), year, [load]).saving_cents == 365 * 10 - 12 * 100
+  expect outcome_of(plan_with(plan.replace("100", "400")), year, [load]).loads[0].moved == 0
 }
 
 test "a year whose clocks go back over midnight has a run and a standing charge for each day" {
   var year = Year(samples.calendar_from("2009-01", "America/St_Johns"))
   year.add(0, year.calendar.periods.map(_ => reading(1000)))
   load = load_with(`"profile_wh":[10,10,10,10],"usual_start":"00:00","allowed":[{}]`)
-  outcome = Outcome(plan_with(`"cents_per_kwh":0,"cents_per_day":1`), year, [load])
+  outcome = outcome_of(plan_with(`"cents_per_kwh":0,"cents_per_day":1`), year, [load])
   expect outcome.loads[0].kept == 365
   expect outcome.bills.map(bill => bill.total_cents)
     == [31, 28, 31, 30, 31, 30, 31, 31, 30, 31, 30, 31]
@@ -50,7 +55,7 @@ test "a day has no run if a clock change skips from its usual start to midnight"
   // In Nuuk, March 28 has no 23:30.
   year = daily_year(_ => reading(100), zone_name: "America/Nuuk")
   load = load_with(`"profile_wh":[100],"usual_start":"23:30","allowed":[{}]`)
-  outcome = Outcome(plan_with(`"cents_per_kwh":25`), year, [load])
+  outcome = outcome_of(plan_with(`"cents_per_kwh":25`), year, [load])
   expect outcome.loads.map(runs => (runs.moved, runs.kept, runs.not_found)) == [(0, 364, 0)]
   expect outcome.annual_cents == 43_800
 }
@@ -64,7 +69,7 @@ test "two appliances save nothing by trading places" {
   )
 
   // One can join the other, and use that half hour's exports. The other has to stay on the grid.
-  outcome = Outcome(plan, year, loads)
+  outcome = outcome_of(plan, year, loads)
   expect (outcome.unshifted_cents, outcome.annual_cents) == (40, 20)
   expect outcome.loads.sum(load => load.moved) == 1
 }
@@ -75,7 +80,7 @@ test "a month's last run follows the others into the next month's night" {
   car = load_with(`"profile_wh":[3500],"usual_start":"19:00","allowed":[{"to":"07:00"}]`)
 
   // The peak falls from 9 kW to 7.4, except in December, whose last run can't leave the year.
-  expect Outcome(plan, year, [car]).saving_cents == 11 * 1920
+  expect outcome_of(plan, year, [car]).saving_cents == 11 * 1920
 }
 
 type Kwh = Int where 0 <= it <= 3
@@ -117,7 +122,7 @@ test "if every day is alike, the advice is as good as setting a timer" (
     reading(1000 * ((other_kwh else 0) + if half_hour == start.half_hour { draw } else { 0 }))
   }))
 
-  advised = Outcome(plan, years[0], [load]).bills[1..11]
+  advised = outcome_of(plan, years[0], [load]).bills[1..11]
   timed = pricing.price_year(plan, years[1].calendar, years[1].readings)[1..11]
   expect advised.sum(bill => bill.total_cents) <= timed.sum(bill => bill.total_cents)
 }
@@ -129,7 +134,7 @@ test "a month's last run takes a cheap night, though its own month's peak is alr
       + `"bands":[{"name":"night","hours":{"to":"07:00"},"cents_per_kwh":10}]`
   )
   load = load_with(`"profile_wh":[1000],"usual_start":"22:00","allowed":[{"to":"07:00"}]`)
-  expect Outcome(plan, year, [load]).saving_cents == 364 * 10
+  expect outcome_of(plan, year, [load]).saving_cents == 364 * 10
 }
 
 test "a car isn't charged on top of a water heater that's listed after it" {
@@ -148,7 +153,7 @@ test "a car isn't charged on top of a water heater that's listed after it" {
 
   // From 01:00, each charge saves 70 cents, and the peak is as it was.
   loads: List<Load> = each([car], [heater, car], [car, heater])
-  expect Outcome(plan, year, loads).saving_cents == 364 * 70
+  expect outcome_of(plan, year, loads).saving_cents == 364 * 70
 }
 
 test "two appliances together leave a peak that neither could lower alone" {
@@ -157,7 +162,7 @@ test "two appliances together leave a peak that neither could lower alone" {
   loads = ["08:00", "19:00"].map(
     start => load_with(`"profile_wh":[1000],"allowed":[{}],"usual_start":"` + start + `"`)
   )
-  expect Outcome(plan, year, loads).saving_cents == 12 * 2000
+  expect outcome_of(plan, year, loads).saving_cents == 12 * 2000
 }
 
 // ## Each appliance's moves have to pay
@@ -176,14 +181,14 @@ fn LoadReport.summary(self) -> Text {
 
 test "a car isn't moved at a loss, though the dryer's saving would cover it" {
   (car, dryer, oven) = (daily(2000, "12:00"), daily(1500, "18:00"), daily(2000, "18:00"))
-  outcome = Outcome(plan_with(demand), year_running([car, dryer, oven]), [car, dryer])
+  outcome = outcome_of(plan_with(demand), year_running([car, dryer, oven]), [car, dryer])
   expect (outcome.unshifted_cents, outcome.annual_cents) == (112_550, 89_075)
   expect outcome.loads.map(LoadReport.summary) == ["365 kept", "0 kept, 365 to 23:00"]
 }
 
 test "a car isn't moved out of the way of a dryer that's leaving anyway" {
   loads = [daily(3000, "12:00", allowed: `{"from":"12:00","to":"22:00"}`), daily(1000, "12:00")]
-  outcome = Outcome(plan_with(demand), year_running(loads), loads)
+  outcome = outcome_of(plan_with(demand), year_running(loads), loads)
   expect (outcome.unshifted_cents, outcome.annual_cents) == (107_600, 91_950)
   expect outcome.loads.map(LoadReport.summary) == ["365 kept", "0 kept, 365 to 23:00"]
   expect (outcome.loads[0].moved, outcome.loads[0].moved_wh) == (0, 0)
@@ -195,7 +200,7 @@ test "appliances that only save together are both moved" {
       + `"peak_charges":[{"name":"peak","hours":{"from":"16:00","to":"21:00"},"cents_per_kw":500}]`
   )
   loads = [daily(2000, "18:00"), daily(2000, "19:00")]
-  outcome = Outcome(plan, year_running(loads), loads)
+  outcome = outcome_of(plan, year_running(loads), loads)
   expect (outcome.unshifted_cents, outcome.annual_cents) == (89_440, 65_440)
   expect outcome.loads.all(load => load.summary() == "0 kept, 365 to 23:00")
 }
@@ -209,7 +214,7 @@ const weekdays = `"days":["mon","tue","wed","thu","fri"]`
 
 fn outcome_with_cheap_nights(load_fields: Str) -> Outcome {
   loads = [load_with(load_fields)]
-  Outcome(plan_with(cheap_nights), year_running(loads), loads)
+  outcome_of(plan_with(cheap_nights), year_running(loads), loads)
 }
 
 test "Friday's allowed night reaches Saturday morning" {
@@ -247,7 +252,7 @@ test "the year's first morning ends a night of the month before" {
 test "a run may move to earlier on the same day, into the end of the night before" {
   year = daily_year(half_hour => reading(if half_hour == 30 { 3500 } else { 0 }), zone_name: "UTC")
   car = daily(3500, "15:00", allowed: `{"from":"15:00","to":"07:00"}`)
-  outcome = Outcome(plan_with(cheap_nights), year, [car])
+  outcome = outcome_of(plan_with(cheap_nights), year, [car])
   expect (outcome.unshifted_cents, outcome.annual_cents) == (38_325, 12_775)
   expect outcome.loads[0].summary() == "0 kept, 365 to 06:30"
 }
@@ -270,8 +275,8 @@ fn year_importing_in(half_hours: [Int]) -> Year {
 
 // The outcome, which has to be the same with the loads listed the other way round.
 fn outcome_either_way(plan: Str, year: Year, loads: [Load]) -> Outcome {
-  outcome = Outcome(plan_with(plan), year, loads)
-  expect Outcome(plan_with(plan), year, loads.reversed())
+  outcome = outcome_of(plan_with(plan), year, loads)
+  expect outcome_of(plan_with(plan), year, loads.reversed())
     == Outcome { ..outcome, loads: outcome.loads.reversed() }
   outcome
 }
@@ -351,7 +356,7 @@ test "if both orders cost the same, the advice is that of the order by draw" {
   plan = cheap_nights + `,"peak_charges":[{"name":"peak","cents_per_kw":500}]`
   year = year_running(loads)
   outcome = outcome_either_way(plan, year, loads)
-  expect advise_in_order(plan_with(plan), year, loads, [1, 0]).annual_cents()
+  expect advise_in_order(plan_with(plan), Basis.for_year(year), loads, [1, 0]).annual_cents()
     == outcome.annual_cents
   expect outcome.loads.map(LoadReport.summary) == ["1 kept, 364 to 00:00", "1 kept, 364 to 00:30"]
 }
@@ -409,9 +414,9 @@ test "the order in which appliances are listed changes neither the bills nor the
   year = year_with(appliances, background)
   plan = plan_with_peak(cents_per_kw)
   loads = List.filled_by(3, index => Load { ..appliances[index].load(), name: "{index}" })
-  listed = Outcome(plan, year, loads)
+  listed = outcome_of(plan, year, loads)
   order = each([1, 0, 2], [1, 2, 0])
-  reordered = Outcome(plan, year, order.map(index => loads[index]))
+  reordered = outcome_of(plan, year, order.map(index => loads[index]))
   expect reordered.annual_cents == listed.annual_cents
   expect reordered == Outcome { ..listed, loads: order.map(index => listed.loads[index]) }
 }
@@ -426,8 +431,8 @@ test "an appliance saves no less because others that can't move are listed with 
   appliances = [fixed[0], flexible, fixed[1]]
   year = year_with(appliances, background)
   plan = plan_with_peak(cents_per_kw)
-  expect Outcome(plan, year, appliances.map(appliance => appliance.load())).saving_cents
-    >= Outcome(plan, year, [flexible.load()]).saving_cents
+  expect outcome_of(plan, year, appliances.map(appliance => appliance.load())).saving_cents
+    >= outcome_of(plan, year, [flexible.load()]).saving_cents
 }
 
 test "a household that ignores the advice for any one appliance pays more" (
@@ -438,7 +443,7 @@ test "a household that ignores the advice for any one appliance pays more" (
   year = year_with(appliances, background)
   plan = plan_with_peak(cents_per_kw)
   loads = appliances.map(appliance => appliance.load())
-  outcome = Outcome(plan, year, loads)
+  outcome = outcome_of(plan, year, loads)
   var advised = List<Move>()
   for load, appliance in appliances {
     for entry in outcome.loads[load].moved_to {
@@ -468,11 +473,11 @@ test "where either of two would do, one is moved, and the same one in any order"
   year = year_with(appliances, [(0, 0), (0, 0), (0, 0), (0, 0), (0, 2), (0, 0)])
   plan = plan_with_peak(1)
   loads = appliances.map(appliance => appliance.load())
-  scheduled = scheduling.proposals(plan, year, loads, order_by_draw(loads))[0]
+  scheduled = scheduling.proposals(plan, Basis.for_year(year), loads, order_by_draw(loads))[0]
   expect scheduled.count(move => move.to == 4) == 2
 
   for listed in [loads.map(load => load), loads.reversed()] {
-    moves = advise_in_order(plan, year, listed, order_by_draw(listed)).moves
+    moves = advise_in_order(plan, Basis.for_year(year), listed, order_by_draw(listed)).moves
     larger = moves.filter(move => move.to != move.from and listed[move.load].profile_wh == [2000])
     expect larger.map(move => listed[move.load]) == [loads[1]]
   }
@@ -480,8 +485,10 @@ test "where either of two would do, one is moved, and the same one in any order"
   // The one that goes back is the first to be placed, in whichever order is being tried.
   order: List<Size> = each([0, 1, 2], [1, 0, 2])
   cents = annual_cents_with(scheduled, plan, year, loads)
-  expect putting_back.worst_to_move(plan, year, loads, order, scheduled, cents) == order[0]
-  expect Outcome(plan, year, loads.reversed()).loads == Outcome(plan, year, loads).loads.reversed()
+  expect putting_back.worst_to_move(plan, Basis.for_year(year), loads, order, scheduled, cents)
+    == order[0]
+  expect outcome_of(plan, year, loads.reversed()).loads
+    == outcome_of(plan, year, loads).loads.reversed()
 }
 
 test "the appliance that loses the most is put back first" {
@@ -492,7 +499,7 @@ test "the appliance that loses the most is put back first" {
     Appliance { draw: 1, usual: 3, allowed: 1 },
   ]
   year = year_with(appliances, [(0, 1), (1, 1), (0, 1), (0, 0), (0, 0), (0, 0)])
-  outcome = Outcome(plan_with_peak(1), year, appliances.map(appliance => appliance.load()))
+  outcome = outcome_of(plan_with_peak(1), year, appliances.map(appliance => appliance.load()))
   expect outcome.loads.map(load => load.moved) == [0, 1, 1]
   expect outcome.annual_cents == 19
 }

@@ -2,12 +2,12 @@
 // readings, and puts each back where it's then cheapest. With peak charges, tiers, or runs that
 // compete for solar power, that isn't always the cheapest schedule as a whole.
 import json
+import ./basis { Basis }
 import ./calendar { Period, Span, periods_per_hour }
 import ./loads { Load }
 import ./marginal { Draft }
 import ./plan { Plan }
 import ./shifting { Move, is_allowed, stays }
-import ./upload { Year }
 
 // This reaches every time of day, without putting off today's dishes until tomorrow's.
 const max_distance = 12 * periods_per_hour
@@ -60,47 +60,47 @@ spec fn run_length(loads: [Load], load: Int) -> Int { loads.get(load)?.profile_w
 
 // Returns one or more schedules that are worth pricing, with the appliances placed in this order.
 // They all have the same runs, whatever the order.
-pub fn proposals(plan: Plan, year: Year, loads: [Load], order: [Size]) -> List<List<Move>> {
+pub fn proposals(plan: Plan, basis: Basis, loads: [Load], order: [Size]) -> List<List<Move>> {
   proved require is_order_of(order, loads)
   claim every moves in result {
-    every move in moves { is_allowed(move, loads, year.calendar.periods) }
+    every move in moves { is_allowed(move, loads, basis.calendar.periods) }
   }
 
-  claim every moves in result { is_orderly(moves, loads, year.calendar.periods) }
+  claim every moves in result { is_orderly(moves, loads, basis.calendar.periods) }
 
-  runs = in_order(find_runs(year, loads), order)
-  cautious = schedule(plan, year, loads, runs, :this_run, :in_place)
+  runs = in_order(find_runs(basis, loads), order)
+  cautious = schedule(plan, basis, loads, runs, :this_run, :in_place)
   if plan.peak_charges.is_empty() { return [cautious] }
-  bold = schedule(plan, year, loads, runs, :rest_of_month, :in_place)
+  bold = schedule(plan, basis, loads, runs, :rest_of_month, :in_place)
   if loads.size == 1 { return [cautious, bold] }
 
   [
     cautious,
     bold,
-    schedule(plan, year, loads, runs, :this_run, :left_out),
-    schedule(plan, year, loads, runs, :rest_of_month, :left_out),
+    schedule(plan, basis, loads, runs, :this_run, :left_out),
+    schedule(plan, basis, loads, runs, :rest_of_month, :left_out),
   ]
 }
 
 // Places the runs one after another, and returns a move for each.
 fn schedule(
   plan: Plan,
-  year: Year,
+  basis: Basis,
   loads: [Load],
   runs: [Run],
   payer: PeakPayer = :this_run,
   later_loads: LaterLoads = :in_place,
 ) -> List<Move> {
-  require year.is_finished()
+  require basis.is_whole_year()
   proved require every run in runs {
-    is_usual_run(run.load, run.usual_start, loads, year.calendar.periods)
+    is_usual_run(run.load, run.usual_start, loads, basis.calendar.periods)
   }
 
   proved require all_leave_room(runs)
-  claim every move in result { is_allowed(move, loads, year.calendar.periods) }
-  claim is_orderly(result, loads, year.calendar.periods)
+  claim every move in result { is_allowed(move, loads, basis.calendar.periods) }
+  claim is_orderly(result, loads, basis.calendar.periods)
 
-  var draft = Draft(plan, year), moves = List<Move>()
+  var draft = Draft(plan, basis), moves = List<Move>()
   if later_loads is :left_out { draft.lift(loads, runs.map(Run.stay)) }
 
   var busy_until = List<Size>.filled(loads.size, 0)
@@ -122,11 +122,11 @@ fn schedule(
     if done == 0 or runs[done - 1].load != run.load {
       own_runs = runs.filter(own => own.load == run.load)
       if later_loads is :in_place { draft.lift(loads, own_runs.map(Run.stay)) }
-      foresee_peaks(edit draft, year, loads, own_runs, payer)
+      foresee_peaks(edit draft, basis, loads, own_runs, payer)
     }
 
     profile = loads[run.load].profile_wh
-    move = cheapest_move(draft, year, loads, run, busy_until[run.load], payer.sharers(run))
+    move = cheapest_move(draft, basis, loads, run, busy_until[run.load], payer.sharers(run))
     draft.place(profile, move)
     busy_until[run.load] = move.to + profile.size
     moves.push(move)
@@ -138,11 +138,11 @@ fn schedule(
 // A run at a month's edge chooses between two months, and mustn't shun one for a peak that the
 // appliance will set there anyway. Each month's second run, which is clear of its start, shows that
 // peak. `runs` are those of one appliance.
-fn foresee_peaks(edit draft: Draft, year: Year, loads: [Load], runs: [Run], payer: PeakPayer) {
-  for month in year.calendar.months {
+fn foresee_peaks(edit draft: Draft, basis: Basis, loads: [Load], runs: [Run], payer: PeakPayer) {
+  for month in basis.calendar.months {
     in_month = runs.filter(run => month.span.start <= run.usual_start < month.span.end)
     run = in_month.get(1) else continue
-    move = cheapest_move(draft, year, loads, run, 0, payer.sharers(run))
+    move = cheapest_move(draft, basis, loads, run, 0, payer.sharers(run))
     draft.accept_peaks(loads[run.load].profile_wh, move)
   }
 }
@@ -217,16 +217,16 @@ fn in_order(runs: [Run], order: [Size]) -> List<Run> {
 }
 
 // If two loads lay claim to the same energy, the first by draw gets it, whichever is placed first.
-fn find_runs(year: Year, loads: [Load]) -> List<Run> {
+fn find_runs(basis: Basis, loads: [Load]) -> List<Run> {
   claim every run in result {
-    is_usual_run(run.load, run.usual_start, loads, year.calendar.periods)
+    is_usual_run(run.load, run.usual_start, loads, basis.calendar.periods)
   }
 
   claim all_leave_room(result)
 
-  periods = year.calendar.periods
+  periods = basis.calendar.periods
   order = order_by_draw(loads)
-  var usage = copy year.readings, runs = List<Run>()
+  var usage = copy basis.usage(), runs = List<Run>()
   for done, index in order {
     invariant every run in runs {
       order[..done].has(run.load) and is_usual_run(run.load, run.usual_start, loads, periods)
@@ -242,7 +242,7 @@ fn find_runs(year: Year, loads: [Load]) -> List<Run> {
       }
 
       if not shifting.shows_run(usage, load.profile_wh, usual_start) { continue }
-      shifting.take_out(edit usage, year.readings, load.profile_wh, usual_start)
+      shifting.take_out(edit usage, basis.usage(), load.profile_wh, usual_start)
 
       start = if at == 0 { 0 } else { starts[at - 1] + load.profile_wh.size }
       end = starts.get(at + 1) else usage.size
@@ -256,39 +256,40 @@ fn find_runs(year: Year, loads: [Load]) -> List<Run> {
 }
 
 // Whether a run may be moved to start at `to`.
-spec fn is_open(to: Int, year: Year, load: Load, run: Run, busy_until: Size) -> Bool {
+spec fn is_open(to: Int, basis: Basis, load: Load, run: Run, busy_until: Size) -> Bool {
   end = to + load.profile_wh.size
   -24 <= to - run.usual_start <= 24
     and run.room.start <= to
     and busy_until <= to
     and end <= run.room.end
-    and end <= year.readings.size
-    and load.may_start(year.calendar.periods, to)
-    and every at in to..end { year.readings[at] is not none }
+    and end <= basis.usage().size
+    and load.may_start(basis.calendar.periods, to)
+    and every at in to..end { basis.usage()[at] is not none }
 }
 
 fn cheapest_move(
   draft: Draft,
-  year: Year,
+  basis: Basis,
   loads: [Load],
   run: Run,
   busy_until: Size,
   peak_sharers: Int,
 ) -> Move {
-  claim is_allowed(result, loads, year.calendar.periods)
+  claim is_allowed(result, loads, basis.calendar.periods)
   claim result.load == run.load and result.from == run.usual_start
-  claim stays(result) or is_open(result.to, year, loads[run.load], run, busy_until)
+  claim stays(result) or is_open(result.to, basis, loads[run.load], run, busy_until)
 
   // **Cheapest time.** Neither staying nor any open start costs less. Of those that cost the same,
   // none is nearer to the usual start, or as near and earlier.
   spec profile = loads[run.load].profile_wh
   claim every to: Size {
-    if to == run.usual_start or is_open(to, year, loads[run.load], run, busy_until) {
+    if to == run.usual_start or is_open(to, basis, loads[run.load], run, busy_until) {
       (draft.cost(profile, result, peak_sharers), (result.to - result.from).abs(), result.to)
         <= (draft.cost(profile, Move { ..result, to }, peak_sharers), (to - result.from).abs(), to)
     }
   }
 
+  usage = basis.usage()
   load = loads[run.load]
   length = load.profile_wh.size
   earliest = max(run.usual_start - max_distance, max(run.room.start, busy_until))
@@ -300,7 +301,7 @@ fn cheapest_move(
     invariant stays(best) or best.to < to
     invariant best_score == (draft.cost(profile, best, peak_sharers), (best.to - best.from).abs())
     invariant every tried: Size {
-      if tried == run.usual_start or (tried < to and is_open(tried, year, load, run, busy_until)) {
+      if tried == run.usual_start or (tried < to and is_open(tried, basis, load, run, busy_until)) {
         (best_score.0, best_score.1, best.to)
           <= (
             draft.cost(profile, Move { ..best, to: tried }, peak_sharers),
@@ -310,8 +311,8 @@ fn cheapest_move(
       }
     }
 
-    if not load.may_start(year.calendar.periods, to) { continue }
-    if year.readings[to..to + length].any(reading => reading is none) { continue }
+    if not load.may_start(basis.calendar.periods, to) { continue }
+    if usage[to..to + length].any(reading => reading is none) { continue }
 
     move = Move { ..best, to }
     score = (draft.cost(load.profile_wh, move, peak_sharers), (to - run.usual_start).abs())

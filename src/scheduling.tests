@@ -1,4 +1,5 @@
 import ./samples { daily_year, load_with, plan_with, reading, sparse_year }
+import ./upload { Year }
 
 const cheap_nights = `"cents_per_kwh":30,"export_cents_per_kwh":5,`
   + `"bands":[{"name":"night","hours":{"from":"01:00","to":"05:00"},"cents_per_kwh":10}]`
@@ -22,7 +23,8 @@ fn scheduled(
   loads: [Load],
   later_loads: LaterLoads = :in_place,
 ) -> List<Move> {
-  schedule(plan_with(plan), year, loads, find_runs(year, loads), :this_run, later_loads)
+  basis = Basis.for_year(year)
+  schedule(plan_with(plan), basis, loads, find_runs(basis, loads), :this_run, later_loads)
 }
 
 fn starts(plan: Str, year: Year, loads: [Load], later_loads: LaterLoads = :in_place) -> List<Text> {
@@ -119,7 +121,7 @@ test "a daily run that lasts all day has nowhere to go" {
 }
 
 test "a rise in a peak is shared by the runs that are left in its month" {
-  left = find_runs(evenings(), [dishwasher()]).map(run => run.runs_left_in_month)
+  left = find_runs(Basis.for_year(evenings()), [dishwasher()]).map(run => run.runs_left_in_month)
   expect (left[0], left[30], left[31], left[364]) == (31, 1, 28, 1)
 }
 

@@ -1,8 +1,9 @@
 // A call that tries moving appliances under each of several plans. It waits for the whole year,
 // since a run may move from one month into another.
 import cores
+import ./basis { Basis }
 import ./calendar { Span }
-import ./estimates { Estimates, Estimator, imports_add_up }
+import ./estimates { Estimator, imports_add_up }
 import ./loads { Load }
 import ./outcome { Outcome }
 import ./plan { Plan }
@@ -57,13 +58,7 @@ pub fn Trial.step(edit self, year: Year) -> List<Reply> {
       and every at, reply in result {
         reply is :outcome(outcome)
           and outcome == @sent[done + at]
-          and if @estimator is some(asked) {
-            estimates = asked.for_year(year)
-            outcome
-              == Outcome(@plans[done + at], with_estimates(year, estimates), @loads, estimates)
-          } else {
-            outcome == Outcome(@plans[done + at], year, @loads)
-          }
+          and outcome == Outcome(@plans[done + at], Basis.for_year(year, @estimator), @loads)
       }
   }
 
@@ -79,36 +74,21 @@ pub fn Trial.step(edit self, year: Year) -> List<Reply> {
   if next_plans.is_empty() { return [:ranking(Ranking(year, @estimator, @costs))] }
 
   // Each step makes the estimates again, so that an open call doesn't hold a year of them.
-  outcomes = if @estimator is some(asked) {
-    estimates = asked.for_year(year)
-    try_plans(next_plans, with_estimates(year, estimates), @loads, estimates)
-  } else {
-    try_plans(next_plans, year, @loads, none)
-  }
-
+  outcomes = try_plans(next_plans, Basis.for_year(year, @estimator), @loads)
   @costs += outcomes.map(outcome => cost_of(outcome))
   @sent = proof_only(@sent + outcomes)
   outcomes.map(outcome => Reply.outcome(outcome))
 }
 
-// Runs are found in estimates and moved into them as with readings, so this year has both. It's
-// only for pricing, since its coverage would pass the estimates off as readings.
-fn with_estimates(year: Year, estimates: Estimates) -> Year {
-  claim identical(result.calendar, year.calendar)
-  claim result.readings == estimates.added_to(year.readings)
-
-  Year(year.calendar, estimates.added_to(year.readings))
-}
-
-fn try_plans(plans: [Plan], year: Year, loads: [Load], estimates: Estimates?) -> List<Outcome> {
+fn try_plans(plans: [Plan], basis: Basis, loads: [Load]) -> List<Outcome> {
   // With one core, `map` has no helper thread, and other connections would wait for each plan.
   // `compute` always has one. It gives up if the connection is canceled, where `map` carries on.
   if cores.count() == 1 {
-    computed = cores.compute(() => plans.map(plan => Outcome(plan, year, loads, estimates)))
+    computed = cores.compute(() => plans.map(plan => Outcome(plan, basis, loads)))
     if take computed is some(outcomes) { return outcomes }
   }
 
-  cores.map(plans, plan => Outcome(plan, year, loads, estimates))
+  cores.map(plans, plan => Outcome(plan, basis, loads))
 }
 
 fn cost_of(outcome: Outcome) -> Cost {
@@ -127,17 +107,17 @@ pub proof fn totals_are_billed(plan: Plan, year: Year, estimator: Estimator, ind
   require year.is_finished() and index < year.calendar.months.size
 
   spec month = year.calendar.months[index]
-  claim if estimator.for_year(year) returns estimates
-      and estimates.scaled_months.has(month.name)
-      and with_estimates(year, estimates) returns priced
-      and pricing.price_year(plan, year.calendar, priced.readings) returns unshifted {
+  claim if Basis.for_year(year, estimator) returns basis
+      and basis.estimates is some(made)
+      and made.scaled_months.has(month.name)
+      and pricing.price_year(plan, year.calendar, basis.usage()) returns unshifted {
     estimator.total_wh(month.name) is some(total_wh)
       and pricing.billed_wh(unshifted[index].parts, :energy) == total_wh
   }
 
-  if estimator.for_year(year) returns estimates and with_estimates(year, estimates) returns priced {
+  if Basis.for_year(year, estimator) returns basis {
     Span { start, end } = month.span
     own = estimator.for_month(year, month)
-    imports_add_up(priced.readings[start..end], year.readings[start..end], own.values)
+    imports_add_up(basis.usage()[start..end], year.readings[start..end], own.values)
   }
 }
