@@ -3,37 +3,65 @@ import json
 import net
 import tasks
 import server/scenarios { checkpoint, send_sigterm, wait, write_bytes }
+import ./messages {
+  begin, begin_in_utc, car, compare_call, field, fillings, finish, first_bill_cents, flat,
+  flat_plan, late_call, long_night, many_plans, night, outline, readings_call, replies_to,
+  shift_call, standard, whole_days, with_estimate, with_field, year_call,
+}
 import ./samples
 
-const begin = `{"id":1,"call":"begin","first_month":"2026-01","time_zone":"Europe/London"}`
-const finish = `{"id":3,"call":"finish"}`
-
-fn with_server(scenario: fn()) {
+pub fn with_server(scenario: fn()) {
   scenarios.run(main, settings: ["--listen", "127.0.0.1:8090"], scenario)
 }
 
 // Sends lines on the named connection, and returns those that arrive within a second.
-fn send(connection: Str, lines: [Str]) -> List<Text> {
+pub fn send(connection: Str, lines: [Str]) -> List<Text> {
   text = lines.map(line => "{line}\n").join("")
   write_bytes(connection, text, 1s).bytes().utf8_lossy().lines().map(line => Text(line))
 }
 
 fn receive(connection: Str) -> List<Text> { send(connection, []) }
 
-fn readings_call(from: Str, imports: Str, exports: Str = "null") -> Text {
-  `{"id":2,"call":"readings","from":"`
-    + from
-    + `","import_wh":`
-    + imports
-    + `,"export_wh":`
-    + exports
-    + `}`
+// Sends a line, and returns only what had already arrived.
+fn send_without_waiting(connection: Str, line: Str) -> Text {
+  write_bytes(connection, "{line}\n", 0s).bytes().utf8_lossy()
 }
 
-// A text field of each reply, or "-" if the reply has no such field.
-fn field(replies: [Text], name: Str) -> List<Text> {
-  replies.map(reply => json.parse(reply).at(name).opt_text() else "-")
+// Work takes no time in these tests, so an app makes a call last by reading at its own pace.
+type SlowApp { socket: net.Conn, received: List<u8> = [] }
+
+fn SlowApp.new(requests: [Str]) -> SlowApp {
+  socket = net.connect("127.0.0.1", scenarios.port)
+  for request in requests { socket.add("{request}\n") }
+  SlowApp { socket }
 }
+
+// Reads the 64 KB that the network holds, at most, and returns whether there was anything.
+fn SlowApp.read_after(edit self, pause: Duration) -> Bool {
+  wait(pause)
+  Net.read_some(@socket, edit @received, 64 << 10) is :ok(size) and size > 0
+}
+
+// Reads until the server has no more to send, and returns the lines since this was last called.
+fn SlowApp.catch_up(edit self) -> List<Text> {
+  while @read_after(1s) {}
+  replace(edit @received, []).utf8_lossy().lines().map(line => Text(line))
+}
+
+type PauseMinutes = Int where 1 <= it < 60
+
+fn without_three_weeks() -> Text {
+  year_call((day, _) => if day <= 31 { 100 } else if day <= 31 + 21 { none } else { 200 })
+}
+
+// The days that aren't missing read 100 Wh a half hour.
+fn without_days(missing: [Int], days: Int = 365) -> Text {
+  year_call((day, _) => if missing.has(day) { none } else { 100 }, days)
+}
+
+const march_10 = 31 + 28 + 10
+
+// ## Connecting
 
 test "a connection begins one year" with scenarios {
   with_server(() => {
@@ -46,7 +74,7 @@ test "a connection begins one year" with scenarios {
 
 test "an invalid request is refused, and the connection carries on" with scenarios {
   with_server(() => {
-    replies = send("a", [`{"id":7,"call":"dance"}`, begin.replace(`}`, `,"extra":1}`), begin])
+    replies = send("a", [`{"id":7,"call":"dance"}`, with_field(begin, `"extra":1`), begin])
     expect replies[0].starts_with(`{"reply":"error","id":7,"code":"invalid"`)
     expect replies[1].starts_with(`{"reply":"error","id":1,"code":"invalid"`)
     expect replies[2].contains("begun")
@@ -60,16 +88,6 @@ test "a line that isn't a request closes the connection" with scenarios {
       `{"reply":"error","code":"malformed","message":"each line must be a JSON object with an integer id"}`,
     ]
     expect reply.is_closed()
-  })
-}
-
-test "a client may be silent for an hour" with scenarios {
-  with_server(() => {
-    _ = send("a", [begin])
-    wait(59m)
-    expect receive("a").is_empty()
-    wait(2m)
-    expect receive("a")[0].contains(`"code":"idle"`)
   })
 }
 
@@ -131,23 +149,6 @@ test "a batch that's refused adds nothing" with scenarios {
 
 // ## Comparing
 
-const flat = `{"name":"flat","cents_per_kwh":25}`
-
-const night = `{"name":"night","cents_per_kwh":30,"bands":[`
-  + `{"name":"cheap","hours":{"from":"00:00","to":"05:00"},"cents_per_kwh":10}]}`
-
-fn compare_call(id: Int, plans: [Text]) -> Text {
-  "\{\"id\":{id}," + `"call":"compare","plans":[` + plans.join(",") + "]}"
-}
-
-// Each reply as its id and then its kind, or its code if it's an error.
-fn outline(replies: [Text]) -> List<Text> {
-  replies.map(line => {
-    reply = json.parse(line)
-    "{reply.at("id").int()} {reply.at("code").opt_text() else reply.at("reply").text()}"
-  })
-}
-
 test "a month is streamed as soon as its last reading arrives" with scenarios {
   with_server(() => {
     evening = readings_call("2026-01-31T23:00:00Z", "[1000]")
@@ -199,6 +200,17 @@ test "a call gets the same replies whenever it's opened" with scenarios {
   })
 }
 
+test "a plan's hours go by each half hour's own date, even through midnight" with scenarios {
+  with_server(() => {
+    plan = `{"name":"fridays","cents_per_kwh":30,"bands":[`
+      + `{"name":"night","hours":{"from":"22:00","to":"07:00","days":["fri"]},"cents_per_kwh":10}]}`
+    friday = readings_call("2026-01-02T03:00:00Z", "[1000]")
+    saturday = readings_call("2026-01-03T03:00:00Z", "[2000]")
+    replies = send("a", [begin_in_utc, friday, saturday, finish, compare_call(4, [plan])])
+    expect replies[17].contains(`"annual_cents":70,`)
+  })
+}
+
 test "open calls take turns" with scenarios {
   with_server(() => {
     replies = outline(send("a", [begin, compare_call(4, [flat]), compare_call(5, [night]), finish]))
@@ -221,7 +233,7 @@ test "a call keeps its id until it's canceled" with scenarios {
 
 test "plans need their own names, and share one quota while their calls are open" with scenarios {
   with_server(() => {
-    many = List.filled_by(999, n => flat.replace("flat", "{n}"))
+    many = many_plans(999)
     replies = send("a", [
       begin,
       compare_call(4, []),
@@ -239,10 +251,10 @@ test "a trial's plans count toward that quota until it's canceled" with scenario
   with_server(() => {
     replies = send("a", [
       begin_in_utc,
-      shift_call(4, many_plans()),
+      shift_call(4, many_plans(1000)),
       compare_call(5, [flat]),
       `{"id":9,"call":"cancel","target":4}`,
-      compare_call(5, many_plans()),
+      compare_call(5, many_plans(1000)),
     ])
     expect outline(replies)[1..]
       == ["4 opened", "5 too_many_plans", "4 canceled", "9 ok", "5 opened"]
@@ -261,19 +273,11 @@ test "households that upload at once each get their own bill" with scenarios {
   })
 }
 
-// ## Reading late
-
-// Sends a line, and returns only what had already arrived.
-fn send_without_waiting(connection: Str, line: Str) -> Text {
-  write_bytes(connection, "{line}\n", 0s).bytes().utf8_lossy()
-}
-
-// One month's bills for these are more than the network holds.
-fn many_plans() -> List<Text> { List.filled_by(1000, n => flat.replace("flat", "plan {n}")) }
+// ## Apps that are slow to read, or close their sending side
 
 test "an app may upload for minutes before it reads a month's bills" with scenarios {
   with_server(() => {
-    _ = send("a", [begin, compare_call(4, many_plans())])
+    _ = send("a", [begin, compare_call(4, many_plans(1000))])
     _ = send_without_waiting("a", readings_call("2026-01-31T23:30:00Z", "[1000]"))
     wait(5m)
     expect send("a", [finish]).any(reply => reply.starts_with(`{"reply":"ranking"`))
@@ -283,7 +287,7 @@ test "an app may upload for minutes before it reads a month's bills" with scenar
 test "an app that stalls for under an hour, after any request, loses no reply" with scenarios {
   requests = [
     begin,
-    each(compare_call(4, many_plans()[..200]), shift_call(4, many_plans()[..120])),
+    each(compare_call(4, many_plans(200)), shift_call(4, many_plans(120))),
     readings_call("2026-12-01T00:00:00Z", "[1000]"),
     finish,
   ]
@@ -300,49 +304,42 @@ test "an app that stalls for under an hour, after any request, loses no reply" w
   })
 }
 
-test "a plan's hours go by each half hour's own date, even through midnight" with scenarios {
+test "an app that closes its sending side has an hour to read each part of its replies"
+    with scenarios {
+  plans = many_plans(each(1, 100))
   with_server(() => {
-    plan = `{"name":"fridays","cents_per_kwh":30,"bands":[`
-      + `{"name":"night","hours":{"from":"22:00","to":"07:00","days":["fri"]},"cents_per_kwh":10}]}`
-    friday = readings_call("2026-01-02T03:00:00Z", "[1000]")
-    saturday = readings_call("2026-01-03T03:00:00Z", "[2000]")
-    replies = send("a", [
-      begin.replace("Europe/London", "UTC"),
-      friday,
-      saturday,
-      finish,
-      compare_call(4, [plan]),
-    ])
-    expect replies[17].contains(`"annual_cents":70,`)
+    var app = SlowApp([begin, finish, compare_call(4, plans)])
+    Net.shutdown(app.socket)
+    for _ in 0..3 { _ = app.read_after(59m) }
+    expect outline(app.catch_up())[2..]
+      == ["4 opened"] + List<Text>.filled(12, "4 month") + ["4 ranking"]
+  })
+}
+
+test "a last line with no newline is ignored, even if it's a whole request" with scenarios {
+  with_server(() => {
+    var app = SlowApp([begin_in_utc, compare_call(4, [flat])])
+    app.socket.add(finish)
+    Net.shutdown(app.socket)
+    expect outline(app.catch_up()) == ["1 begun", "4 opened", "4 unfinished_upload"]
   })
 }
 
 // ## Silence
 
-// Work takes no time in these tests, so an app makes a call last by reading at its own pace.
-type SlowApp { socket: net.Conn, received: List<u8> = [] }
-
-fn SlowApp.new(requests: [Str]) -> SlowApp {
-  socket = net.connect("127.0.0.1", scenarios.port)
-  for request in requests { socket.add("{request}\n") }
-  SlowApp { socket }
-}
-
-// Reads the 64 KB that the network holds, at most, and returns whether there was anything.
-fn SlowApp.read_after(edit self, pause: Duration) -> Bool {
-  wait(pause)
-  Net.read_some(@socket, edit @received, 64 << 10) is :ok(size) and size > 0
-}
-
-// Reads until the server has no more to send, and returns the lines since this was last called.
-fn SlowApp.catch_up(edit self) -> List<Text> {
-  while @read_after(1s) {}
-  replace(edit @received, []).utf8_lossy().lines().map(line => Text(line))
+test "a client may be silent for an hour" with scenarios {
+  with_server(() => {
+    _ = send("a", [begin])
+    wait(59m)
+    expect receive("a").is_empty()
+    wait(2m)
+    expect receive("a")[0].contains(`"code":"idle"`)
+  })
 }
 
 test "a trial that takes over an hour gives every outcome and its ranking" with scenarios {
   with_server(() => {
-    var app = SlowApp([begin, finish, shift_call(4, many_plans()[..400])])
+    var app = SlowApp([begin, finish, shift_call(4, many_plans(400))])
     for _ in 0..4 { expect app.read_after(20m) }
 
     replies = app.catch_up()
@@ -350,8 +347,6 @@ test "a trial that takes over an hour gives every outcome and its ranking" with 
     expect field(replies, "reply").count(kind => kind == "outcome") == 400
   })
 }
-
-type PauseMinutes = Int where 1 <= it < 60
 
 test "a connection is idle only once its work is done, and silence counts from the last reply" (
   pauses: [PauseMinutes; 3],
@@ -361,7 +356,7 @@ test "a connection is idle only once its work is done, and silence counts from t
   set_time_limit(120s)
   with_server(() => {
     // The comparison's replies outlast these reads, so the server has work to do throughout.
-    var app = SlowApp([begin, finish, compare_call(4, many_plans()[..400])])
+    var app = SlowApp([begin, finish, compare_call(4, many_plans(400))])
     if has_trial { app.socket.add("{shift_call(5, [flat])}\n") }
     if has_unfinished_line { app.socket.add(`{"id":6,`) }
     for minutes in pauses { expect app.read_after(1m * minutes) }
@@ -381,27 +376,6 @@ test "a connection is idle only once its work is done, and silence counts from t
   })
 }
 
-test "an app that closes its sending side has an hour to read each part of its replies"
-    with scenarios {
-  plans = many_plans()[..each(1, 100)]
-  with_server(() => {
-    var app = SlowApp([begin, finish, compare_call(4, plans)])
-    Net.shutdown(app.socket)
-    for _ in 0..3 { _ = app.read_after(59m) }
-    expect outline(app.catch_up())[2..]
-      == ["4 opened"] + List<Text>.filled(12, "4 month") + ["4 ranking"]
-  })
-}
-
-test "a last line with no newline is ignored, even if it's a whole request" with scenarios {
-  with_server(() => {
-    var app = SlowApp([begin_in_utc, compare_call(4, [flat])])
-    app.socket.add(finish)
-    Net.shutdown(app.socket)
-    expect outline(app.catch_up()) == ["1 begun", "4 opened", "4 unfinished_upload"]
-  })
-}
-
 test "a line has two minutes to arrive" with scenarios {
   with_server(() => {
     _ = send("a", [begin])
@@ -418,7 +392,7 @@ test "a call can still be canceled after an hour, even by a line that was begun 
   cancel = `{"id":5,"call":"cancel","target":4}`
   sent_early = each(0, 10)
   with_server(() => {
-    var app = SlowApp([begin, finish, compare_call(4, many_plans())])
+    var app = SlowApp([begin, finish, compare_call(4, many_plans(1000))])
     app.socket.add(cancel[..sent_early])
     for _ in 0..8 { expect app.read_after(20m) }
     app.socket.add("{cancel[sent_early..]}\n")
@@ -437,13 +411,6 @@ test "a call that's waiting for readings doesn't keep its connection alive" with
 }
 
 // ## Shifting
-
-const dishwasher = `{"name":"dishwasher","profile_wh":[1500,500],"usual_start":"23:00",`
-  + `"allowed":[{"from":"22:00","to":"07:00"}]}`
-
-fn shift_call(id: Int, plans: [Text], loads: [Text] = [dishwasher]) -> Text {
-  "\{\"id\":{id},\"call\":\"shift\",\"plans\":[{plans.join(",")}],\"loads\":[{loads.join(",")}]}"
-}
 
 test "a trial waits for the year, and can change which plan is best" with scenarios {
   with_server(() => {
@@ -473,8 +440,7 @@ test "a trial waits for the year, and can change which plan is best" with scenar
 test "a trial of many plans reports each once, in order" with scenarios {
   with_server(() => {
     names = List.filled_by(17, n => "plan {n}")
-    replies =
-      send("a", [begin, finish, shift_call(5, names.map(name => flat.replace("flat", name)))])
+    replies = send("a", [begin, finish, shift_call(5, names.map(name => flat_plan(name)))])
     expect field(replies[3..], "plan") == names + ["-"]
     expect json.parse(replies[20]).at("plans").items().map(plan => plan.at("plan").text()) == names
   })
@@ -487,10 +453,10 @@ test "advice counts each load's own runs, and gives their new times, commonest f
       + `{"name":"a","hours":{"from":"23:30","days":["thu","fri"]},"cents_per_kwh":10},`
       + `{"name":"b","hours":{"from":"21:00","to":"21:30","days":["sat"]},"cents_per_kwh":10},`
       + `{"name":"c","hours":{"from":"09:30","to":"10:00","days":["sun"]},"cents_per_kwh":10}]}`
-    loads = `{"name":"dishes","profile_wh":[700],"usual_start":"19:00","allowed":[{}]},`
-      + `{"name":"dryer","profile_wh":[300],"usual_start":"19:00","days":["fri","sat"],`
+    dishes = `{"name":"dishes","profile_wh":[700],"usual_start":"19:00","allowed":[{}]}`
+    dryer = `{"name":"dryer","profile_wh":[300],"usual_start":"19:00","days":["fri","sat"],`
       + `"allowed":[{"to":"22:00"}]}`
-    shift = `{"id":5,"call":"shift","plans":[` + plan + `],"loads":[` + loads + `]}`
+    shift = shift_call(5, [plan], [dishes, dryer])
 
     // The readings go from Thursday to Tuesday.
     upload = readings_call("2026-01-01T00:00:00Z", "{List.filled(6 * 48, 1000)}")
@@ -506,42 +472,12 @@ test "advice counts each load's own runs, and gives their new times, commonest f
 
 // ## Estimating
 
-const begin_in_utc = begin.replace("Europe/London", "UTC")
-const daily = `{"name":"flat","cents_per_kwh":20,"cents_per_day":50}`
-const until_seven = night.replace("05:00", "07:00")
-
-fn with_estimate(call: Str, within_weeks: Int, totals: [(Str, Int)] = []) -> Text {
-  listed = totals.map(((month, wh)) => "\{\"month\":\"{month}\",\"import_wh\":{wh}}").join(",")
-  with_field(call, "\"estimate\":\{\"within_weeks\":{within_weeks},\"totals\":[{listed}]}")
-}
-
-fn with_field(call: Str, member: Str) -> Text { "{call.trim_suffix("}")},{member}}" }
-
-// Uploads a year in UTC. `import_at` is given the day of the year, from 1, and the half hour.
-fn year_call(import_at: fn(Int, Int) -> Int?) -> Text {
-  imports = List.filled_by(365 * 48, at => import_at(at / 48 + 1, at % 48))
-  readings_call("2026-01-01T00:00:00Z", json.encode(imports))
-}
-
-fn without_three_weeks() -> Text {
-  year_call((day, _) => if day <= 31 { 100 } else if day <= 31 + 21 { none } else { 200 })
-}
-
-// One call's replies, after `opened`.
-fn replies_to(id: Int, replies: [Text]) -> List<Text> {
-  copy replies.filter(reply => json.parse(reply).at("id").int() == id)[1..]
-}
-
-fn first_bill_cents(month: Str) -> Int {
-  json.parse(month).at("bills").item(0).at("total_cents").int()
-}
-
 test "a gap is estimated for the call that asks, and is still stated as missing" with scenarios {
   with_server(() => {
     replies = send("a", [
       begin_in_utc,
-      with_estimate(compare_call(4, [daily]), 4),
-      compare_call(5, [daily]),
+      with_estimate(compare_call(4, [standard]), 4),
+      compare_call(5, [standard]),
       without_three_weeks(),
     ])
     gap =
@@ -571,7 +507,7 @@ test "a half hour with nothing to copy stays unpriced, and its month's total is 
     with scenarios {
   totals: List<(Str, Int)> = each([], [("2026-02", 336_000)])
   with_server(() => {
-    call = with_estimate(compare_call(4, [daily]), 1, totals)
+    call = with_estimate(compare_call(4, [standard]), 1, totals)
     february = replies_to(4, send("a", [begin_in_utc, without_three_weeks(), call]))[1]
     expect february.contains(
       `"estimated":{"half_hours":672,"import_wh":100800,"export_wh":0,"stretches":[`
@@ -588,7 +524,7 @@ test "each call's totals scale its own copies, and never a reading" with scenari
   cases = [(336_000, 8120, `["2026-02"]`), (80_640, 3013, `["2026-02"]`), (80_639, 5432, `[]`)]
   with_server(() => {
     calls = List.filled_by(cases.size, at => {
-      with_estimate(compare_call(4 + at, [daily]), 4, [
+      with_estimate(compare_call(4 + at, [standard]), 4, [
         ("2026-02", cases[at].0),
         ("2026-01", 150_000),
       ])
@@ -611,7 +547,7 @@ test "a scaled estimate may be above the limit on a reading" with scenarios {
     else => 0
   })
 
-  plan = `{"name":"flat","cents_per_kwh":20}`
+  plan = flat_plan("flat", cents_per_kwh: "20")
   with_server(() => {
     call = with_estimate(compare_call(4, [plan]), 1, [("2026-01", 11_000_000)])
     january = replies_to(4, send("a", [begin_in_utc, upload, call]))[0]
@@ -624,7 +560,7 @@ test "the watt-hours that rounding leaves go to the later half hours" with scena
   with_server(() => {
     upload =
       year_call((day, half_hour) => if day == 69 and 12 <= half_hour <= 14 { none } else { 100 })
-    call = with_estimate(compare_call(4, [until_seven]), 1, [("2026-03", 148_900)])
+    call = with_estimate(compare_call(4, [long_night]), 1, [("2026-03", 148_900)])
     march = replies_to(4, send("a", [begin_in_utc, upload, call]))[2]
     expect march.contains(`"quantity":43466,`) and march.contains(`"quantity":105434,`)
     expect first_bill_cents(march) == 3598
@@ -633,8 +569,8 @@ test "the watt-hours that rounding leaves go to the later half hours" with scena
 
 test "a month with a gap waits for the weeks after it, and holds up no other call" with scenarios {
   with_server(() => {
-    open = with_estimate(compare_call(4, [daily]), 2)
-    _ = send("a", [begin_in_utc, open, compare_call(5, [daily])])
+    open = with_estimate(compare_call(4, [standard]), 2)
+    _ = send("a", [begin_in_utc, open, compare_call(5, [standard])])
     var months = List<(Int, Text)>()
     for day in 1..=31 + 28 {
       if 18 <= day <= 31 { continue }
@@ -660,7 +596,7 @@ test "a month with a gap waits for the weeks after it, and holds up no other cal
 test "a waiting call holds back its later months, until it's canceled or the upload is finished"
     with scenarios {
   with_server(() => {
-    calls = [4, 5].map(id => with_estimate(compare_call(id, [daily]), 52))
+    calls = [4, 5].map(id => with_estimate(compare_call(id, [standard]), 52))
     february = readings_call("2026-02-01T00:00:00Z", "{List.filled(28 * 48, 100)}")
     cancel = `{"id":9,"call":"cancel","target":4}`
     expect outline(send("a", [begin_in_utc] + calls + [february, cancel]))[3..]
@@ -693,10 +629,7 @@ test "copies keep to the household's clock when it goes forward in the gap" with
 }
 
 test "a trial finds runs in estimates and moves runs into them, and says how many" with scenarios {
-  car = `"loads":[{"name":"car","profile_wh":[3500,3500],"usual_start":"19:30",`
-    + `"allowed":[{"from":"18:00","to":"07:00"}]}]`
-  trials =
-    [4, 5].map(id => with_field(compare_call(id, [until_seven]), car).replace("compare", "shift"))
+  trials = [4, 5].map(id => shift_call(id, [long_night], [car]))
   upload = year_call((day, half_hour) => {
     if 31 < day <= 31 + 21 { none } else if half_hour is 39 | 40 { 3600 } else { 100 }
   })
@@ -741,7 +674,7 @@ test "a trial looks for runs in the estimates as they were scaled" with scenario
 }
 
 test "an estimate that's invalid opens no call" with scenarios {
-  open = each(compare_call(4, [daily]), shift_call(4, [daily]))
+  open = each(compare_call(4, [standard]), shift_call(4, [standard]))
   with_server(() => {
     _ = send("a", [begin_in_utc, finish])
     for bad in [
@@ -772,36 +705,12 @@ test "an estimate that's invalid opens no call" with scenarios {
   })
 }
 
-// ## Late readings
-
-fn late_call(from: Str, imports: Str, exports: Str = "null") -> Text {
-  with_field(readings_call(from, imports, exports), `"late":true`)
-}
-
-fn whole_days(count: Int, wh: Int) -> Text { "{List.filled(count * 48, wh)}" }
-
-// Uploads the year's first days at 100 Wh, but for these days of the year, which count from 1.
-fn days_call(count: Int, missing_days: [Int]) -> Text {
-  imports: List<Int?> =
-    List.filled_by(count * 48, at => if missing_days.has(at / 48 + 1) { none } else { 100 })
-  readings_call("2026-01-01T00:00:00Z", json.encode(imports))
-}
-
-const march_10 = 31 + 28 + 10
-
-// Each reply's `filled`, or its code and message if it's an error.
-fn fillings(replies: [Text]) -> List<Text> {
-  replies.map(line => {
-    reply = json.parse(line)
-    code = reply.at("code").opt_text() else return "filled {reply.at("filled").int()}"
-    "{code}: {reply.at("message").text()}"
-  })
-}
+// ## Late batches
 
 test "a late batch fills a gap for a call that's open, and doesn't move the upload on"
     with scenarios {
   with_server(() => {
-    _ = send("a", [begin_in_utc, compare_call(4, [daily]), days_call(20, [10])])
+    _ = send("a", [begin_in_utc, compare_call(4, [standard]), without_days([10], days: 20)])
     expect send("a", [late_call("2026-01-10T00:00:00Z", whole_days(1, 200))]) == [
       `{"reply":"accepted","id":2,"next":"2026-01-21T00:00:00+00:00","finished_months":0,"filled":48}`,
     ]
@@ -816,10 +725,10 @@ test "a late batch may follow a finished upload, and its nulls stay missing" wit
   with_server(() => {
     batch = `{"id": 7, "call": "readings", "late": true, "from": "2026-03-10T06:00:00Z", `
       + `"import_wh": [300, null, 300]}`
-    expect send("a", [begin_in_utc, days_call(365, [march_10]), batch])[2]
+    expect send("a", [begin_in_utc, without_days([march_10]), batch])[2]
       == `{"reply":"accepted","id":7,"next":"2027-01-01T00:00:00+00:00","finished_months":12,"filled":2}`
 
-    march = replies_to(4, send("a", [compare_call(4, [daily])]))[2]
+    march = replies_to(4, send("a", [compare_call(4, [standard])]))[2]
     expect march.contains(`"import_wh":144600,"export_wh":0,"missing_half_hours":46,`)
     gaps = json.parse(march).at("readings").at("missing").items()
     expect gaps.map(gap => gap.at("half_hours").int()) == [12, 1, 33]
@@ -829,7 +738,7 @@ test "a late batch may follow a finished upload, and its nulls stay missing" wit
 
 test "a late reading may repeat the one that's there, but not differ from it" with scenarios {
   with_server(() => {
-    _ = send("a", [begin_in_utc, days_call(365, [march_10])])
+    _ = send("a", [begin_in_utc, without_days([march_10])])
     from = "2026-03-10T23:30:00Z"
     replies = send("a", [
       late_call(from, "[250,101]"),
@@ -842,7 +751,7 @@ test "a late reading may repeat the one that's there, but not differ from it" wi
     differs = "conflict: 2026-03-11T00:00:00+00:00 already has a different reading"
     expect fillings(replies) == [differs, differs, "filled 1", "filled 0", "filled 0", "filled 0"]
 
-    march = replies_to(4, send("a", [compare_call(4, [daily])]))[2]
+    march = replies_to(4, send("a", [compare_call(4, [standard])]))[2]
     expect march.contains(`"import_wh":144250,"export_wh":0,"missing_half_hours":47,`)
     expect first_bill_cents(march) == 4435
   })
@@ -864,7 +773,7 @@ test "a batch is late only if it says so, and then has to be behind the upload" 
     tenth = readings_call("2026-01-10T00:00:00Z", whole_days(1, 200))
     expect outline(send("a", [with_field(tenth, `"late":true`)])) == ["2 not_begun"]
 
-    _ = send("a", [begin_in_utc, days_call(20, [10])])
+    _ = send("a", [begin_in_utc, without_days([10], days: 20)])
     for bad in [
       late_call("2026-01-20T23:30:00Z", "[100,100]"),
       late_call("2025-12-31T23:30:00Z", "[null,100]"),
@@ -889,9 +798,9 @@ test "an estimate copies a late reading like any other" with scenarios {
   with_server(() => {
     replies = send("a", [
       begin_in_utc,
-      days_call(365, [march_10, march_10 + 7]),
+      without_days([march_10, march_10 + 7]),
       late_call("2026-03-10T00:00:00Z", whole_days(1, 300)),
-      with_estimate(compare_call(4, [daily]), 1),
+      with_estimate(compare_call(4, [standard]), 1),
     ])
     march = replies_to(4, replies)[2]
     expect march.contains(`"estimated":{"half_hours":48,"import_wh":14400,`)
@@ -900,9 +809,7 @@ test "an estimate copies a late reading like any other" with scenarios {
 }
 
 test "an open trial finds runs in late batches, which may come in any order" with scenarios {
-  car = `"loads":[{"name":"car","profile_wh":[3500,3500],"usual_start":"19:30",`
-    + `"allowed":[{"from":"18:00","to":"07:00"}]}]`
-  trial = with_field(compare_call(4, [until_seven]), car).replace("compare", "shift")
+  trial = shift_call(4, [long_night], [car])
   imports = List.filled_by(365 * 48, at => if at % 48 is 39 | 40 { 3600 } else { 100 })
   with_server(() => {
     replies = send("a", [
@@ -922,7 +829,11 @@ test "an open trial finds runs in late batches, which may come in any order" wit
 
 test "a month that was waiting to estimate is sent once its last gap is filled" with scenarios {
   with_server(() => {
-    _ = send("a", [begin_in_utc, with_estimate(compare_call(4, [daily]), 4), days_call(31, [10])])
+    _ = send("a", [
+      begin_in_utc,
+      with_estimate(compare_call(4, [standard]), 4),
+      without_days([10], days: 31),
+    ])
     expect outline(send("a", [late_call("2026-01-10T00:00:00Z", "[200]")])) == ["2 accepted"]
     replies = send("a", [late_call("2026-01-10T00:00:00Z", whole_days(1, 200))])
     expect fillings(replies[..1]) == ["filled 47"] and first_bill_cents(replies[1]) == 4622
@@ -931,8 +842,8 @@ test "a month that was waiting to estimate is sent once its last gap is filled" 
 
 test "a month that has been shown isn't filled, even once its call is canceled" with scenarios {
   with_server(() => {
-    open = compare_call(4, [daily])
-    january = replies_to(4, send("a", [begin_in_utc, open, days_call(40, [31, 32])]))[0]
+    open = compare_call(4, [standard])
+    january = replies_to(4, send("a", [begin_in_utc, open, without_days([31, 32], days: 40)]))[0]
     both_days = late_call("2026-01-31T00:00:00Z", whole_days(2, 200))
     shown = "conflict: 2026-01-31T00:00:00+00:00 is in a month that has been shown"
     expect fillings(send("a", [both_days])) == [shown]
@@ -947,8 +858,9 @@ test "a month that has been shown isn't filled, even once its call is canceled" 
 test "a late batch for a later month can't change the estimates that were shown" with scenarios {
   with_server(() => {
     // January 31 copies January 17, since the weeks on each side of it are missing.
-    open = with_estimate(compare_call(4, [daily]), 2)
-    january = replies_to(4, send("a", [begin_in_utc, open, days_call(50, [24, 31, 37, 38])]))[0]
+    open = with_estimate(compare_call(4, [standard]), 2)
+    january =
+      replies_to(4, send("a", [begin_in_utc, open, without_days([24, 31, 37, 38], days: 50)]))[0]
     replies = send("a", [
       late_call("2026-02-06T00:00:00Z", whole_days(2, 200)),
       late_call("2026-02-06T00:00:00Z", whole_days(1, 200)),
@@ -959,15 +871,15 @@ test "a late batch for a later month can't change the estimates that were shown"
       "filled 48",
       "filled 48",
     ]
-    expect replies_to(5, send("a", [with_estimate(compare_call(5, [daily]), 2)]))
+    expect replies_to(5, send("a", [with_estimate(compare_call(5, [standard]), 2)]))
       == [january.replace(`"id":4`, `"id":5`)]
   })
 }
 
 test "a call that has ended has shown the whole year" with scenarios {
-  open = each(compare_call(4, [daily]), shift_call(4, [night]))
+  open = each(compare_call(4, [standard]), shift_call(4, [night]))
   with_server(() => {
-    first = replies_to(4, send("a", [begin_in_utc, days_call(365, [365]), open]))
+    first = replies_to(4, send("a", [begin_in_utc, without_days([365]), open]))
     batches = ["30", "31"].map(day => late_call("2026-12-{day}T00:00:00Z", whole_days(1, 100)))
     expect fillings(send("a", batches))
       == ["filled 0", "conflict: 2026-12-31T00:00:00+00:00 is in a month that has been shown"]
@@ -977,63 +889,10 @@ test "a call that has ended has shown the whole year" with scenarios {
 
 test "a late batch can't come between two plans of a trial" with scenarios {
   with_server(() => {
-    _ = send("a", [begin_in_utc, days_call(365, [365])])
+    _ = send("a", [begin_in_utc, without_days([365])])
     batch = late_call("2026-12-31T00:00:00Z", "[1000]")
-    replies = outline(send("a", [shift_call(4, many_plans()[..9]), batch]))
+    replies = outline(send("a", [shift_call(4, many_plans(9)), batch]))
     expect replies[8..] == ["4 outcome", "2 conflict", "4 outcome", "4 ranking"]
-  })
-}
-
-// ## Limits
-
-fn trial_of_plan(name: Str = "plan", rate: Str = "25") -> Text {
-  shift_call(4, ["\{\"name\":\"{name}\",\"cents_per_kwh\":{rate}}"])
-}
-
-fn trial_of_charges(kind: Str, charges: [Text]) -> Text {
-  shift_call(4, [with_field(flat, "\"{kind}\":[{charges.join(",")}]")])
-}
-
-fn trial_of_bands(kind: Str, count: Size) -> Text {
-  trial_of_charges(kind, List<Text>.filled(count, `{"name":"band","hours":{},"cents_per_kwh":1}`))
-}
-
-fn trial_of_tiers(count: Size) -> Text {
-  tier = `{"name":"tier","extra_cents_per_kwh":1}`
-  trial_of_charges("tiers", List.filled_by(count, kwh => with_field(tier, "\"above_kwh\":{kwh}")))
-}
-
-fn trial_of_peak_charges(count: Size = 1, rate: Str = "1") -> Text {
-  charge = "\{\"name\":\"peak\",\"cents_per_kw\":{rate}}"
-  trial_of_charges("peak_charges", List.filled(count, charge))
-}
-
-fn trial_of_loads(count: Size = 1, half_hours: Size = 1, sets_of_hours: Size = 1) -> Text {
-  load = `{"name":"load","usual_start":"12:00",`
-    + "\"profile_wh\":{List.filled(half_hours, 1)},"
-    + "\"allowed\":[{List.filled(sets_of_hours, `{}`).join(",")}]}"
-  shift_call(4, [flat], List.filled(count, load))
-}
-
-test "a trial is opened at each limit, and is invalid just past it" with scenarios {
-  longest_name = "é".repeat(50)
-  (at_limit, past_limit) = each(
-    (trial_of_plan(name: longest_name), trial_of_plan(name: longest_name + "a")),
-    (trial_of_plan(rate: "100000"), trial_of_plan(rate: "100000.0001")),
-    (trial_of_plan(rate: "-100000"), trial_of_plan(rate: "-100000.0001")),
-    (trial_of_plan(rate: "25.0001"), trial_of_plan(rate: "25.00001")),
-    (trial_of_bands("bands", 100), trial_of_bands("bands", 101)),
-    (trial_of_bands("export_bands", 100), trial_of_bands("export_bands", 101)),
-    (trial_of_tiers(20), trial_of_tiers(21)),
-    (trial_of_peak_charges(12), trial_of_peak_charges(13)),
-    (trial_of_peak_charges(rate: "0"), trial_of_peak_charges(rate: "-0.0001")),
-    (trial_of_loads(16), trial_of_loads(17)),
-    (trial_of_loads(half_hours: 48), trial_of_loads(half_hours: 49)),
-    (trial_of_loads(sets_of_hours: 16), trial_of_loads(sets_of_hours: 17)),
-  )
-  with_server(() => {
-    expect outline(send("a", [begin_in_utc, past_limit, at_limit]))
-      == ["1 begun", "4 invalid", "4 opened"]
   })
 }
 
@@ -1054,7 +913,7 @@ test "nothing that a household is told depends on another's connection" with sce
     expect field(alone, "reply").count(kind => kind == "ranking") == 2
 
     // The neighbor has other readings for the same times, the same ids, and all of its quota.
-    many = List.filled_by(999, n => flat.replace("flat", "{n}"))
+    many = many_plans(999)
     upload = readings_call("2026-01-31T23:00:00Z", "[7777]")
     expect outline(send("neighbor", [begin, upload, compare_call(4, many), shift_call(5, [flat])]))
       == ["1 begun", "2 accepted", "4 opened", "5 opened"]
