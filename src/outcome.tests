@@ -1,20 +1,67 @@
 import ./hours { ClockTime }
-import ./samples { daily_year, load_with, plan_with, reading, sparse_year, year_running }
-import ./shifting { Move }
+import ./plan { PeakRate, Rate }
+import ./samples {
+  band, daily_year, load_with, plan_at, plan_with, reading, sparse_year, year_running,
+}
 import ./upload { Year }
 
-fn outcome_of(plan: Plan, year: Year, loads: [Load]) -> Outcome {
+fn night_plan(night_rate: Rate = 10, peak_rate: PeakRate? = none) -> Plan {
+  plan_at(30, [band("00:00", "07:00", night_rate)], peak_rate)
+}
+
+fn demand_plan() -> Plan { plan_at(20, [band("23:00", "07:00", 10)], peak_rate: 500) }
+
+// An appliance that runs for half an hour every day.
+fn daily(wh: Int, usual_start: Str, allowed: Str = `{"from":"23:00","to":"23:30"}`) -> Load {
+  load_with("\"profile_wh\":[{wh}],\"usual_start\":\"{usual_start}\",\"allowed\":[{allowed}]")
+}
+
+fn named(name: Str, load: Load) -> Load { Load { ..load, name } }
+
+const weekdays = `"days":["mon","tue","wed","thu","fri"]`
+
+pub fn outcome_of(plan: Plan, year: Year, loads: [Load]) -> Outcome {
   Outcome(plan, Basis.for_year(year), loads)
 }
+
+// The outcome, which has to be the same with the loads listed the other way round.
+fn outcome_either_way(plan: Plan, year: Year, loads: [Load]) -> Outcome {
+  outcome = outcome_of(plan, year, loads)
+  expect outcome_of(plan, year, loads.reversed())
+    == Outcome { ..outcome, loads: outcome.loads.reversed() }
+  outcome
+}
+
+fn outcome_on_night_plan(load_fields: Str) -> Outcome {
+  loads = [load_with(load_fields)]
+  outcome_of(night_plan(), year_running(loads), loads)
+}
+
+fn LoadReport.summary(self) -> Text {
+  (["{@kept} kept"] + @moved_to.map(entry => "{entry.runs} to {entry.start}")).join(", ")
+}
+
+type Kwh = Int where 0 <= it <= 3
+
+// These are clear of London's clock changes.
+table Start | half_hour: Int {
+  night     | 6
+  morning   | 12
+  evening   | 38
+  late      | 44
+}
+
+fn Start.clock(self, later_by: Int = 0) -> Text {
+  json.quote("{ClockTime { half_hour: @half_hour + later_by }}")
+}
+
+// ## Peaks and solar power
 
 test "nothing is moved if the moves together would cost more" {
   // With the second load left out, the first saves a cent by moving to 19:00. But the second is
   // stuck there, which doubles the peak.
   year = sparse_year([("2026-01-05T18:00:00Z", 1000, 0), ("2026-01-05T19:00:00Z", 1000, 0)])
-  plan = plan_with(
-    `"cents_per_kwh":30,"peak_charges":[{"name":"peak","cents_per_kw":1000}],`
-      + `"bands":[{"name":"late","hours":{"from":"19:00"},"cents_per_kwh":29}]`
-  )
+  plan = plan_at(30, [band("19:00", "24:00", 29)], peak_rate: 1000)
   loads = ["18:00", "19:00"].map(
     start => load_with(
       `"profile_wh":[1000],"allowed":[{"from":"19:00"}],"usual_start":"` + start + `"`
@@ -33,37 +80,18 @@ test "nothing is moved if the moves together would cost more" {
 test "a higher peak is accepted if a month of cheap nights pays for it" {
   year = daily_year(_ => reading(1000))
   load = load_with(`"profile_wh":[500],"usual_start":"08:00","allowed":[{}]`)
-  plan = `"cents_per_kwh":30,"peak_charges":[{"name":"peak","cents_per_kw":100}],`
-    + `"bands":[{"name":"night","hours":{"to":"05:00"},"cents_per_kwh":10}]`
+  night = band("00:00", "05:00", 10)
 
   // Each run saves 10 cents, and each month's peak goes up by 1 kW.
-  expect outcome_of(plan_with(plan), year, [load]).saving_cents == 365 * 10 - 12 * 100
-  expect outcome_of(plan_with(plan.replace("100", "400")), year, [load]).loads[0].moved == 0
-}
-
-test "a year whose clocks go back over midnight has a run and a standing charge for each day" {
-  var year = Year(samples.calendar_from("2009-01", "America/St_Johns"))
-  year.add(0, year.calendar.periods.map(_ => reading(1000)))
-  load = load_with(`"profile_wh":[10,10,10,10],"usual_start":"00:00","allowed":[{}]`)
-  outcome = outcome_of(plan_with(`"cents_per_kwh":0,"cents_per_day":1`), year, [load])
-  expect outcome.loads[0].kept == 365
-  expect outcome.bills.map(bill => bill.total_cents)
-    == [31, 28, 31, 30, 31, 30, 31, 31, 30, 31, 30, 31]
-}
-
-test "a day has no run if a clock change skips from its usual start to midnight" {
-  // In Nuuk, March 28 has no 23:30.
-  year = daily_year(_ => reading(100), zone_name: "America/Nuuk")
-  load = load_with(`"profile_wh":[100],"usual_start":"23:30","allowed":[{}]`)
-  outcome = outcome_of(plan_with(`"cents_per_kwh":25`), year, [load])
-  expect outcome.loads.map(runs => (runs.moved, runs.kept, runs.not_found)) == [(0, 364, 0)]
-  expect outcome.annual_cents == 43_800
+  expect outcome_of(plan_at(30, [night], peak_rate: 100), year, [load]).saving_cents
+    == 365 * 10 - 12 * 100
+  expect outcome_of(plan_at(30, [night], peak_rate: 400), year, [load]).loads[0].moved == 0
 }
 
 test "two appliances save nothing by trading places" {
   // Passing clouds leave both imports and exports in each half hour.
   year = sparse_year([("2026-01-05T12:00:00Z", 1000, 1000), ("2026-01-05T12:30:00Z", 1000, 1000)])
-  plan = plan_with(`"cents_per_kwh":25,"export_cents_per_kwh":5`)
+  plan = plan_at(25, export_rate: 5)
   loads = ["12:00", "12:30"].map(
     start => load_with(`"profile_wh":[1000],"allowed":[{}],"usual_start":"` + start + `"`)
   )
@@ -76,25 +104,11 @@ test "two appliances save nothing by trading places" {
 
 test "a month's last run follows the others into the next month's night" {
   year = daily_year(half_hour => reading(if half_hour == 38 { 1000 + 3500 } else { 200 }))
-  plan = plan_with(`"cents_per_kwh":20,"peak_charges":[{"name":"peak","cents_per_kw":1200}]`)
+  plan = plan_at(20, peak_rate: 1200)
   car = load_with(`"profile_wh":[3500],"usual_start":"19:00","allowed":[{"to":"07:00"}]`)
 
   // The peak falls from 9 kW to 7.4, except in December, whose last run can't leave the year.
   expect outcome_of(plan, year, [car]).saving_cents == 11 * 1920
-}
-
-type Kwh = Int where 0 <= it <= 3
-
-// These are clear of London's clock changes.
-table Start | half_hour: Int {
-  night     | 6
-  morning   | 12
-  evening   | 38
-  late      | 44
-}
-
-fn Start.clock(self, later_by: Int = 0) -> Text {
-  json.quote("{ClockTime { half_hour: @half_hour + later_by }}")
 }
 
 // The year's first and last runs may have nowhere to go, so their months are left out.
@@ -106,13 +120,8 @@ test "if every day is alike, the advice is as good as setting a timer" (
   has_dear_peak: Bool,
   has_cheap_nights: Bool,
 ) {
-  plan = plan_with(
-    `"cents_per_kwh":20,"bands":[{"name":"night","hours":{"to":"07:00"},"cents_per_kwh":`
-      + (if has_cheap_nights { "10" } else { "20" })
-      + `}],"peak_charges":[{"name":"peak","cents_per_kw":`
-      + (if has_dear_peak { "1200" } else { "100" })
-      + `}]`
-  )
+  night = band("00:00", "07:00", if has_cheap_nights { 10 } else { 20 })
+  plan = plan_at(20, [night], peak_rate: if has_dear_peak { 1200 } else { 100 })
   load = load_with(
     "\"profile_wh\":[{draw * 1000}],\"usual_start\":{usual.clock()},"
       + "\"allowed\":[\{\"from\":{timer.clock()},\"to\":{timer.clock(later_by: 1)}}]"
@@ -129,10 +138,7 @@ test "if every day is alike, the advice is as good as setting a timer" (
 
 test "a month's last run takes a cheap night, though its own month's peak is already paid for" {
   year = daily_year(half_hour => reading(if half_hour == 44 { 1000 } else { 0 }))
-  plan = plan_with(
-    `"cents_per_kwh":20,"peak_charges":[{"name":"peak","cents_per_kw":1200}],`
-      + `"bands":[{"name":"night","hours":{"to":"07:00"},"cents_per_kwh":10}]`
-  )
+  plan = plan_at(20, [band("00:00", "07:00", 10)], peak_rate: 1200)
   load = load_with(`"profile_wh":[1000],"usual_start":"22:00","allowed":[{"to":"07:00"}]`)
   expect outcome_of(plan, year, [load]).saving_cents == 364 * 10
 }
@@ -144,10 +150,7 @@ test "a car isn't charged on top of a water heater that's listed after it" {
     else => reading(0)
   })
 
-  plan = plan_with(
-    `"cents_per_kwh":20,"peak_charges":[{"name":"peak","cents_per_kw":1200}],`
-      + `"bands":[{"name":"night","hours":{"to":"07:00"},"cents_per_kwh":10}]`
-  )
+  plan = plan_at(20, [band("00:00", "07:00", 10)], peak_rate: 1200)
   car = load_with(`"profile_wh":[3500,3500],"usual_start":"22:00","allowed":[{"to":"07:00"}]`)
   heater = load_with(`"profile_wh":[1500,1500],"usual_start":"00:00","allowed":[{"to":"01:00"}]`)
 
@@ -158,37 +161,46 @@ test "a car isn't charged on top of a water heater that's listed after it" {
 
 test "two appliances together leave a peak that neither could lower alone" {
   year = daily_year(half_hour => reading(if half_hour is 16 | 38 { 2000 } else { 0 }))
-  plan = plan_with(`"cents_per_kwh":20,"peak_charges":[{"name":"peak","cents_per_kw":1000}]`)
+  plan = plan_at(20, peak_rate: 1000)
   loads = ["08:00", "19:00"].map(
     start => load_with(`"profile_wh":[1000],"allowed":[{}],"usual_start":"` + start + `"`)
   )
   expect outcome_of(plan, year, loads).saving_cents == 12 * 2000
 }
 
+// ## Clock changes
+
+test "a year whose clocks go back over midnight has a run and a standing charge for each day" {
+  var year = Year(samples.calendar_from("2009-01", "America/St_Johns"))
+  year.add(0, year.calendar.periods.map(_ => reading(1000)))
+  load = load_with(`"profile_wh":[10,10,10,10],"usual_start":"00:00","allowed":[{}]`)
+  outcome = outcome_of(plan_with(`"cents_per_kwh":0,"cents_per_day":1`), year, [load])
+  expect outcome.loads[0].kept == 365
+  expect outcome.bills.map(bill => bill.total_cents)
+    == [31, 28, 31, 30, 31, 30, 31, 31, 30, 31, 30, 31]
+}
+
+test "a day has no run if a clock change skips from its usual start to midnight" {
+  // In Nuuk, March 28 has no 23:30.
+  year = daily_year(_ => reading(100), zone_name: "America/Nuuk")
+  load = load_with(`"profile_wh":[100],"usual_start":"23:30","allowed":[{}]`)
+  outcome = outcome_of(plan_at(25), year, [load])
+  expect outcome.loads.map(runs => (runs.moved, runs.kept, runs.not_found)) == [(0, 364, 0)]
+  expect outcome.annual_cents == 43_800
+}
+
 // ## Each appliance's moves have to pay
-
-const demand = `"cents_per_kwh":20,"peak_charges":[{"name":"peak","cents_per_kw":500}],`
-  + `"bands":[{"name":"night","hours":{"from":"23:00","to":"07:00"},"cents_per_kwh":10}]`
-
-// An appliance that runs for half an hour every day.
-fn daily(wh: Int, usual_start: Str, allowed: Str = `{"from":"23:00","to":"23:30"}`) -> Load {
-  load_with("\"profile_wh\":[{wh}],\"usual_start\":\"{usual_start}\",\"allowed\":[{allowed}]")
-}
-
-fn LoadReport.summary(self) -> Text {
-  (["{@kept} kept"] + @moved_to.map(entry => "{entry.runs} to {entry.start}")).join(", ")
-}
 
 test "a car isn't moved at a loss, though the dryer's saving would cover it" {
   (car, dryer, oven) = (daily(2000, "12:00"), daily(1500, "18:00"), daily(2000, "18:00"))
-  outcome = outcome_of(plan_with(demand), year_running([car, dryer, oven]), [car, dryer])
+  outcome = outcome_of(demand_plan(), year_running([car, dryer, oven]), [car, dryer])
   expect (outcome.unshifted_cents, outcome.annual_cents) == (112_550, 89_075)
   expect outcome.loads.map(LoadReport.summary) == ["365 kept", "0 kept, 365 to 23:00"]
 }
 
 test "a car isn't moved out of the way of a dryer that's leaving anyway" {
   loads = [daily(3000, "12:00", allowed: `{"from":"12:00","to":"22:00"}`), daily(1000, "12:00")]
-  outcome = outcome_of(plan_with(demand), year_running(loads), loads)
+  outcome = outcome_of(demand_plan(), year_running(loads), loads)
   expect (outcome.unshifted_cents, outcome.annual_cents) == (107_600, 91_950)
   expect outcome.loads.map(LoadReport.summary) == ["365 kept", "0 kept, 365 to 23:00"]
   expect (outcome.loads[0].moved, outcome.loads[0].moved_wh) == (0, 0)
@@ -207,18 +219,8 @@ test "appliances that only save together are both moved" {
 
 // ## A night belongs to the day on which it begins
 
-const cheap_nights = `"cents_per_kwh":30,`
-  + `"bands":[{"name":"night","hours":{"from":"00:00","to":"07:00"},"cents_per_kwh":10}]`
-
-const weekdays = `"days":["mon","tue","wed","thu","fri"]`
-
-fn outcome_with_cheap_nights(load_fields: Str) -> Outcome {
-  loads = [load_with(load_fields)]
-  outcome_of(plan_with(cheap_nights), year_running(loads), loads)
-}
-
 test "Friday's allowed night reaches Saturday morning" {
-  outcome = outcome_with_cheap_nights(
+  outcome = outcome_on_night_plan(
     `"profile_wh":[3500,3500],"usual_start":"19:30",`
       + weekdays
       + `,"allowed":[{"from":"18:00","to":"07:00",`
@@ -230,7 +232,7 @@ test "Friday's allowed night reaches Saturday morning" {
 }
 
 test "Monday's allowed night doesn't include Monday morning" {
-  outcome = outcome_with_cheap_nights(
+  outcome = outcome_on_night_plan(
     `"profile_wh":[3500,3500],"usual_start":"19:30","days":["sun"],`
       + `"allowed":[{"from":"22:00","to":"07:00",`
       + weekdays
@@ -241,7 +243,7 @@ test "Monday's allowed night doesn't include Monday morning" {
 }
 
 test "the year's first morning ends a night of the month before" {
-  outcome = outcome_with_cheap_nights(
+  outcome = outcome_on_night_plan(
     `"profile_wh":[2000],"usual_start":"08:00","months":[1],`
       + `"allowed":[{"from":"22:00","to":"07:00","months":[12]}]`
   )
@@ -252,46 +254,35 @@ test "the year's first morning ends a night of the month before" {
 test "a run may move to earlier on the same day, into the end of the night before" {
   year = daily_year(half_hour => reading(if half_hour == 30 { 3500 } else { 0 }), zone_name: "UTC")
   car = daily(3500, "15:00", allowed: `{"from":"15:00","to":"07:00"}`)
-  outcome = outcome_of(plan_with(cheap_nights), year, [car])
+  outcome = outcome_of(night_plan(), year, [car])
   expect (outcome.unshifted_cents, outcome.annual_cents) == (38_325, 12_775)
   expect outcome.loads[0].summary() == "0 kept, 365 to 06:30"
 }
 
 // ## The order in which appliances are placed
 
-fn named(name: Str, load: Load) -> Load { Load { ..load, name } }
-
-// 2026 in UTC, where every day imports 2,000 Wh in these half hours, and nothing else.
-fn year_importing_in(half_hours: [Int]) -> Year {
-  var year = Year(samples.calendar_from("2026-01", "UTC"))
-  year.add(
-    0,
-    year.calendar.periods.map(
-      period => reading(if half_hours.has(period.half_hour) { 2000 } else { 0 })
-    ),
-  )
-  year
-}
-
-// The outcome, which has to be the same with the loads listed the other way round.
-fn outcome_either_way(plan: Str, year: Year, loads: [Load]) -> Outcome {
-  outcome = outcome_of(plan_with(plan), year, loads)
-  expect outcome_of(plan_with(plan), year, loads.reversed())
-    == Outcome { ..outcome, loads: outcome.loads.reversed() }
-  outcome
-}
-
 test "of two heaters that draw the same, the one with the shorter name chooses first" {
-  year = year_importing_in([36, 40])
+  // They're allowed the same hours, so only their names can decide either order.
+  (first_start, second_start) = each(("18:00", "20:00"), ("20:00", "18:00"))
+  loads = [
+    named("heater", daily(2000, first_start, allowed: `{"to":"01:00"}`)),
+    named("heater 2", daily(2000, second_start, allowed: `{"to":"01:00"}`)),
+  ]
+  outcome = outcome_either_way(night_plan(peak_rate: 500), year_running(loads), loads)
+  expect outcome.loads.map(LoadReport.summary) == ["1 kept, 364 to 00:00", "1 kept, 364 to 00:30"]
+}
+
+test "a heater that may run at any time doesn't take another's only cheap half hour" {
+  year = daily_year(at => reading(if at is 36 | 40 { 2000 } else { 0 }), zone_name: "UTC")
   loads = [
     named("heater", daily(2000, "18:00", allowed: `{"to":"00:30"}`)),
     named("heater 2", daily(2000, "20:00", allowed: `{}`)),
   ]
-  night = cheap_nights + `,"peak_charges":[{"name":"peak","cents_per_kw":500}]`
+  night = night_plan(peak_rate: 500)
   outcome = outcome_either_way(night, year, loads)
   expect outcome.annual_cents == 38_680
   expect outcome.loads.map(LoadReport.summary) == ["1 kept, 364 to 00:00", "1 kept, 364 to 00:30"]
-  expect outcome_either_way(`"cents_per_kwh":32`, year, loads).annual_cents == 46_720
+  expect outcome_either_way(plan_at(32), year, loads).annual_cents == 46_720
 }
 
 test "where the readings show only one of two appliances, it's the first by name" {
@@ -302,7 +293,8 @@ test "where the readings show only one of two appliances, it's the first by name
     [`12" fan`, "12A fan"],
   )
   loads = names.map(name => named(name, daily(2000, "20:00", allowed: `{}`)))
-  outcome = outcome_either_way(cheap_nights, year_importing_in([40]), loads)
+  year = daily_year(half_hour => reading(if half_hour == 40 { 2000 } else { 0 }), zone_name: "UTC")
+  outcome = outcome_either_way(night_plan(), year, loads)
   expect outcome.annual_cents == 7340
   expect outcome.loads.map(LoadReport.summary) == ["1 kept, 364 to 00:00", "0 kept"]
   expect outcome.loads.map(load => load.not_found) == [0, 365]
@@ -322,11 +314,11 @@ test "allowing a car more hours doesn't let it take the heater's only cheap ones
   )
   loads = [named("car", car), named("heater", heater)]
   year = year_running(loads)
-  night = cheap_nights.replace(":10", ":8") + `,"peak_charges":[{"name":"peak","cents_per_kw":700}]`
+  night = night_plan(night_rate: 8, peak_rate: 700)
   outcome = outcome_either_way(night, year, loads)
   expect outcome.annual_cents == 151_811
   expect outcome.loads.map(LoadReport.summary) == [car_advice, "1 kept, 364 to 00:00"]
-  expect outcome_either_way(`"cents_per_kwh":20`, year, loads).annual_cents == 159_140
+  expect outcome_either_way(plan_at(20), year, loads).annual_cents == 159_140
 }
 
 test "the second order can win with no peak charge, by sharing out solar power" {
@@ -343,7 +335,7 @@ test "the second order can win with no peak charge, by sharing out solar power" 
     named("car", daily(2000, "18:00", allowed: `{"from":"12:00","to":"14:00"}`)),
     named("heater", daily(1500, "20:00", allowed: `{"from":"13:00","to":"13:30"}`)),
   ]
-  outcome = outcome_either_way(`"cents_per_kwh":30,"export_cents_per_kwh":5`, year, loads)
+  outcome = outcome_either_way(plan_at(30, export_rate: 5), year, loads)
   expect (outcome.unshifted_cents, outcome.annual_cents) == (31_025, -916)
   expect outcome.loads.map(LoadReport.summary) == ["0 kept, 365 to 12:00", "0 kept, 365 to 13:00"]
 }
@@ -353,10 +345,10 @@ test "if both orders cost the same, the advice is that of the order by draw" {
     named("car", daily(2000, "18:00", allowed: `{"to":"01:30"}`)),
     named("heater", daily(1500, "20:00", allowed: `{"to":"01:00"}`)),
   ]
-  plan = cheap_nights + `,"peak_charges":[{"name":"peak","cents_per_kw":500}]`
+  plan = night_plan(peak_rate: 500)
   year = year_running(loads)
   outcome = outcome_either_way(plan, year, loads)
-  expect advise_in_order(plan_with(plan), Basis.for_year(year), loads, [1, 0]).annual_cents()
+  expect advise_in_order(plan, Basis.for_year(year), loads, [1, 0]).annual_cents()
     == outcome.annual_cents
   expect outcome.loads.map(LoadReport.summary) == ["1 kept, 364 to 00:00", "1 kept, 364 to 00:30"]
 }
@@ -366,140 +358,9 @@ test "the appliance with the higher draw is the one that's found, though it has 
     named("car", daily(2000, "20:00", allowed: `{}`)),
     named("heater", daily(1500, "20:00", allowed: `{"from":"01:00","to":"02:00"}`)),
   ]
-  outcome = outcome_either_way(cheap_nights, year_importing_in([40]), loads)
+  year = daily_year(half_hour => reading(if half_hour == 40 { 2000 } else { 0 }), zone_name: "UTC")
+  outcome = outcome_either_way(night_plan(), year, loads)
   expect outcome.annual_cents == 7340
   expect outcome.loads.map(LoadReport.summary) == ["1 kept, 364 to 00:00", "0 kept"]
   expect outcome.loads.map(load => load.not_found) == [0, 365]
-}
-
-// ## Several appliances, in the six half hours from one midnight
-
-type Slot = Int where 0 <= it < 6
-type Appliance { draw: Kwh, usual: Slot, allowed: Slot? }  // With none, it may run at any time.
-
-fn slot_clock(slot: Int) -> Text { json.quote("{ClockTime { half_hour: slot }}") }
-
-fn Appliance.load(self) -> Load {
-  hours = @allowed.map(slot => "\"from\":{slot_clock(slot)},\"to\":{slot_clock(slot + 1)}") else ""
-  load_with(
-    "\"profile_wh\":[{@draw * 1000}],\"usual_start\":{slot_clock(@usual)},\"allowed\":[\{{hours}}]"
-  )
-}
-
-// `background` has the other imports, and the exports.
-fn year_with(appliances: [Appliance], background: [(Kwh, Kwh); 6]) -> Year {
-  var year = Year(samples.london())
-  for slot, (imported, exported) in background {
-    draw = appliances.sum(appliance => if appliance.usual == slot { appliance.draw } else { 0 })
-    year.add(slot, [reading((imported + draw) * 1000, exported * 1000)])
-  }
-
-  year.finish()
-  year
-}
-
-fn plan_with_peak(cents_per_kw: u8) -> Plan {
-  plan_with(
-    `"cents_per_kwh":30,"export_cents_per_kwh":5,`
-      + `"bands":[{"name":"early","hours":{"to":"01:00"},"cents_per_kwh":10}],`
-      + "\"peak_charges\":[\{\"name\":\"peak\",\"cents_per_kw\":{cents_per_kw}}]"
-  )
-}
-
-test "the order in which appliances are listed changes neither the bills nor the advice" (
-  appliances: [Appliance; 3],
-  background: [(Kwh, Kwh); 6],
-  cents_per_kw: u8,
-) {
-  year = year_with(appliances, background)
-  plan = plan_with_peak(cents_per_kw)
-  loads = List.filled_by(3, index => Load { ..appliances[index].load(), name: "{index}" })
-  listed = outcome_of(plan, year, loads)
-  order = each([1, 0, 2], [1, 2, 0])
-  reordered = outcome_of(plan, year, order.map(index => loads[index]))
-  expect reordered.annual_cents == listed.annual_cents
-  expect reordered == Outcome { ..listed, loads: order.map(index => listed.loads[index]) }
-}
-
-test "an appliance saves no less because others that can't move are listed with it" (
-  flexible: Appliance,
-  others: [(Kwh, Slot); 2],
-  background: [(Kwh, Kwh); 6],
-  cents_per_kw: u8,
-) {
-  fixed = others.map(((draw, usual)) => Appliance { draw, usual, allowed: usual })
-  appliances = [fixed[0], flexible, fixed[1]]
-  year = year_with(appliances, background)
-  plan = plan_with_peak(cents_per_kw)
-  expect outcome_of(plan, year, appliances.map(appliance => appliance.load())).saving_cents
-    >= outcome_of(plan, year, [flexible.load()]).saving_cents
-}
-
-test "a household that ignores the advice for any one appliance pays more" (
-  appliances: [Appliance; 4],
-  background: [(Kwh, Kwh); 6],
-  cents_per_kw: u8,
-) {
-  year = year_with(appliances, background)
-  plan = plan_with_peak(cents_per_kw)
-  loads = appliances.map(appliance => appliance.load())
-  outcome = outcome_of(plan, year, loads)
-  var advised = List<Move>()
-  for load, appliance in appliances {
-    for entry in outcome.loads[load].moved_to {
-      advised.push(Move { load, from: appliance.usual, to: entry.start.half_hour })
-    }
-  }
-
-  expect annual_cents_with(advised, plan, year, loads) == outcome.annual_cents
-  for ignored in advised {
-    followed = advised.filter(move => move != ignored)
-    expect annual_cents_with(followed, plan, year, loads) > outcome.annual_cents
-  }
-}
-
-fn annual_cents_with(moves: [Move], plan: Plan, year: Year, loads: [Load]) -> Int {
-  shifted = shifting.apply(year.readings, year.calendar.periods, loads, moves)
-  pricing.price_year(plan, year.calendar, shifted).sum(bill => bill.total_cents)
-}
-
-test "where either of two would do, one is moved, and the same one in any order" {
-  // Both of the larger ones are scheduled for 02:00, which has solar power for only one.
-  appliances = [
-    Appliance { draw: 2, usual: 2, allowed: none },
-    Appliance { draw: 2, usual: 2, allowed: 4 },
-    Appliance { draw: 1, usual: 2, allowed: none },
-  ]
-  year = year_with(appliances, [(0, 0), (0, 0), (0, 0), (0, 0), (0, 2), (0, 0)])
-  plan = plan_with_peak(1)
-  loads = appliances.map(appliance => appliance.load())
-  scheduled = scheduling.proposals(plan, Basis.for_year(year), loads, order_by_draw(loads))[0]
-  expect scheduled.count(move => move.to == 4) == 2
-
-  for listed in [loads.map(load => load), loads.reversed()] {
-    moves = advise_in_order(plan, Basis.for_year(year), listed, order_by_draw(listed)).moves
-    larger = moves.filter(move => move.to != move.from and listed[move.load].profile_wh == [2000])
-    expect larger.map(move => listed[move.load]) == [loads[1]]
-  }
-
-  // The one that goes back is the first to be placed, in whichever order is being tried.
-  order: List<Size> = each([0, 1, 2], [1, 0, 2])
-  cents = annual_cents_with(scheduled, plan, year, loads)
-  expect putting_back.worst_to_move(plan, Basis.for_year(year), loads, order, scheduled, cents)
-    == order[0]
-  expect outcome_of(plan, year, loads.reversed()).loads
-    == outcome_of(plan, year, loads).loads.reversed()
-}
-
-test "the appliance that loses the most is put back first" {
-  // Neither of the first two pays as scheduled. But once the first is back, the second does.
-  appliances = [
-    Appliance { draw: 1, usual: 1, allowed: none },
-    Appliance { draw: 1, usual: 0, allowed: none },
-    Appliance { draw: 1, usual: 3, allowed: 1 },
-  ]
-  year = year_with(appliances, [(0, 1), (1, 1), (0, 1), (0, 0), (0, 0), (0, 0)])
-  outcome = outcome_of(plan_with_peak(1), year, appliances.map(appliance => appliance.load()))
-  expect outcome.loads.map(load => load.moved) == [0, 1, 1]
-  expect outcome.annual_cents == 19
 }

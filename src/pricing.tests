@@ -81,7 +81,14 @@ test "each tier prices only its own block, and each month starts again" {
     == ["energy - 100000 2000", "tier low 100000 -200", "export - 7000 0", "total 1800"]
 }
 
-expect plan_with(tiered.replace("300", "100")) fails json.Error { path: "tiers", .. }
+test "two tiers can't have the same threshold" {
+  tier = `{"name":"tier","above_kwh":100,"extra_cents_per_kwh":5}`
+  low = `{"name":"low","above_kwh":0,"extra_cents_per_kwh":-2}`
+  expect plan_with("\"cents_per_kwh\":20,\"tiers\":[{low},{tier},{tier}]") fails json.Error {
+    path: "tiers",
+    ..,
+  }
+}
 
 test "a peak charge is for the month's highest power within its hours" {
   plan = plan_with(

@@ -2,8 +2,9 @@
 import json
 import time
 import ./calendar { Calendar }
+import ./hours { Hours }
 import ./loads { Load }
-import ./plan { Plan }
+import ./plan { Band, PeakCharge, PeakRate, Plan, Rate }
 import ./readings { Reading }
 import ./upload { Year }
 
@@ -42,6 +43,26 @@ pub fn daily_year(reading_at: fn(Int) -> Reading?, zone_name: Str = "Europe/Lond
 }
 
 pub fn plan_with(fields: Str) -> Plan { json.decode_strict<Plan>(`{"name":"plan",` + fields + `}`) }
+
+// Rates are in cents for a kWh, and `peak_rate` is for a kW at any time.
+pub fn plan_at(
+  rate: Rate,
+  bands: [Band] = [],
+  peak_rate: PeakRate? = none,
+  export_rate: Rate = 0,
+) -> Plan {
+  var plan = Plan { name: "plan", cents_per_kwh: rate, bands, export_cents_per_kwh: export_rate }
+  if peak_rate is some(cents_per_kw) {
+    plan.peak_charges = [PeakCharge { name: "peak", cents_per_kw }]
+  }
+
+  plan
+}
+
+pub fn band(from: Str, to: Str, cents_per_kwh: Rate) -> Band {
+  hours = json.decode_strict<Hours>("\{\"from\":\"{from}\",\"to\":\"{to}\"}")
+  Band { name: "band", hours, cents_per_kwh }
+}
 
 pub fn load_with(fields: Str) -> Load { json.decode_strict<Load>(`{"name":"load",` + fields + `}`) }
 

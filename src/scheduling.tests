@@ -1,8 +1,10 @@
-import ./samples { daily_year, load_with, plan_with, reading, sparse_year }
+import ./plan { Rate, Tier }
+import ./samples { band, daily_year, load_with, plan_at, plan_with, reading, sparse_year }
 import ./upload { Year }
 
-const cheap_nights = `"cents_per_kwh":30,"export_cents_per_kwh":5,`
-  + `"bands":[{"name":"night","hours":{"from":"01:00","to":"05:00"},"cents_per_kwh":10}]`
+fn small_hours_plan(export_rate: Rate = 5, tiers: [Tier] = []) -> Plan {
+  Plan { ..plan_at(30, [band("01:00", "05:00", 10)], export_rate: export_rate), tiers }
+}
 
 fn dishwasher(allowed: Str = `{}`) -> Load {
   load_with(`"profile_wh":[600,400],"usual_start":"19:00","allowed":[` + allowed + `]`)
@@ -18,43 +20,48 @@ fn evenings(noon_export_wh: Size = 0) -> Year {
 }
 
 fn scheduled(
-  plan: Str,
+  plan: Plan,
   year: Year,
   loads: [Load],
   later_loads: LaterLoads = :in_place,
 ) -> List<Move> {
   basis = Basis.for_year(year)
-  schedule(plan_with(plan), basis, loads, find_runs(basis, loads), :this_run, later_loads)
+  schedule(plan, basis, loads, find_runs(basis, loads), :this_run, later_loads)
 }
 
-fn starts(plan: Str, year: Year, loads: [Load], later_loads: LaterLoads = :in_place) -> List<Text> {
+fn starts(
+  plan: Plan,
+  year: Year,
+  loads: [Load],
+  later_loads: LaterLoads = :in_place,
+) -> List<Text> {
   scheduled(plan, year, loads, later_loads)
     .map(move => year.calendar.timestamp(move.to).first_bytes(16))
 }
 
 test "a run goes to the nearest of the cheapest allowed times, even in the next month" {
-  times = starts(cheap_nights, evenings(), [dishwasher()])
+  times = starts(small_hours_plan(), evenings(), [dishwasher()])
   expect times.size == 365
   expect times[30] == "2026-02-01T01:00"
   expect times[364] == "2026-12-31T19:00"  // The year ends before the cheap hours begin.
-  expect starts(cheap_nights, evenings(), [dishwasher(`{"from":"22:00","to":"01:30"}`)])[0]
+  expect starts(small_hours_plan(), evenings(), [dishwasher(`{"from":"22:00","to":"01:30"}`)])[0]
     == "2026-01-02T00:30"
 }
 
 test "a run stays unless an allowed time is cheaper" {
-  times = starts(cheap_nights, evenings(), [dishwasher(`{"from":"08:00","to":"16:00"}`)])
+  times = starts(small_hours_plan(), evenings(), [dishwasher(`{"from":"08:00","to":"16:00"}`)])
   expect times.all(start => start.ends_with("T19:00"))
 }
 
 test "solar power costs the export credit that's given up" {
   year = evenings(noon_export_wh: 600)
-  times = starts(cheap_nights, year, [dishwasher(), dishwasher()])
+  times = starts(small_hours_plan(), year, [dishwasher(), dishwasher()])
   expect (times[0], times[365]) == ("2026-01-01T12:00", "2026-01-02T01:00")
-  expect starts(cheap_nights.replace(":5,", ":15,"), year, [dishwasher()])[0] == "2026-01-02T01:00"
+  expect starts(small_hours_plan(export_rate: 15), year, [dishwasher()])[0] == "2026-01-02T01:00"
 }
 
 test "runs leave a peak that recurs every day, and don't pile up into a new one" {
-  plan = `"cents_per_kwh":30,"peak_charges":[{"name":"peak","cents_per_kw":1000}]`
+  plan = plan_at(30, peak_rate: 1000)
   year = daily_year(
     half_hour => reading(if half_hour == 38 { 1200 } else if half_hour == 39 { 800 } else { 0 })
   )
@@ -72,20 +79,25 @@ test "a run doesn't cross into a month whose tier costs more than the night save
     ("2026-02-01T01:30:00Z", 0, 0),
     ("2026-02-20T12:00:00Z", 100_000, 0),
   ])
-  tiers = `,"tiers":[{"name":"high","above_kwh":100,"extra_cents_per_kwh":21}]`
-  expect starts(cheap_nights + tiers, year, [dishwasher()]) == ["2026-01-31T19:00"]
-  expect starts(cheap_nights + tiers.replace("21", "19"), year, [dishwasher()])
-    == ["2026-02-01T01:00"]
+  for (extra_cents_per_kwh, start) in [
+    (Rate(21), "2026-01-31T19:00"),
+    (Rate(19), "2026-02-01T01:00"),
+  ] {
+    plan = small_hours_plan(tiers: [Tier { name: "high", above_kwh: 100, extra_cents_per_kwh }])
+    expect starts(plan, year, [dishwasher()]) == [start]
+  }
 }
 
 test "energy that the readings don't show isn't moved" {
-  moves = scheduled(cheap_nights, evenings(), [dishwasher(), dishwasher(), dishwasher()])
+  moves = scheduled(small_hours_plan(), evenings(), [dishwasher(), dishwasher(), dishwasher()])
   expect moves.size == 2 * 365 and moves.all(move => move.load < 2)
 }
 
 test "an appliance doesn't start until its last run has ended" {
-  plan = `"cents_per_kwh":30,"bands":[{"name":"free","cents_per_kwh":0,`
-    + `"hours":{"from":"07:00","to":"08:30","days":["fri"]}}]`
+  plan = plan_with(
+    `"cents_per_kwh":30,"bands":[{"name":"free","cents_per_kwh":0,`
+      + `"hours":{"from":"07:00","to":"08:30","days":["fri"]}}]`
+  )
   expect starts(plan, evenings(), [dishwasher()])[..2] == ["2026-01-02T07:00", "2026-01-02T08:00"]
 }
 
@@ -95,15 +107,13 @@ test "of equally cheap times a run takes the nearest, and then the earlier" {
     (`{"from":"21:00","to":"22:00"},{"from":"17:00","to":"18:00"}`, "17:00"),
     (`{"from":"16:30","to":"17:30"},{"from":"21:00","to":"22:00"}`, "21:00"),
   )
-  plan = `"cents_per_kwh":10,`
-    + `"bands":[{"name":"dear","hours":{"from":"19:00","to":"20:00"},"cents_per_kwh":30}]`
+  plan = plan_at(10, [band("19:00", "20:00", 30)])
   times = starts(plan, evenings(), [dishwasher(allowed)])
   expect times.size == 365 and times.all(start => start.ends_with(expected))
 }
 
 test "a run moves by 12 hours at most, either way" {
-  plan = `"cents_per_kwh":30,`
-    + `"bands":[{"name":"free","hours":{"from":"06:00","to":"09:00"},"cents_per_kwh":0}]`
+  plan = plan_at(30, [band("06:00", "09:00", 0)])
   for (allowed, expected) in [
     (`{"from":"07:00","to":"08:00","days":["thu"]}`, "2026-01-01T07:00"),
     (`{"from":"06:30","to":"07:30","days":["thu"]}`, "2026-01-01T19:00"),
@@ -116,7 +126,7 @@ test "a run moves by 12 hours at most, either way" {
 
 test "a daily run that lasts all day has nowhere to go" {
   load = load_with(`"usual_start":"19:00","allowed":[{}],"profile_wh":` + "{List.filled(48, 50)}")
-  moves = scheduled(cheap_nights, daily_year(_ => reading(200)), [load])
+  moves = scheduled(small_hours_plan(), daily_year(_ => reading(200)), [load])
   expect moves.size == 364 and moves.all(move => move.to == move.from)
 }
 
