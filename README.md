@@ -206,6 +206,6 @@ The rules below are proved for every input, apart from what's marked as only tes
 ## What's checked in other ways
 - **At run time:** that no shifted reading goes below zero, that no run is put in a missing half hour, and the limits on requests.
 - **By the compiler:** that a connection's code uses only tasks, the clock and network connections, so it has no state in common with another. A test also compares a household's replies with and without a neighbor. How long replies take isn't hidden.
-- **Against an independent model in Python,** on random years with gaps and clock changes: every part of every bill, the coverage and the rankings (test/reference.py), each trial's counts, new start times and shifted bills (test/advice.py), late batches after months have been shown (test/late.py), and estimates in both kinds of call, with different batches, opening times and other calls (test/estimates.py). The model places runs by the same method and orders as the server, so it doesn't show that the method is a good one.
+- **Against an independent model in Python,** on random years with gaps and clock changes: every part of every bill, the coverage and the rankings (test/bills.py), each trial's counts, new start times and shifted bills (test/advice.py), late batches after months have been shown (test/late.py), and estimates in both kinds of call, with different batches, opening times and other calls (test/estimates.py). The model places runs by the same method and orders as the server, so it doesn't show that the method is a good one.
 - **On generated households:** that the order of the loads changes nothing, that ignoring the reported times for any one appliance costs more, that an appliance saves no less when it's listed with others that can't move, and that where every day is alike, the advice for one appliance is as good as a timer (src/outcome.tests).
 - **By other tests:** the calendar and odd clock changes, generated allowed hours across those changes, the protocol, timeouts and shutdown, the largest inputs over real sockets (test/connections.py), that a connection is held until its replies are delivered and no longer (test/delivery.py, and with a real wait in slow/late_reader.py), and that a long call or late batch doesn't hold up other connections (test/neighbors.py).

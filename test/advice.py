@@ -3,10 +3,12 @@
 import multiprocessing
 import random
 
-from client import Client, server
-from model import DAYS, MONTHS, TIMES, check_bill, rows_in
-from samples import random_hours, random_plan, upload_random_year
-from schedule_model import METHODS, ORDERS, advise, annual_cents, as_rows, expected_report
+from bill_model import annual_cents
+from checks import check_bill
+from client import server
+from model_year import DAYS, MONTHS, TIMES
+from samples import in_model_year, random_hours, random_plan, send_batch, upload_random_year
+from schedule_model import METHODS, ORDERS, advise, expected_report
 
 ALWAYS = {"from": "00:00", "to": "24:00", "days": DAYS, "months": list(range(1, 13))}
 
@@ -97,16 +99,15 @@ def crowded_trial():
 
 def upload_busy_noons(client):
     """Only the dear hours have much use, so it's the moved runs that could raise a peak."""
-    imports = [random.randint(0, 50) + (900 if 11 <= time.hour < 13 else 0) for time in TIMES]
-    client.upload(TIMES[0].isoformat(), imports)
-    return [(time, wh, 0) for time, wh in zip(TIMES, imports)]
+    readings = [(random.randint(0, 50) + (900 if 11 <= time.hour < 13 else 0), 0) for time in TIMES]
+    send_batch(client, 0, readings)
+    return readings
 
 
 def check_trial(make_trial, upload=upload_random_year):
     """Returns the orders and schedules that won."""
-    client = Client("2023-07", "Australia/Adelaide")
-    uploaded = {row[0]: row[1:] for row in upload(client)}
-    readings = [uploaded.get(time) for time in TIMES]
+    client = in_model_year()
+    readings = upload(client)
     plans, loads = make_trial()
     client.send(0, "finish")
     client.send(1, "shift", plans=plans, loads=loads)
@@ -121,9 +122,8 @@ def check_trial(make_trial, upload=upload_random_year):
         reports = [expected_report(index, load, placed) for index, load in enumerate(loads)]
         assert (outcome["plan"], outcome["loads"]) == (plan["name"], reports), (outcome, reports)
 
-        rows = as_rows(shifted)
         for month, bill in zip(MONTHS, outcome["bills"], strict=True):
-            check_bill(bill, plan, month, rows_in(month, rows))
+            check_bill(bill, plan, month, shifted)
         before, after = annual_cents(plan, readings), annual_cents(plan, shifted)
         totals = [outcome[name] for name in ["unshifted_cents", "annual_cents", "saving_cents"]]
         assert totals == [before, after, before - after], (plan, totals)

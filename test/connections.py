@@ -5,22 +5,13 @@ import time
 from datetime import datetime, timedelta
 
 from client import Client, server
-from samples import with_five_months_estimated
+from samples import FLAT, with_five_months_estimated, with_whole_year
 
-FLAT = {"name": "flat", "cents_per_kwh": 25}
 DISHWASHER = {"name": "dishes", "profile_wh": [600, 400], "usual_start": "19:00", "allowed": [{}]}
 
 
 def copies(plan, count):
     return [{**plan, "name": str(n).rjust(100, "x")} for n in range(count)]
-
-
-def with_whole_year(wh=1000):
-    client = Client("2024-01")
-    periods = client.year["half_hours"]
-    client.upload(client.year["from"], [wh] * periods, [wh] * periods)
-    client.until("accepted")
-    return client
 
 
 def an_app_may_write_everything_before_it_reads(_):

@@ -1,18 +1,10 @@
-"""A plain model of README.md's estimates, for the model's year.
-
-Readings are a list with an (import, export) pair for each half hour, or None.
-"""
+"""A plain model of README.md's estimates."""
 from datetime import timedelta
 from fractions import Fraction
 from itertools import accumulate
 from math import floor
 
-from model import MONTHS, TIMES
-
-ON_THE_CLOCK = [time.replace(tzinfo=None) for time in TIMES]
-IN_MONTH = {month: [] for month in MONTHS}
-for at, time in enumerate(TIMES):
-    IN_MONTH[f"{time:%Y-%m}"].append(at)
+from model_year import IN_MONTH, ON_THE_CLOCK
 
 
 def copies(readings, within_weeks):
@@ -49,3 +41,7 @@ def estimate(readings, within_weeks, totals):
                 estimates[at] = (after - before, estimates[at][1])
             scaled_months.append(total["month"])
     return estimates, scaled_months
+
+
+def with_estimates(readings, estimates):
+    return [estimates.get(at, reading) for at, reading in enumerate(readings)]

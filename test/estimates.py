@@ -1,15 +1,15 @@
 #!/usr/bin/env python3
 """Checks estimates for random years against a plain model, however the calls and batches fall."""
 import random
-from datetime import datetime, timedelta
 
-from client import Client, server
-from estimate_model import IN_MONTH, ON_THE_CLOCK, copies, estimate
-from model import DAYS, HALF_HOUR, MONTHS, START, TIMES, check_bill, rows_in
-from samples import random_hours, random_plan
-from schedule_model import advise, annual_cents, as_rows, expected_report
+from bill_model import annual_cents
+from checks import check_bill, check_coverage, half_hours_in
+from client import server
+from estimate_model import copies, estimate, with_estimates
+from model_year import DAYS, IN_MONTH, MONTHS, ON_THE_CLOCK, YEAR
+from samples import in_model_year, random_hours, random_plan, send_batch
+from schedule_model import advise, expected_report
 
-YEAR = range(len(TIMES))
 REPEATED = next(at for at in YEAR if ON_THE_CLOCK[at + 1] < ON_THE_CLOCK[at])
 
 
@@ -35,12 +35,11 @@ def random_estimate(readings, within_weeks):
     return {"within_weeks": within_weeks, "totals": totals}
 
 
-def upload(client, readings, batch_size):
+def upload_in_batches(client, readings, batch_size):
     at = 0
     while at < len(readings):
         batch = readings[at : at + batch_size()]
-        if any(batch):
-            client.upload(TIMES[at].isoformat(), *zip(*(pair or (None, 0) for pair in batch)))
+        send_batch(client, at, batch)
         at += len(batch)
     client.send(0, "finish")
 
@@ -53,22 +52,10 @@ def replies_by_call(client, count):
     return calls
 
 
-def half_hours_in(stretches):
-    stated = []
-    for stretch in stretches:
-        start, end = (datetime.fromisoformat(stretch[name]) for name in ["from", "to"])
-        first = (start - START) // HALF_HOUR
-        assert end - start == HALF_HOUR * stretch["half_hours"] > timedelta(0)
-        assert first - 1 not in stated[-1:], "stretches that meet should be one"
-        stated += range(first, first + stretch["half_hours"])
-    return stated
-
-
 def check_told(reply, half_hours, readings, estimates, scaled_months):
-    coverage, told = reply["readings"], reply["estimated"]
-    assert half_hours_in(coverage["missing"]) == [at for at in half_hours if not readings[at]]
-    assert coverage["import_wh"] == sum(readings[at][0] for at in half_hours if readings[at])
+    check_coverage(reply["readings"], half_hours, readings)
 
+    told = reply["estimated"]
     own = [at for at in half_hours if at in estimates]
     assert half_hours_in(told["stretches"]) == own
     assert told == {
@@ -82,20 +69,20 @@ def check_told(reply, half_hours, readings, estimates, scaled_months):
 
 def check_comparison(replies, plans, readings, asked):
     estimates, scaled_months = estimate(readings, **asked)
-    rows = as_rows([estimates.get(at, readings[at]) for at in YEAR])
+    priced = with_estimates(readings, estimates)
     _, *months, ranking = replies
     for month, reply in zip(MONTHS, months, strict=True):
         own_scaled = [month] if month in scaled_months else []
         check_told(reply, IN_MONTH[month], readings, estimates, own_scaled)
         for plan, bill in zip(plans, reply["bills"], strict=True):
-            check_bill(bill, plan, month, rows_in(month, rows))
+            check_bill(bill, plan, month, priced)
     check_told(ranking, YEAR, readings, estimates, scaled_months)
     return len(scaled_months)
 
 
 def check_trial(replies, plans, loads, readings, asked):
     estimates, scaled_months = estimate(readings, **asked)
-    priced = [estimates.get(at, readings[at]) for at in YEAR]
+    priced = with_estimates(readings, estimates)
     _, *outcomes, ranking = replies
     on_estimates = 0
     for plan, outcome in zip(plans, outcomes, strict=True):
@@ -111,7 +98,7 @@ def check_trial(replies, plans, loads, readings, asked):
         assert outcome["loads"] == reports, (outcome["loads"], reports)
         assert outcome["unshifted_cents"] == annual_cents(plan, priced)
         for month, bill in zip(MONTHS, outcome["bills"], strict=True):
-            check_bill(bill, plan, month, rows_in(month, as_rows(shifted)))
+            check_bill(bill, plan, month, shifted)
     check_told(ranking, YEAR, readings, estimates, scaled_months)
     return on_estimates
 
@@ -129,10 +116,10 @@ def check_year():
             client.send(id, "compare", plans=plans, estimate=own)
         client.send(4, "shift", plans=plans[:1], loads=loads, estimate=asked[1])
 
-    early, late = (Client("2023-07", "Australia/Adelaide") for _ in range(2))
+    early, late = in_model_year(), in_model_year()
     open_calls(early)
-    upload(early, readings, lambda: random.choice([1, 2, random.randint(1, 60)]))
-    upload(late, readings, lambda: len(readings))
+    upload_in_batches(early, readings, lambda: random.choice([1, 2, random.randint(1, 60)]))
+    upload_in_batches(late, readings, lambda: len(readings))
     open_calls(late)
 
     calls, late_calls = replies_by_call(early, 4), replies_by_call(late, 4)

@@ -3,11 +3,11 @@
 import random
 from collections import Counter
 
-from client import Client, server
-from estimate_model import IN_MONTH, estimate
-from model import MONTHS, TIMES, check_bill, rows_in
-from samples import random_plan
-from schedule_model import as_rows
+from checks import check_bill
+from client import server
+from estimate_model import estimate, with_estimates
+from model_year import IN_MONTH, MONTHS, TIMES
+from samples import in_model_year, random_plan, send_batch
 
 WEEK = 7 * 48
 SHOWN_MONTHS = 3
@@ -49,13 +49,7 @@ def first_in_the_way(readings, start, batch, asked):
     return None
 
 
-def send(client, start, batch, **fields):
-    nulls = [(None, 0), (None, None), (7, None)]
-    pairs = [reading or random.choice(nulls) for reading in batch]
-    client.upload(TIMES[start].isoformat(), *zip(*pairs), **fields)
-
-
-def random_batch(readings, gaps):
+def random_late_batch(readings, gaps):
     start = random.choice(gaps) + random.randint(-2, 2)
     known = readings[start : start + random.randint(1, 5)] + [None] * random.choice([0, 1])
     batch = [random.choice([None] + [reading or random_reading()] * 4) for reading in known]
@@ -79,15 +73,15 @@ def check_year(seen):
     asked = [{"within_weeks": 1, "totals": []}, {"within_weeks": 4, "totals": totals}]
 
     plan = random_plan("plan")
-    client = Client("2023-07", "Australia/Adelaide")
+    client = in_model_year()
     for id, own in enumerate(asked, 1):
         client.send(id, "compare", plans=[plan], estimate=own)
-    send(client, 0, readings)
+    send_batch(client, 0, readings)
     months = [client.until("month")[-1] for _ in range(SHOWN_MONTHS * len(asked))]
 
     for _ in range(60):
-        start, batch = random_batch(readings, gaps)
-        send(client, start, batch, late=True)
+        start, batch = random_late_batch(readings, gaps)
+        send_batch(client, start, batch, late=True)
         reply = next(client.replies())
         if in_the_way := first_in_the_way(readings, start, batch, asked):
             at, code, why = in_the_way
@@ -111,14 +105,14 @@ def check_year(seen):
         early, later = ([{**m, "id": 0} for m in months if m["id"] == each] for each in [id, -id])
         assert early == later
         estimates, _ = estimate(readings, **own)
-        rows = as_rows([estimates.get(at, reading) for at, reading in enumerate(readings)])
+        priced = with_estimates(readings, estimates)
         for month, reply in zip(MONTHS, early, strict=True):
-            check_bill(reply["bills"][0], plan, month, rows_in(month, rows))
+            check_bill(reply["bills"][0], plan, month, priced)
 
 
 with server():
     seen = Counter()
-    for seed in range(6):
+    for seed in range(10):
         random.seed(seed)
         check_year(seen)
     assert len(seen) == 5 and min(seen.values()) >= 4, seen

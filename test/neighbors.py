@@ -4,16 +4,7 @@ import os
 from concurrent.futures import ThreadPoolExecutor
 
 from client import Client, server
-from samples import with_five_months_estimated
-
-FLAT = {"name": "flat", "cents_per_kwh": 25}
-
-
-def with_whole_year():
-    client = Client()
-    client.upload(client.year["from"], [1000] * client.year["half_hours"])
-    client.until("accepted")
-    return client
+from samples import FLAT, with_five_months_estimated, with_whole_year
 
 
 def long_trial(client):

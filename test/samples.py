@@ -2,7 +2,23 @@
 import random
 
 from client import Client
-from model import DAYS, TIMES
+from model_year import DAYS, FIRST_MONTH, TIME_ZONE, TIMES
+
+FLAT = {"name": "flat", "cents_per_kwh": 25}
+
+# Each of these says that a half hour is missing.
+NULLS = [(None, 0), (None, 7), (None, None), (7, None)]
+
+
+def in_model_year():
+    return Client(FIRST_MONTH, TIME_ZONE)
+
+
+def send_batch(client, start, batch, late=False):
+    """Sends gaps as every kind of null, but skips a batch that's all missing, unless it's late."""
+    if late or any(batch):
+        pairs = [reading or NULLS[at % len(NULLS)] for at, reading in enumerate(batch, start)]
+        client.upload(TIMES[start].isoformat(), *zip(*pairs), late=late)
 
 
 def random_rate():
@@ -37,19 +53,30 @@ def random_plan(name):
     }
 
 
+def random_batch(times):
+    imports = [None if random.random() < 0.02 else random.randint(0, 2000) for _ in times]
+    exports = [random.randint(0, 1500) if 9 <= time.hour < 16 else 0 for time in times]
+    return [None if None in pair else pair for pair in zip(imports, exports)]
+
+
 def upload_random_year(client):
-    """Uploads batches with nulls in them, skips some altogether, and returns the rows sent."""
-    rows, at = [], 0
-    while at < len(TIMES):
-        times = TIMES[at : at + random.randint(1, 900)]
-        at += len(times)
-        if random.random() < 0.1:
-            continue
-        imports = [None if random.random() < 0.02 else random.randint(0, 2000) for _ in times]
-        exports = [random.randint(0, 1500) if 9 <= time.hour < 16 else 0 for time in times]
-        client.upload(times[0].isoformat(), imports, exports)
-        rows += [row for row in zip(times, imports, exports) if row[1] is not None]
-    return rows
+    """Uploads batches with gaps in them, of which some are all missing. Returns the readings."""
+    readings = []
+    while len(readings) < len(TIMES):
+        times = TIMES[len(readings) :][: random.randint(1, 900)]
+        batch = [None] * len(times) if random.random() < 0.1 else random_batch(times)
+        send_batch(client, len(readings), batch)
+        readings += batch
+    return readings
+
+
+def with_whole_year(wh=1000):
+    """Uploads a leap year, in which every half hour imports and exports this much."""
+    client = Client("2024-01")
+    readings = [wh] * client.year["half_hours"]
+    client.upload(client.year["from"], readings, readings)
+    client.until("accepted")
+    return client
 
 
 def with_five_months_estimated(calls):
@@ -61,7 +88,7 @@ def with_five_months_estimated(calls):
     for id in range(1, calls + 1):
         totals = [{"month": f"2026-{month:02}", "import_wh": 200_000 + id} for month in range(1, 6)]
         estimate = {"within_weeks": 26, "totals": totals}
-        client.send(id, "compare", plans=[{"name": "flat", "cents_per_kwh": 25}], estimate=estimate)
+        client.send(id, "compare", plans=[FLAT], estimate=estimate)
     client.upload("2026-06-08T00:00:00Z", [100] * 176 * 48)
     for _ in range(5 * calls):
         client.until("month")

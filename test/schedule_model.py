@@ -1,13 +1,11 @@
-"""A plain model of where a trial puts each run, from README.md and NOTES.md.
-
-Readings are a list with an (import, export) pair for each half hour of the model's year, or None.
-"""
+"""A plain model of where a trial puts each run, from README.md and NOTES.md."""
 from collections import Counter, namedtuple
 from decimal import Decimal
 from functools import cache
 from itertools import groupby
 
-from model import DAYS, MONTHS, TIMES, allows, covers, expected_parts, rows_in
+from bill_model import annual_cents
+from model_year import DAYS, TIMES, allows, covers
 
 REACH = 24  # half hours
 
@@ -171,16 +169,6 @@ def schedule(plan, readings, loads, runs, shares_peaks, lifts_all):
             free_from = best + len(run.profile)
             placed.append((run, best))
     return placed, usage
-
-
-def as_rows(readings):
-    return [(time, *reading) for time, reading in zip(TIMES, readings) if reading]
-
-
-def annual_cents(plan, readings):
-    rows = as_rows(readings)
-    months = [expected_parts(plan, rows_in(month, rows)) for month in MONTHS]
-    return sum(cents for parts in months for _, _, cents in parts.values())
 
 
 def as_advised(readings, placed):

@@ -1,29 +1,15 @@
 #!/usr/bin/env python3
 """Checks the server's bills for random years and plans against a plain model of README.md."""
 import random
-from datetime import datetime
 
-from client import Client, server
-from model import HALF_HOUR, MONTHS, TIMES, check_bill, rows_in
-from samples import random_hours, random_plan, upload_random_year
-
-MONTH_TIMES = {month: [time for time in TIMES if f"{time:%Y-%m}" == month] for month in MONTHS}
+from checks import check_bill, check_coverage
+from client import server
+from model_year import IN_MONTH, MONTHS, YEAR
+from samples import in_model_year, random_hours, random_plan, upload_random_year
 
 
-def check_coverage(coverage, rows, times):
-    stated = []
-    for gap in coverage["missing"]:
-        start, end = datetime.fromisoformat(gap["from"]), datetime.fromisoformat(gap["to"])
-        assert end - start == HALF_HOUR * gap["half_hours"]
-        stated += [start + HALF_HOUR * n for n in range(gap["half_hours"])]
-    assert stated == sorted(set(times) - {row[0] for row in rows})
-    assert coverage["missing_half_hours"] == len(stated)
-    assert coverage["import_wh"] == sum(row[1] for row in rows)
-    assert coverage["export_wh"] == sum(row[2] for row in rows)
-
-
-def check_ranking(ranking, bills, rows):
-    check_coverage(ranking["readings"], rows, TIMES)
+def check_ranking(ranking, bills, readings):
+    check_coverage(ranking["readings"], YEAR, readings)
     annual = {}
     for bill in bills:
         assert bill["total_cents"] == sum(part["cents"] for part in bill["parts"])
@@ -37,21 +23,21 @@ def check_ranking(ranking, bills, rows):
 
 
 def check_year():
-    client = Client("2023-07", "Australia/Adelaide")
+    client = in_model_year()
     plans = [random_plan(f"plan {n}") for n in range(10)]
     client.send(1, "compare", plans=plans)
-    rows = upload_random_year(client)
+    readings = upload_random_year(client)
     client.send(0, "finish")
 
     replies = client.until("ranking")
     months = [reply for reply in replies if reply["reply"] == "month"]
     assert [month["month"] for month in months] == MONTHS
     for month in months:
-        month_rows = rows_in(month["month"], rows)
-        check_coverage(month["readings"], month_rows, MONTH_TIMES[month["month"]])
+        check_coverage(month["readings"], IN_MONTH[month["month"]], readings)
         for plan, bill in zip(plans, month["bills"], strict=True):
-            check_bill(bill, plan, month["month"], month_rows)
-    annual = check_ranking(replies[-1], [bill for month in months for bill in month["bills"]], rows)
+            check_bill(bill, plan, month["month"], readings)
+    bills = [bill for month in months for bill in month["bills"]]
+    annual = check_ranking(replies[-1], bills, readings)
 
     loads = [
         {"name": at, "profile_wh": [700, 0, 333], "usual_start": at, "allowed": [random_hours()]}
@@ -63,9 +49,9 @@ def check_year():
     for outcome in outcomes:
         parts = [part for bill in outcome["bills"] for part in bill["parts"]]
         net_wh = sum(p["quantity"] * {"energy": 1, "export": -1}.get(p["kind"], 0) for p in parts)
-        assert net_wh == sum(row[1] - row[2] for row in rows)
+        assert net_wh == sum(imported - exported for imported, exported in filter(None, readings))
         assert outcome["annual_cents"] <= outcome["unshifted_cents"] == annual[outcome["plan"]]
-    check_ranking(ranking, [bill for outcome in outcomes for bill in outcome["bills"]], rows)
+    check_ranking(ranking, [bill for outcome in outcomes for bill in outcome["bills"]], readings)
 
 
 with server():
