@@ -4,21 +4,18 @@ import time
 import tzdata
 import zone
 import ./refusal { Refusal }
+import ./time_of_day { HalfHour, half_hour_starting, half_hours_per_day, period_length }
 
 pub const months_per_year = 12
-pub const periods_per_hour = 2
-const half_hours_per_day = 24 * periods_per_hour
 pub const half_hours_per_week = 7 * half_hours_per_day
-const period_length = 30m
 
 pub type Weekday = mon | tue | wed | thu | fri | sat | sun
 
 // What recurring hours and appliances can ask of a date.
 pub data Day { weekday: Weekday, month: time.Month }
 
-// What the household's clock shows as a period starts. `half_hour` is 0 at 00:00 and 47 at 23:30.
-pub data Period { date: time.Date, weekday: Weekday, half_hour: Int, day_before: Day }
-  where 0 <= half_hour < 48
+// What the household's clock shows as a period starts.
+pub data Period { date: time.Date, weekday: Weekday, half_hour: HalfHour, day_before: Day }
 
 pub fn Period.day(self) -> Day { Day { weekday: @weekday, month: @date.month } }
 
@@ -95,12 +92,6 @@ fn find_day_before(time_zone: zone.Zone, date: time.Date) -> Day {
 }
 
 fn weekday_of(date: time.Date) -> Weekday { Weekday.all[date.weekday() - 1] }
-
-// Returns none unless the time is on the hour or the half hour.
-pub fn half_hour_starting(clock: time.TimeOfDay) -> Int? {
-  ms = clock.ms_since_midnight()
-  if ms % period_length.ms() == 0 { ms / period_length.ms() } else { none }
-}
 
 // When a period starts, in RFC 3339 with the household's offset. That format has no way to write an
 // offset with seconds, which some old clocks had, so those times are in UTC.

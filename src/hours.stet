@@ -1,35 +1,17 @@
 // Recurring hours on the household's clock, such as "weekdays in winter, from 16:00 to 19:00".
 import json { Json }
 import time
-import ./calendar { Day, Period, Weekday, periods_per_hour }
+import ./calendar { Day, Period, Weekday }
+import ./time_of_day { ClockTime, StartTime, TimeSet, day_end, day_start }
 
-pub const end_of_day = 24 * periods_per_hour
-
-// A time from 00:00 to 24:00. It's on the hour or the half hour, since a reading can't be split.
-pub data ClockTime { half_hour: Int } where 0 <= half_hour <= end_of_day
-
-pub ClockTime is Shown, FromText {
-  misfit = "must be a time on the hour or the half hour, such as 07:30"
-
-  fn text(self) -> Text {
-    "{(@half_hour / periods_per_hour).zero_pad(2)}:{(@half_hour % periods_per_hour * 30).zero_pad(2)}"
-  }
-
-  fn read(text: Str) -> ClockTime? {
-    if text == "24:00" { return ClockTime { half_hour: end_of_day } }
-    ClockTime { half_hour: try calendar.half_hour_starting(try time.TimeOfDay.parse(text)) }
-  }
-}
-
-pub type StartTime = ClockTime where it.half_hour < end_of_day, "must be before 24:00"
 pub type Weekdays = List<Weekday> where 1 <= it.size <= 7
 pub type Months = List<time.Month> where 1 <= it.size <= 12
 
 // If `to` is before `from`, the hours run through midnight. Equal times could mean all day or
 // never, so they're refused.
 pub data Hours {
-  from: StartTime = ClockTime { half_hour: 0 },
-  to: ClockTime = ClockTime { half_hour: end_of_day },
+  from: StartTime = day_start,
+  to: ClockTime = day_end,
   days: Weekdays? = none,  // none means every day
   months: Months? = none,  // none means every month
 } where from != to, "from and to must differ"
@@ -41,7 +23,7 @@ pub Hours is Json
 pub fn Hours.covers(self, period: Period) -> Bool {
   claim result == (@elapsed(period) < @length() and @is_for(period.weekday, period.date.month))
 
-  @has_time_of(period) and falls_on(period.day(), @days, @months)
+  @spans_time_of(period) and falls_on(period.day(), @days, @months)
 }
 
 // How a load's hours are read. A night belongs to the day on which it begins.
@@ -56,27 +38,22 @@ pub fn Hours.allows(self, period: Period) -> Bool {
       })
 
   first_day = if period.half_hour < @from.half_hour { period.day_before } else { period.day() }
-  @has_time_of(period) and falls_on(first_day, @days, @months)
+  @spans_time_of(period) and falls_on(first_day, @days, @months)
 }
 
-// The half hours that `allows` accepts on one day, as a bit for each.
-pub fn Hours.allowed_times(self, day: Day, day_before: Day) -> u64 {
+// The half hours that `allows` accepts on one day.
+pub fn Hours.allowed_times(self, day: Day, day_before: Day) -> TimeSet {
   claim every period: Period {
     if period.day() == day and period.day_before == day_before {
-      has_time(result, period.half_hour) == @allows(period)
+      result.has(period.half_hour) == @allows(period)
     }
   }
 
-  (from, to) = (@from.half_hour, @to.half_hour)
-  today = times_before(if to < from { end_of_day } else { to }) & ~times_before(from)
-  past_midnight = times_before(if to < from { to } else { 0 })
-  (if falls_on(day, @days, @months) { today } else { 0 })
-    | (if falls_on(day_before, @days, @months) { past_midnight } else { 0 })
+  today = TimeSet.between(@from, if @is_overnight() { day_end } else { @to })
+  past_midnight = TimeSet.between(day_start, if @is_overnight() { @to } else { day_start })
+  times = if falls_on(day, @days, @months) { today } else { TimeSet.empty() }
+  if falls_on(day_before, @days, @months) { times.union(past_midnight) } else { times }
 }
-
-fn times_before(half_hour: Int) -> u64 { (u64(1) << half_hour) - 1 }
-
-pub fn has_time(times: u64, half_hour: Int) -> Bool { ((times >> half_hour) & 1) == 1 }
 
 // The half hours from `from` to the period, and from `from` to `to`, going round the clock.
 spec fn Hours.elapsed(self, period: Period) -> Int {
@@ -91,11 +68,13 @@ spec fn Hours.is_for(self, weekday: Weekday, month: time.Month) -> Bool {
   is_on_day and is_in_month
 }
 
-fn Hours.has_time_of(self, period: Period) -> Bool {
+fn Hours.is_overnight(self) -> Bool { @to.half_hour < @from.half_hour }
+
+// Whether the period is between `from` and `to`, whatever its date.
+fn Hours.spans_time_of(self, period: Period) -> Bool {
   has_begun = period.half_hour >= @from.half_hour
   has_ended = period.half_hour >= @to.half_hour
-  is_overnight = @to.half_hour < @from.half_hour
-  if is_overnight { has_begun or not has_ended } else { has_begun and not has_ended }
+  if @is_overnight() { has_begun or not has_ended } else { has_begun and not has_ended }
 }
 
 pub fn falls_on(day: Day, days: Weekdays?, months: Months?) -> Bool {

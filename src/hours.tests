@@ -29,5 +29,3 @@ test "hours that are unclear, or that split a reading, are refused" {
   )
   expect parse(text) fails json.Error { .. }
 }
-
-test "a time reads back" (clock: ClockTime) { expect ClockTime.read("{clock}") == clock }

@@ -2,7 +2,6 @@
 import json
 import ./basis { Basis }
 import ./choosing { advise_in_order }
-import ./hours { ClockTime }
 import ./loads { Load }
 import ./outcome { Outcome, outcome_of }
 import ./plan { Plan }
@@ -11,6 +10,7 @@ import ./putting_back
 import ./samples { load_with, plan_with, reading }
 import ./scheduling { order_by_draw }
 import ./shifting { Move }
+import ./time_of_day { ClockTime }
 import ./upload { Year }
 
 type Kwh = Int where 0 <= it <= 3

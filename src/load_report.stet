@@ -1,9 +1,9 @@
 // Tells the household what a schedule does with one appliance's runs.
 import ./calendar { Period }
 import ./estimates { Estimates }
-import ./hours { ClockTime, end_of_day }
 import ./loads { Load }
 import ./shifting { Move, stays }
+import ./time_of_day { ClockTime, half_hours_per_day }
 
 pub data NewStart { start: ClockTime, runs: Int }
 
@@ -72,10 +72,10 @@ fn new_starts(moves: [Move], periods: [Period]) -> List<NewStart> {
 
   claim result.sum(entry => entry.runs) == moves.count(move => not stays(move))
 
-  var runs_at = [0; end_of_day]
+  var runs_at = [0; half_hours_per_day]
   for done, move in moves {
     invariant runs_at.sum() == moves[..done].count(each => not stays(each))
-    invariant every half_hour in 0..end_of_day {
+    invariant every half_hour in 0..half_hours_per_day {
       runs_at[half_hour] == moves[..done].count(each => is_moved_to(each, periods, half_hour))
     }
 

@@ -1,12 +1,13 @@
 // A flexible appliance: what it draws, when it usually runs, and when it may run instead.
 import json { Json }
 import ./calendar { Day, Period }
-import ./hours { Hours, Months, StartTime, Weekdays, falls_on, has_time }
+import ./hours { Hours, Months, Weekdays, falls_on }
 import ./plan { Name }
 import ./readings { MeterWh }
+import ./time_of_day { StartTime, TimeSet, half_hours_per_day }
 
 // What one run draws in each of its half hours. A run lasts a day at most, and is never split.
-pub type Profile = List<MeterWh> where 1 <= it.size <= 48
+pub type Profile = List<MeterWh> where 1 <= it.size <= half_hours_per_day
 pub type AllowedHours = List<Hours> where 1 <= it.size <= 16
 
 pub data Load {
@@ -24,11 +25,11 @@ pub fn Load.is_allowed_in(self, period: Period) -> Bool {
   @allowed.any(hours => hours.allows(period))
 }
 
-// Asking about each period could take longer than the rest of a trial, so this goes by days.
+// For speed, this works out a day's allowed times once, and not for each of its periods.
 pub fn Load.allowed_count(self, periods: [Period]) -> Size {
   claim result == periods.count(period => @is_allowed_in(period))
 
-  var count = 0, times = u64(0)
+  var count = 0, times = TimeSet.empty()
   for at, period in periods {
     invariant count == periods[..at].count(done => @is_allowed_in(done))
     invariant at == 0 or times == @allowed_times(periods[at - 1].day(), periods[at - 1].day_before)
@@ -38,28 +39,28 @@ pub fn Load.allowed_count(self, periods: [Period]) -> Size {
       times = @allowed_times(period.day(), period.day_before)
     }
 
-    if has_time(times, period.half_hour) { count += 1 }
+    if times.has(period.half_hour) { count += 1 }
   }
 
   count
 }
 
-fn Load.allowed_times(self, day: Day, day_before: Day) -> u64 {
+fn Load.allowed_times(self, day: Day, day_before: Day) -> TimeSet {
   claim every period: Period {
     if period.day() == day and period.day_before == day_before {
-      has_time(result, period.half_hour) == @is_allowed_in(period)
+      result.has(period.half_hour) == @is_allowed_in(period)
     }
   }
 
-  var times = u64(0)
+  var times = TimeSet.empty()
   for done, hours in @allowed {
     invariant every period: Period {
       if period.day() == day and period.day_before == day_before {
-        has_time(times, period.half_hour) == @allowed[..done].any(each => each.allows(period))
+        times.has(period.half_hour) == @allowed[..done].any(each => each.allows(period))
       }
     }
 
-    times |= hours.allowed_times(day, day_before)
+    times = times.union(hours.allowed_times(day, day_before))
   }
 
   times

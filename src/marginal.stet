@@ -1,12 +1,13 @@
 // Tracks what it would cost to put a run at each time, while runs are placed one after another.
 // Costs here are exact and unrounded, in watt-hours times a Rate's units.
 import ./basis { Basis }
-import ./calendar { Calendar, Span, periods_per_hour }
+import ./calendar { Calendar, Span }
 import ./loads { Load, Profile }
 import ./plan { Band, Plan, Rate, Tiers, band_index, tier_wh }
 import ./pricing
 import ./readings { Reading }
 import ./shifting { Move, Supply }
+import ./time_of_day { periods_per_hour }
 
 // The month's imports count the runs that are lifted out, since nearly all of those will
 // stay in it. Its peaks don't, or no single run would gain by leaving a peak that recurs every day.

@@ -1,8 +1,8 @@
-import ./hours { ClockTime }
 import ./plan { PeakRate, Rate }
 import ./samples {
   band, daily_year, load_with, plan_at, plan_with, reading, sparse_year, year_running,
 }
+import ./time_of_day { ClockTime }
 import ./upload { Year }
 
 fn night_plan(night_rate: Rate = 10, peak_rate: PeakRate? = none) -> Plan {

@@ -1,9 +1,10 @@
 // Works out what a month's readings cost under a plan.
 import ./bill { Bill, Kind, Part }
-import ./calendar { Calendar, Month, Period, periods_per_hour }
+import ./calendar { Calendar, Month, Period }
 import ./hours { Hours }
 import ./plan { Band, PeakCharge, Plan, Rate, Tiers, band_index, tier_wh }
 import ./readings { Reading }
+import ./time_of_day { periods_per_hour }
 
 pub fn price_year(plan: Plan, dates: Calendar, usage: [Reading?]) -> List<Bill> {
   require usage.size == dates.periods.size

@@ -3,11 +3,12 @@
 // compete for solar power, that isn't always the cheapest schedule as a whole.
 import json
 import ./basis { Basis }
-import ./calendar { Period, Span, periods_per_hour }
+import ./calendar { Period, Span }
 import ./loads { Load }
 import ./marginal { Draft }
 import ./plan { Plan }
 import ./shifting { Move, is_allowed, stays }
+import ./time_of_day { periods_per_hour }
 
 // This reaches every time of day, without putting off today's dishes until tomorrow's.
 const max_distance = 12 * periods_per_hour
