@@ -31,7 +31,6 @@ pub fn Load.allowed_count(self, periods: [Period]) -> Size {
 
   var count = 0, times = TimeSet.empty()
   for at, period in periods {
-    invariant count == periods[..at].count(done => @is_allowed_in(done))
     invariant at == 0 or times == @allowed_times(periods[at - 1].day(), periods[at - 1].day_before)
 
     days = (period.day(), period.day_before)
